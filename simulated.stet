@@ -1,0 +1,202 @@
+// A flash chip in memory, whose power can be cut in the middle of any program or erase. The cells
+// that were changing may be left shaky, and then read as 0 one time and as 1 another.
+
+pub module
+
+import random
+import ./flash { Fault, Flash, Sector, SectorCount, sector_size }
+
+// What an interrupted operation does to the cells that it was changing.
+pub type Tear =
+  | untouched  // None of them changes.
+  | finished   // All of them change, though the caller is told that the operation failed.
+  | shaky      // All of them are left shaky.
+  | mixed      // Each has one of those three fates, at random.
+  // Like `mixed`, but an erase leaves the whole sector shaky, even the cells that were 1.
+  | scrambled
+
+// What shaky cells read as.
+pub type Reading =
+  | random  // Each read of each cell is a new toss of a coin.
+  | zeros
+  | ones
+  | by_patch(u64)  // The cells of patch i read as bit i % 64 of this number.
+
+// The cells that one power cut left shaky: those whose bit is set in `mask`, which begins at the
+// byte `start` of the sector.
+pub data Patch { sector: Sector, start: Size, mask: List<u8> }
+
+// Everything that outlasts a power cut. In `bytes`, a shaky cell is a 1.
+pub data Cells { bytes: List<u8>, patches: List<Patch>, is_half_erased: List<Bool> }
+
+// Operations that were begun, whether or not they finished.
+pub data Counts {
+  reads: Int = 0,
+  bytes_read: Int = 0,
+  programs: Int = 0,
+  erases: Int = 0,
+  // Programs in a sector whose last erase was interrupted. A real chip may not keep what they
+  // wrote.
+  unsafe_programs: Int = 0,
+}
+
+type Power = on | failing(Size, Tear) | off
+
+pub type SimulatedFlash {
+  pub reading: Reading = :random,
+  pub counts: Counts = Counts {},
+  pub readonly cells: Cells,
+  sectors: SectorCount,
+  power: Power = :on,
+  rng: random.Rng,
+}
+
+// Returns a new chip, which is erased. The same seed always gives the same tears and readings.
+pub fn SimulatedFlash.new(sectors: SectorCount = 2, seed: Int = 0) -> SimulatedFlash {
+  cells = Cells {
+    bytes: List.filled(sectors * sector_size, u8(0xff)),
+    patches: [],
+    is_half_erased: List.filled(sectors, false),
+  }
+
+  SimulatedFlash { cells, sectors, rng: random.new(seed) }
+}
+
+// Lets `after` more programs and erases finish, and cuts the power during the next one. Every
+// operation then fails until `restore_power`.
+pub fn SimulatedFlash.cut_power(edit self, after: Size, tear: Tear = :mixed) {
+  if @power is not :off { @power = :failing(after, tear) }
+}
+
+// Turns the power on, and calls off a cut that hasn't happened yet.
+pub fn SimulatedFlash.restore_power(edit self) { @power = :on }
+
+pub SimulatedFlash is Flash {
+  fn sector_count(self) -> SectorCount { @sectors }
+
+  fn read(edit self, sector: Sector, offset: Size, edit bytes: [u8]) {
+    if @power is :off { fail Fault {} }
+    @counts.reads += 1
+    @counts.bytes_read += bytes.size
+
+    address = sector * sector_size + offset
+    bytes.copy_from(@cells.bytes[address..address + bytes.size])
+    for index, patch in @cells.patches {
+      (first, end) = patch.overlap(sector, offset, bytes.size)
+      for at in first..end {
+        noise = shaky_byte(@reading, index, edit @rng)
+        bytes[at - offset] &= noise | ~patch.mask[at - patch.start]
+      }
+    }
+  }
+
+  fn program(edit self, sector: Sector, offset: Size, bytes: [u8]) {
+    cut = @begin_write()
+    @counts.programs += 1
+    if @cells.is_half_erased[sector] { @counts.unsafe_programs += 1 }
+
+    var cleared = List<u8>(), shaken = List<u8>()
+    for i, byte in bytes {
+      edit stored = @cells.bytes[sector * sector_size + offset + i]
+      (changed, shaky) = fates(stored & ~byte, cut else :finished, edit @rng)
+      stored &= ~changed
+      cleared.push(changed)
+      shaken.push(shaky)
+    }
+
+    @cells.update_patches(cleared, Patch { sector, start: offset, mask: shaken })
+    if cut is not none { fail Fault {} }
+  }
+
+  fn erase(edit self, sector: Sector) {
+    cut = @begin_write()
+    @counts.erases += 1
+    @cells.is_half_erased[sector] = cut is not none
+
+    was_shaky = @cells.shaky_mask(sector)
+    var raised = List<u8>(), shaken = List<u8>()
+    for i in 0..sector_size {
+      edit stored = @cells.bytes[sector * sector_size + i]
+      (changed, shaky) = if cut is some(:scrambled) {
+        (u8(0), u8(0xff))
+      } else {
+        fates(~stored | was_shaky[i], cut else :finished, edit @rng)
+      }
+
+      stored |= changed | shaky
+      raised.push(changed)
+      shaken.push(shaky)
+    }
+
+    @cells.update_patches(raised, Patch { sector, start: 0, mask: shaken })
+    if cut is not none { fail Fault {} }
+  }
+}
+
+// Returns how this write is torn, or none if it will finish.
+fn SimulatedFlash.begin_write(edit self) -> Tear? {
+  match @power {
+    :on => none
+    :off => fail Fault {}
+    :failing(0, tear) => {
+      @power = :off
+      tear
+    }
+    :failing(left, tear) => {
+      @power = :failing(left - 1, tear)
+      none
+    }
+  }
+}
+
+// Of the cells that are changing in one byte, returns those that get there and those left shaky.
+fn fates(changing: u8, tear: Tear, edit rng: random.Rng) -> (u8, u8) {
+  match tear {
+    :untouched => (0, 0)
+    :finished => (changing, 0)
+    :shaky => (0, changing)
+    :mixed | :scrambled => {
+      shaky = changing & u8.wrap(rng.next())
+      (changing & ~shaky & u8.wrap(rng.next()), shaky)
+    }
+  }
+}
+
+fn shaky_byte(reading: Reading, patch: Size, edit rng: random.Rng) -> u8 {
+  match reading {
+    :random => u8.wrap(rng.next())
+    :zeros => 0
+    :ones => 0xff
+    :by_patch(bits) => if (bits >> (patch % 64)) & 1 == 1 { 0xff } else { 0 }
+  }
+}
+
+// Returns the range of offsets that are both in the patch and in the given bytes of a sector.
+fn Patch.overlap(self, sector: Sector, offset: Size, size: Size) -> (Int, Int) {
+  if sector != @sector { return (0, 0) }
+  (max(offset, @start), min(offset + size, @start + @mask.size))
+}
+
+fn Cells.shaky_mask(self, sector: Sector) -> List<u8> {
+  var mask = List.filled(sector_size, u8(0))
+  for patch in @patches {
+    (first, end) = patch.overlap(sector, 0, sector_size)
+    for at in first..end { mask[at] |= patch.mask[at - patch.start] }
+  }
+
+  mask
+}
+
+// Records one write, which made some cells firm and left those of a new patch shaky. `settled`
+// lines up with the new patch's mask. No cell is ever in two patches, and no patch is empty.
+fn Cells.update_patches(edit self, settled: [u8], take new: Patch) {
+  for edit patch in @patches {
+    (first, end) = patch.overlap(new.sector, new.start, new.mask.size)
+    for at in first..end {
+      patch.mask[at - patch.start] &= ~(settled[at - new.start] | new.mask[at - new.start])
+    }
+  }
+
+  @patches.push(new)
+  @patches.retain(patch => patch.mask.any(byte => byte != 0))
+}
