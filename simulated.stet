@@ -42,7 +42,8 @@ pub data Counts {
 
 type Power = on | failing(Size, Tear) | off
 
-pub type SimulatedFlash {
+// It's shared so that a test's helpers can cut the power through the port, as `Flash.cut_power`.
+pub shared type SimulatedFlash {
   pub reading: Reading = :random,
   pub counts: Counts = Counts {},
   pub readonly cells: Cells,
@@ -74,7 +75,7 @@ pub fn SimulatedFlash.restore_power(edit self) { @power = :on }
 pub SimulatedFlash is Flash {
   fn sector_count(self) -> SectorCount { @sectors }
 
-  fn read(edit self, sector: Sector, offset: Size, edit bytes: [u8]) {
+  fn read(edit self, sector: Sector, offset: Size, edit bytes: [u8]) fails Fault {
     if @power is :off { fail Fault {} }
     @counts.reads += 1
     @counts.bytes_read += bytes.size
@@ -90,7 +91,7 @@ pub SimulatedFlash is Flash {
     }
   }
 
-  fn program(edit self, sector: Sector, offset: Size, bytes: [u8]) {
+  fn program(edit self, sector: Sector, offset: Size, bytes: [u8]) fails Fault {
     cut = @begin_write()
     @counts.programs += 1
     if @cells.is_half_erased[sector] { @counts.unsafe_programs += 1 }
@@ -108,7 +109,7 @@ pub SimulatedFlash is Flash {
     if cut is not none { fail Fault {} }
   }
 
-  fn erase(edit self, sector: Sector) {
+  fn erase(edit self, sector: Sector) fails Fault {
     cut = @begin_write()
     @counts.erases += 1
     @cells.is_half_erased[sector] = cut is not none
@@ -134,7 +135,7 @@ pub SimulatedFlash is Flash {
 }
 
 // Returns how this write is torn, or none if it will finish.
-fn SimulatedFlash.begin_write(edit self) -> Tear? {
+fn SimulatedFlash.begin_write(edit self) -> Tear? fails Fault {
   match @power {
     :on => none
     :off => fail Fault {}

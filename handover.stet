@@ -1,0 +1,118 @@
+// Moves the meter from a full sector to the next one.
+//
+// A half-erased sector can read as anything, including what it held before. So its own cells can't
+// say whether it's fit to use, and the old sector keeps a log of the move instead. Each attempt has
+// a slot in the log, which is one mark in each of four rows:
+//
+//   1. set `opened`    so that no startup takes this slot for unused
+//   2. set `erasing`   which overrules `kept` in any earlier slot
+//   3. erase the next sector, and write the totals as its frame 0
+//   4. set `filled`    so that no startup erases under this slot again
+//   5. set `kept`      which overrules `erasing` in this slot and any earlier one
+//   6. write the next sector's header, which makes it the current one
+//
+// A startup that finds `kept` in force finishes the move, and any other starts it again. Either way
+// it first makes its own choice firm, in a slot that's at least as late as any earlier choice. So a
+// shaky `kept` can't vouch for a sector that has been half erased since, and a shaky `erasing`
+// can't condemn one that's in use.
+
+import ./flash { Fault, Flash, Sector }
+import ./frame { Frame, Totals }
+import ./head { Head, Header, LastMark, Mark, marks_in_row, set_mark }
+
+// A sector, and the header that it has or will have. Generation 0 is the last sector of a new chip,
+// which has no header and no totals, and only holds the log of the first move.
+pub data Place { sector: Sector, header: Header } where sector < header.sectors
+
+// The highest slot in which each mark reads as set.
+pub data Log {
+  opened: LastMark = 0,
+  erasing: LastMark = 0,
+  filled: LastMark = 0,
+  kept: LastMark = 0,
+}
+
+// The flash holds something that neither the meter nor a power cut could have left there.
+pub data Damaged { sector: Sector }
+
+Damaged is Shown {
+  fn text(self) -> Text { "flash sector {@sector} is damaged, or holds something else" }
+}
+
+// The header can't count another erase. No real chip lasts for that many.
+pub data WornOut {}
+
+WornOut is Shown {
+  fn text(self) -> Text { "the flash has been erased 2^32 - 1 times" }
+}
+
+pub fn Place.is_new(self) -> Bool { @header.generation == 0 }
+
+fn Place.next(self) -> Place fails WornOut {
+  generation = @header.generation.checked_add(1) else fail WornOut {}
+  sector = if @sector + 1 < @header.sectors { @sector + 1 } else { 0 }
+  Place { sector, header: Header { ..@header, generation } }
+}
+
+pub fn Log.of(head: Head) -> Log {
+  Log {
+    opened: head.last(:opened),
+    erasing: head.last(:erasing),
+    filled: head.last(:filled),
+    kept: head.last(:kept),
+  }
+}
+
+// Once a move has begun, the old sector's totals may have been copied, so it takes no more frames.
+pub fn Log.has_begun(self) -> Bool { @opened > 0 }
+
+fn Log.says_keep(self) -> Bool { @kept > 0 and @kept >= @erasing }
+
+// A slot that isn't `filled` can't have a shaky `kept`, so it serves again, and an interrupted
+// erase uses up nothing. Only a cut in step 4 or 5 does. When none is left, the last slot is reused
+// so that the meter can still start, and `finish` makes up for that as far as it can.
+fn Log.slot_for_erase(self) -> Mark {
+  if @filled < @opened or @opened == marks_in_row { @opened } else { @opened + 1 }
+}
+
+// Erases the next sector and moves there, with `totals` as its frame 0.
+pub fn start(from: Place, log: Log, totals: Totals) -> Place fails Fault | WornOut {
+  to = from.next()
+
+  // This header may be shaky, and the next sector may hold the only other one.
+  if not from.is_new() { head.write_header(from.sector, from.header) }
+
+  slot = log.slot_for_erase()
+  set_mark(from.sector, :opened, slot)
+  set_mark(from.sector, :erasing, slot)
+  Flash.erase(to.sector)
+  frame.write_record(to.sector, 0, totals)
+  keep(from, slot, to)
+  to
+}
+
+// Finishes an interrupted move, if the log says to keep what it wrote. Otherwise returns none.
+pub fn finish(from: Place, log: Log) -> Place? fails Fault | Damaged | WornOut {
+  if not log.says_keep() { return none }
+  slot = Mark.of(log.opened) else fail Damaged { sector: from.sector }
+  to = from.next()
+  base = Frame.read(to.sector, 0, to.header.channels).base()
+
+  // Only in the last slot may an erase have followed `kept`. So there, the record has to speak for
+  // itself, and is programmed again in case it's shaky.
+  if log.kept == marks_in_row {
+    frame.write_record(to.sector, 0, try base)
+  } else if base is none {
+    fail Damaged { sector: to.sector }
+  }
+
+  set_mark(from.sector, :opened, slot)
+  keep(from, slot, to)
+  to
+}
+
+fn keep(from: Place, slot: Mark, to: Place) fails Fault {
+  set_mark(from.sector, :filled, slot)
+  set_mark(from.sector, :kept, slot)
+  head.write_header(to.sector, to.header)
+}
