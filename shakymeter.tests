@@ -1,0 +1,117 @@
+import ./flash { sector_size }
+import ./simulated { Counts, SimulatedFlash, Tear }
+
+with Flash = SimulatedFlash.new()
+
+fn totals_of(meter: Meter) -> List<Int> {
+  var totals = List<Int>()
+  for channel in 0..meter.channels() { totals.push(meter.total(channel)) }
+  totals
+}
+
+test "a new chip starts at 0, and totals outlast a restart" {
+  var meter = Meter.open(3)
+  expect totals_of(meter) == [0, 0, 0]
+  meter.add(0)
+  meter.add(2, 40)
+  meter.add(2, 1_000_000)
+  meter.add(0)
+  expect totals_of(meter) == [2, 0, 1_000_040]
+  expect totals_of(Meter.open(3)) == [2, 0, 1_000_040]
+}
+
+test "an increment that fits in its lane clears one cell" {
+  var meter = Meter.open(2)
+  before = Flash.cells.bytes.sum(byte => byte.count_ones())
+  meter.add(1, each(1, 2, lane_cells))
+  expect Flash.cells.bytes.sum(byte => byte.count_ones()) == before - 1
+}
+
+test "adding nothing writes nothing" {
+  var meter = Meter.open(1)
+  before = Flash.counts
+  meter.add(0, 0)
+  expect Flash.counts == before and meter.total(0) == 0
+}
+
+test "a shaky tick is read once, and that choice is final" {
+  (today, tomorrow, expected) = each(
+    (simulated.Reading.zeros, simulated.Reading.ones, 12),
+    (simulated.Reading.ones, simulated.Reading.zeros, 5),
+  )
+
+  var meter = Meter.open(1)
+  meter.add(0, 5)
+  Flash.cut_power(after: 0, tear: :shaky)
+  expect meter.add(0, 7) fails Fault {}
+  Flash.restore_power()
+
+  Flash.reading = today
+  expect Meter.open(1).total(0) == expected
+  Flash.reading = tomorrow
+  expect Meter.open(1).total(0) == expected
+}
+
+test "after a fault, nothing is reported or added until the meter is opened again" {
+  var meter = Meter.open(2)
+  Flash.cut_power(after: 0)
+  expect meter.add(0) fails Fault {}
+  Flash.restore_power()
+  expect meter.total(1) fails MustReopen {}
+  expect meter.add(1) fails MustReopen {}
+}
+
+test "an increment that would overflow is refused, and the meter carries on" {
+  var meter = Meter.open(1)
+  meter.add(0, Int.max_value() - 1)
+  expect meter.add(0, 2) fails TooLarge {}
+  meter.add(0)
+  expect Meter.open(1).total(0) == Int.max_value()
+}
+
+test "thousands of increments fit between erases, even if all go to one channel" {
+  (channels, expected) = each((1, 12_545), (3, 7720), (8, 2895))
+  var meter = Meter.open(channels)
+  while Flash.counts.erases == 1 { meter.add(0) }
+  expect meter.total(0) == expected and Meter.open(channels).total(0) == expected
+}
+
+test "a startup reads each head and one frame, and the sectors are erased in turn" {
+  sectors = each(2, 3, 5)
+  with Flash = SimulatedFlash.new(sectors) {
+    for night in 0..15 * 2 * sectors {
+      Flash.counts = Counts {}
+      var meter = Meter.open(8)
+      expect Flash.counts.reads == sectors + Int(night > 0)
+      expect meter.tail.place.sector == night / 15 % sectors and meter.total(7) == night
+      meter.add(7)
+    }
+  }
+}
+
+test "other settings are refused, and nothing is written" {
+  _ = Meter.open(3)
+  before = Flash.cells
+  expect Meter.open(4) fails OtherLayout { channels: 3, sectors: 2 }
+  expect Flash.cells == before
+
+  with Flash = SimulatedFlash.new(3) {
+    Flash.program(0, 0, before.bytes[..sector_size])
+    expect Meter.open(3) fails OtherLayout { channels: 3, sectors: 2 }
+  }
+}
+
+test "flash that holds something else is refused" {
+  Flash.program(1, 0, "a boot loader")
+  expect Meter.open(1) fails Damaged { sector: 1 }
+  expect Flash.counts.erases == 0
+}
+
+test "a damaged header, mark or record is an error, and never a smaller total" {
+  // These are in the header, in marks for frames that don't exist, and in frame 1's record.
+  offset = each(0, 23, 31, 132)
+  var meter = Meter.open(2)
+  meter.add(0, 1000)
+  Flash.program(0, offset, [0])
+  expect Meter.open(2) fails Damaged { sector: 0 }
+}
