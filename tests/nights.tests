@@ -1,0 +1,50 @@
+// Long runs of random power cuts.
+
+import random
+import shakymeter { ChannelCount }
+import ../simulated { Tear }
+import ./rig { Amount, Day, Rig }
+
+test "totals follow the model through any days" (
+  channels: ChannelCount,
+  has_third_sector: Bool,
+  seed: Int,
+  days: List<Day>,
+) {
+  var rig = Rig.new(channels, if has_third_sector { 3 } else { 2 }, seed)
+  for day in days { _ = rig.live(day) }
+  rig.expect_recovery()
+}
+
+// Generated lists are too short to go round the sectors many times.
+test "totals follow the model through years of brownouts" {
+  (channels, sectors) = each((8, 2), (3, 2), (8, 3))
+  var rig = Rig.new(channels, sectors), rng = random.new(channels * sectors)
+  for _ in 0..1000 {
+    day = Day {
+      writes: rng.below(12),
+      tear: Tear.all[rng.below(Tear.all.size)],
+      reading: if rng.chance(0.5) { :random } else { :by_patch(rng.next()) },
+      increments: List.filled_by(12, _ => (u8.wrap(rng.next()), Amount(rng.below(300)))),
+    }
+
+    _ = rig.live(day)
+  }
+
+  rig.expect_recovery()
+  expect rig.chip.counts.erases > 30
+}
+
+// A weak supply can fail at the same point of every startup.
+test "the meter still starts after the same cut 100 times in a row" {
+  var rig = Rig.new(8)
+  rig.use_frames(15)
+
+  // The sector is full, so each startup tries to move to the next.
+  writes = each(0..=8)
+  for _ in 0..100 {
+    _ = rig.live(Day { writes, tear: :shaky, reading: :ones, increments: [] })
+  }
+
+  rig.expect_recovery()
+}
