@@ -1,0 +1,99 @@
+// Tries every way for several days in a row to go: the power fails at each write or not at all, in
+// each kind of tear, and the cells that each earlier cut left shaky read as 0 or as 1. The
+// sequences that break a recovery are too particular for random cuts to find reliably.
+
+import crc
+import ../simulated { Reading, Tear }
+import ./rig { Amount, Day, Rig }
+
+// A tick, and then an increment that needs a fresh frame.
+const increments: List<(u8, Amount)> = [(0, 1), (1, 400)]
+
+// Each day begins with a startup whose totals are checked, and so does a last one with no cut.
+fn search(start: Rig, days: Size, check: fn(Rig)) {
+  var seen = Set<u64>(), states: List<Rig> = [copy start]
+  for _ in 0..days {
+    var next_states = List<Rig>()
+    for state in states {
+      each_next_day(state, next => {
+        check(next)
+        if not seen.has(fingerprint(next)) {
+          seen.add(fingerprint(next))
+          next_states.push(copy next)
+        }
+      })
+    }
+
+    states = next_states
+  }
+
+  for state in states {
+    for reading in readings(state) {
+      var last = copy state
+      expect not last.live(Day { writes: 40, tear: :mixed, reading, increments: [] })
+      check(last)
+    }
+  }
+}
+
+fn each_next_day(state: Rig, visit: fn(Rig)) {
+  for reading in readings(state) {
+    for tear in [Tear.untouched, :finished, :shaky, :scrambled] {
+      for writes in 0..=40 {
+        var next = copy state
+        was_cut = next.live(Day { writes, tear, reading, increments })
+        visit(next)
+        if not was_cut { break }
+      }
+    }
+  }
+}
+
+fn readings(state: Rig) -> List<Reading> {
+  List.filled_by(1 << state.chip.cells.patches.size, bits => Reading.by_patch(u64(bits)))
+}
+
+fn fingerprint(state: Rig) -> u64 {
+  cells = state.chip.cells
+  var sum = crc.crc64(crc.crc64(0, cells.bytes), "{cells.is_half_erased} {state.allowed}")
+  for patch in cells.patches {
+    sum = crc.crc64(crc.crc64(sum, "{patch.sector} {patch.start}"), patch.mask)
+  }
+
+  sum
+}
+
+fn expect_safe(state: Rig) { expect state.chip.counts.unsafe_programs == 0 }
+
+test "the rules hold through every three days of cuts" {
+  set_time_limit(120s)
+
+  // A sector has 15 frames. So this begins on a new chip, early in a sector, and just before the
+  // moves into a blank sector and into one that was used before.
+  var rig = Rig.new(8)
+  rig.use_frames(each(0, 1, 13, 14, 29, 30))
+  search(rig, 3, expect_safe)
+}
+
+// Returns a full sector whose move has been cut so often, just before `kept`, that it has used this
+// many of its log's 64 slots.
+fn with_slots_used(slots: Size) -> Rig {
+  var rig = Rig.new(8)
+  rig.use_frames(30)
+  for _ in 0..slots {
+    expect rig.live(Day { writes: 6, tear: :untouched, reading: :random, increments: [] })
+  }
+
+  rig
+}
+
+test "the rules hold up to the log's last slot" {
+  set_time_limit(120s)
+  search(with_slots_used(61), 3, expect_safe)
+}
+
+// Here a half-erased sector may be used, as NOTES.md explains, so only the totals are checked.
+test "the totals hold once the log's slots have run out" {
+  set_time_limit(120s)
+  search(with_slots_used(64), 3, _ => {})
+}
