@@ -7,15 +7,15 @@ import ../simulated { Reading, Tear }
 import ./rig { Amount, Day, Rig }
 
 // A tick, and then an increment that needs a fresh frame.
-const increments: List<(u8, Amount)> = [(0, 1), (1, 400)]
+const work: List<(u8, Amount)> = [(0, 1), (1, 400)]
 
 // Each day begins with a startup whose totals are checked, and so does a last one with no cut.
-fn search(start: Rig, days: Size, check: fn(Rig)) {
+fn search(start: Rig, days: Size, increments: [(u8, Amount)], check: fn(Rig)) {
   var seen = Set<u64>(), states: List<Rig> = [copy start]
   for _ in 0..days {
     var next_states = List<Rig>()
     for state in states {
-      each_next_day(state, next => {
+      each_next_day(state, increments, next => {
         check(next)
         if not seen.has(fingerprint(next)) {
           seen.add(fingerprint(next))
@@ -36,7 +36,7 @@ fn search(start: Rig, days: Size, check: fn(Rig)) {
   }
 }
 
-fn each_next_day(state: Rig, visit: fn(Rig)) {
+fn each_next_day(state: Rig, increments: [(u8, Amount)], visit: fn(Rig)) {
   for reading in readings(state) {
     for tear in [Tear.untouched, :finished, :shaky, :scrambled] {
       for writes in 0..=40 {
@@ -72,7 +72,27 @@ test "the rules hold through every three days of cuts" {
   // moves into a blank sector and into one that was used before.
   var rig = Rig.new(8)
   rig.use_frames(each(0, 1, 13, 14, 29, 30))
-  search(rig, 3, expect_safe)
+  search(rig, 3, work, expect_safe)
+}
+
+// It takes four cuts to leave a shaky mark in one slot of the log and then act on it from another.
+test "the rules hold through every four startups of a move" {
+  set_time_limit(120s)
+  var rig = Rig.new(8)
+  rig.use_frames(each(0, 30))
+  search(rig, 4, [], expect_safe)
+}
+
+test "the rules hold when a sector's header has been shaky for as long as it was in use" {
+  var rig = Rig.new(8)
+  rig.use_frames(15)
+  expect rig.live(Day { writes: 7, tear: :shaky, reading: :zeros, increments: [] })
+  for _ in 0..14 {
+    expect not rig.live(Day { writes: 40, tear: :mixed, reading: :zeros, increments: [(0, 1)] })
+  }
+
+  expect rig.chip.cells.patches.map(patch => (patch.sector, patch.start)) == [(1, 0)]
+  search(rig, 2, work, expect_safe)
 }
 
 // Returns a full sector whose move has been cut so often, just before `kept`, that it has used this
@@ -89,11 +109,11 @@ fn with_slots_used(slots: Size) -> Rig {
 
 test "the rules hold up to the log's last slot" {
   set_time_limit(120s)
-  search(with_slots_used(61), 3, expect_safe)
+  search(with_slots_used(61), 3, work, expect_safe)
 }
 
 // Here a half-erased sector may be used, as NOTES.md explains, so only the totals are checked.
 test "the totals hold once the log's slots have run out" {
   set_time_limit(120s)
-  search(with_slots_used(64), 3, _ => {})
+  search(with_slots_used(64), 3, work, _ => {})
 }
