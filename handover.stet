@@ -77,6 +77,13 @@ fn Log.slot_for_erase(self) -> Mark {
 
 // Erases the next sector and moves there, with `totals` as its frame 0.
 pub fn start(from: Place, log: Log, totals: Totals) -> Place fails Fault | WornOut {
+  // Nothing is written to the next sector until this very call has erased it completely.
+  claim before Flash.program(sector, _, _) {
+    sector == from.sector or Flash.erase(sector) returned _
+  }
+
+  claim before Flash.erase(sector) { sector != from.sector }
+
   to = from.next()
 
   // This header may be shaky, and the next sector may hold the only other one.

@@ -72,6 +72,8 @@ pub fn clear_cell(sector: Sector, cell: Size) fails Fault {
 }
 
 fn encode_header(header: Header) -> u64 {
+  claim decode_header(result, ~result) == header
+
   (signature << 48)
     | (u64(header.channels) << 40)
     | (u64(header.sectors) << 32)
@@ -85,4 +87,11 @@ fn decode_header(word: u64, complement: u64) -> Header? {
     channels: try ChannelCount.of(Int(u8.wrap(word >> 40))),
     sectors: try SectorCount.of(Int(u8.wrap(word >> 32))),
   }
+}
+
+// Whichever of a header's zeros read as ones, it isn't taken for another header.
+pub proof fn torn_header_is_not_another(header: Header, raised: u64, raised_in_complement: u64) {
+  spec word = encode_header(header)
+
+  claim (decode_header(word | raised, ~word | raised_in_complement) else header) == header
 }

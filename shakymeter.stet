@@ -8,6 +8,9 @@
 
 pub module
 
+// Whatever the flash holds, it can't crash the meter.
+must not panic
+
 import ./flash { Fault, Flash }
 import ./frame { Frame, Position, Totals, lane_cells }
 import ./handover { Log, Place }
@@ -50,6 +53,7 @@ pub unique type Meter {
   positions: [Position; max_channels] = [0; max_channels],
   must_reopen: Bool = false,
 }
+  claim @tail.index < frame.count(@totals.channels)
 
 // A frame of a sector.
 data Tail { place: Place, index: frame.Index }
@@ -58,6 +62,15 @@ data Tail { place: Place, index: frame.Index }
 // erase a sector. If the power fails meanwhile, just call it again.
 pub fn Meter.open(channels: ChannelCount) -> Meter fails Fault | Damaged | OtherLayout | WornOut
     uses Flash {
+  claim every Flash.sector_count() returned sectors { Flash.read.calls.size <= sectors + 3 }
+  claim Flash.erase.calls.size <= 1
+
+  // What it reports has first been sealed, in a fresh frame or in the next sector.
+  claim if succeeds {
+    frame.append(totals: result.totals) returned _
+      or handover.start(totals: result.totals) returned _
+  }
+
   (place, head) = recover_sector(channels)
   totals = read_totals(place, head)
   tail = write_base(Tail { place, index: head.last(:reserved) }, Log.of(head), totals)
@@ -70,6 +83,8 @@ pub fn Meter.channels(self) -> ChannelCount { @totals.channels }
 pub fn Meter.total(self, channel: Size) -> Total fails MustReopen {
   require channel < @channels()
 
+  claim if @must_reopen { fails } else { succeeds and result == @totals.values[channel] }
+
   if @must_reopen { fail MustReopen {} }
   @totals.values[channel]
 }
@@ -79,6 +94,33 @@ pub fn Meter.total(self, channel: Size) -> Total fails MustReopen {
 pub fn Meter.add(edit self, channel: Size, amount: Total = 1)
     fails Fault | MustReopen | TooLarge | WornOut uses Flash {
   require channel < @channels()
+
+  spec previous = old @totals.values
+  spec is_refused = old @must_reopen or previous[channel] + amount > Int.max_value()
+
+  // The one total grows by exactly the amount. After a failure, nothing has changed or else nothing
+  // can be reported.
+  claim if succeeds {
+    not @must_reopen and every other in 0..max_channels {
+      @totals.values[other] == previous[other] + if other == channel { amount } else { 0 }
+    }
+  }
+
+  claim if is_refused {
+    fails and identical(self, old self) and Flash.program never called and Flash.erase never called
+  } else {
+    succeeds or (@must_reopen and (fails Fault or fails WornOut))
+  }
+
+  // An increment that fits in its lane is one write, which clears a single cell.
+  spec is_tick = not is_refused and 0 < amount <= lane_cells - old @positions[channel]
+
+  claim if is_tick { Flash.program.calls.size == 1 and Flash.erase never called }
+  claim before Flash.program(_, _, bytes) {
+    if is_tick { bytes.size == 1 and bytes[0].count_ones() == 7 }
+  }
+
+  claim before Flash.erase(sector) { sector != old @tail.place.sector }
 
   total = @total(channel).checked_add(amount) else fail TooLarge {}
   if amount == 0 { return }
