@@ -3,8 +3,6 @@
 
 pub module
 
-must not panic
-
 pub const sector_size = 4096
 
 // A meter needs a second sector to hold its totals while it erases the first, and its header has

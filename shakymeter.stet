@@ -8,8 +8,9 @@
 
 pub module
 
-// Whatever the flash holds, it can't crash the meter.
-must not panic
+// Whatever the flash holds, it can't crash the meter, which has no `panic` of its own. This line
+// also covers the provider of Flash, and the simulated one panics if it's misused.
+must only panic explicitly
 
 import ./flash { Fault, Flash }
 import ./frame { Frame, Position, Totals, lane_cells }

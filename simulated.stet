@@ -32,7 +32,7 @@ pub data Cells { bytes: List<u8>, patches: List<Patch>, is_half_erased: List<Boo
 // Operations that were begun, whether or not they finished.
 pub data Counts {
   reads: Int = 0,
-  bytes_read: Int = 0,
+  bytes_read: i128 = 0,
   programs: Int = 0,
   erases: Int = 0,
   // Programs in a sector whose last erase was interrupted. A real chip may not keep what they
@@ -51,6 +51,7 @@ pub shared type SimulatedFlash {
   power: Power = :on,
   rng: random.Rng,
 }
+  claim @cells.bytes.size == @sectors * sector_size and @cells.is_half_erased.size == @sectors
 
 // Returns a new chip, which is erased. The same seed always gives the same tears and readings.
 pub fn SimulatedFlash.new(sectors: SectorCount = 2, seed: Int = 0) -> SimulatedFlash {
@@ -76,6 +77,7 @@ pub SimulatedFlash is Flash {
   fn sector_count(self) -> SectorCount { @sectors }
 
   fn read(edit self, sector: Sector, offset: Size, edit bytes: [u8]) fails Fault {
+    @check_sector(sector)
     if @power is :off { fail Fault {} }
     @counts.reads += 1
     @counts.bytes_read += bytes.size
@@ -92,6 +94,7 @@ pub SimulatedFlash is Flash {
   }
 
   fn program(edit self, sector: Sector, offset: Size, bytes: [u8]) fails Fault {
+    @check_sector(sector)
     cut = @begin_write()
     @counts.programs += 1
     if @cells.is_half_erased[sector] { @counts.unsafe_programs += 1 }
@@ -110,6 +113,7 @@ pub SimulatedFlash is Flash {
   }
 
   fn erase(edit self, sector: Sector) fails Fault {
+    @check_sector(sector)
     cut = @begin_write()
     @counts.erases += 1
     @cells.is_half_erased[sector] = cut is not none
@@ -132,6 +136,12 @@ pub SimulatedFlash is Flash {
     @cells.update_patches(raised, Patch { sector, start: 0, mask: shaken })
     if cut is not none { fail Fault {} }
   }
+}
+
+fn SimulatedFlash.check_sector(self, sector: Sector) {
+  claim sector < @sectors
+
+  if sector >= @sectors { panic("the simulated flash has no such sector") }
 }
 
 // Returns how this write is torn, or none if it will finish.
