@@ -63,6 +63,7 @@ data Tail { place: Place, index: frame.Index }
 // erase a sector. If the power fails meanwhile, just call it again.
 pub fn Meter.open(channels: ChannelCount) -> Meter fails Fault | Damaged | OtherLayout | WornOut
     uses Flash {
+  claim if succeeds { result.channels() == channels and not result.must_reopen }
   claim every Flash.sector_count() returned sectors { Flash.read.calls.size <= sectors + 3 }
   claim Flash.erase.calls.size <= 1
 
@@ -98,6 +99,8 @@ pub fn Meter.add(edit self, channel: Size, amount: Total = 1)
 
   spec previous = old @totals.values
   spec is_refused = old @must_reopen or previous[channel] + amount > Int.max_value()
+
+  claim @channels() == (old self).channels()
 
   // The one total grows by exactly the amount. After a failure, nothing has changed or else nothing
   // can be reported.
