@@ -1,5 +1,6 @@
 // A flash chip in memory, whose power can be cut in the middle of any program or erase. The cells
-// that were changing may be left shaky, and then read as 0 one time and as 1 another.
+// that were changing may be left shaky, and then read as 0 one time and as 1 another. It can also
+// fail one read or write while the power stays on, as a chip does when it reports an error.
 
 pub module
 
@@ -38,9 +39,12 @@ pub data Counts {
   // Programs in a sector whose last erase was interrupted. A real chip may not keep what they
   // wrote.
   unsafe_programs: Int = 0,
+  // Operations that failed, including those that were tried while the power was off.
+  faults: Int = 0,
 }
 
-type Power = on | failing(Size, Tear) | off
+// A Size is how many more operations of that kind will finish first.
+type Power = on | failing(Size, Tear) | write_error(Size, Tear) | read_error(Size) | off
 
 // It's shared so that a test's helpers can cut the power through the port, as `Flash.cut_power`.
 pub shared type SimulatedFlash {
@@ -70,7 +74,18 @@ pub fn SimulatedFlash.cut_power(edit self, after: Size, tear: Tear = :mixed) {
   if @power is not :off { @power = :failing(after, tear) }
 }
 
-// Turns the power on, and calls off a cut that hasn't happened yet.
+// Like `cut_power`, but only that one program or erase fails, and the chip then works again.
+pub fn SimulatedFlash.fail_write(edit self, after: Size, tear: Tear = :mixed) {
+  if @power is not :off { @power = :write_error(after, tear) }
+}
+
+// Lets `after` more reads finish, and fails the next one, which leaves its bytes as they were.
+pub fn SimulatedFlash.fail_read(edit self, after: Size) {
+  if @power is not :off { @power = :read_error(after) }
+}
+
+// Turns the power on, and calls off a cut or an error that hasn't happened yet. Only one of those
+// waits at a time.
 pub fn SimulatedFlash.restore_power(edit self) { @power = :on }
 
 pub SimulatedFlash is Flash {
@@ -78,8 +93,7 @@ pub SimulatedFlash is Flash {
 
   fn read(edit self, sector: Sector, offset: Size, edit bytes: [u8]) fails Fault {
     @check_sector(sector)
-    if @power is :off { fail Fault {} }
-    @counts.reads += 1
+    @begin_read()
     @counts.bytes_read += bytes.size
 
     address = sector * sector_size + offset
@@ -109,7 +123,7 @@ pub SimulatedFlash is Flash {
     }
 
     @cells.update_patches(cleared, Patch { sector, start: offset, mask: shaken })
-    if cut is not none { fail Fault {} }
+    if cut is not none { fail @fault() }
   }
 
   fn erase(edit self, sector: Sector) fails Fault {
@@ -134,7 +148,7 @@ pub SimulatedFlash is Flash {
     }
 
     @cells.update_patches(raised, Patch { sector, start: 0, mask: shaken })
-    if cut is not none { fail Fault {} }
+    if cut is not none { fail @fault() }
   }
 }
 
@@ -144,17 +158,39 @@ fn SimulatedFlash.check_sector(self, sector: Sector) {
   if sector >= @sectors { panic("the simulated flash has no such sector") }
 }
 
+fn SimulatedFlash.fault(edit self) -> Fault {
+  @counts.faults += 1
+  Fault {}
+}
+
+fn SimulatedFlash.begin_read(edit self) fails Fault {
+  if @power is :off { fail @fault() }
+  @counts.reads += 1
+  if @power is :read_error(left) {
+    @power = if left == 0 { :on } else { :read_error(left - 1) }
+    if left == 0 { fail @fault() }
+  }
+}
+
 // Returns how this write is torn, or none if it will finish.
 fn SimulatedFlash.begin_write(edit self) -> Tear? fails Fault {
   match @power {
-    :on => none
-    :off => fail Fault {}
+    :on | :read_error(_) => none
+    :off => fail @fault()
     :failing(0, tear) => {
       @power = :off
       tear
     }
     :failing(left, tear) => {
       @power = :failing(left - 1, tear)
+      none
+    }
+    :write_error(0, tear) => {
+      @power = :on
+      tear
+    }
+    :write_error(left, tear) => {
+      @power = :write_error(left - 1, tear)
       none
     }
   }

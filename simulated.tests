@@ -31,7 +31,26 @@ test "nothing works between a cut and the power's return" {
   expect chip.program(0, 0, [0]) fails Fault {}
   expect chip.erase(0) fails Fault {}
   expect read_byte(edit chip, 0, 0) fails Fault {}
-  expect extremes(edit chip) == (1, 1)
+  expect extremes(edit chip) == (1, 1) and chip.counts.faults == 3
+}
+
+test "a write error tears one write, and the chip then works again" {
+  var chip = SimulatedFlash.new()
+  chip.fail_write(after: 1, tear: :shaky)
+  chip.program(0, 0, [0x7f])
+  expect read_byte(edit chip, 0, 0) == 0x7f
+  expect chip.program(0, 0, [0xfe]) fails Fault {}
+  chip.program(0, 0, [0xbf])
+  expect extremes(edit chip) == (0x3e, 0x3f) and chip.counts.faults == 1
+}
+
+test "a read error fails one read, and the chip then works again" {
+  var chip = SimulatedFlash.new()
+  chip.fail_read(after: 1)
+  expect read_byte(edit chip, 0, 0) == 0xff
+  chip.program(0, 0, [7])
+  expect read_byte(edit chip, 0, 0) fails Fault {}
+  expect read_byte(edit chip, 0, 0) == 7 and chip.counts.faults == 1
 }
 
 test "an interrupted program tears only the cells that it was clearing" {
