@@ -3,7 +3,7 @@
 // sequences that break a recovery are too particular for random cuts to find reliably.
 
 import crc
-import ../simulated { Reading, Tear }
+import ../simulated { Tear }
 import ./rig { Amount, Day, Rig }
 
 // A tick, and then an increment that needs a fresh frame.
@@ -28,29 +28,25 @@ fn search(start: Rig, days: Size, increments: [(u8, Amount)], check: fn(Rig)) {
   }
 
   for state in states {
-    for reading in readings(state) {
+    for reading in state.readings() {
       var last = copy state
-      expect not last.live(Day { writes: 40, tear: :mixed, reading, increments: [] })
+      expect not last.live(Day { after: 40, tear: :mixed, reading, increments: [] })
       check(last)
     }
   }
 }
 
 fn each_next_day(state: Rig, increments: [(u8, Amount)], visit: fn(Rig)) {
-  for reading in readings(state) {
+  for reading in state.readings() {
     for tear in [Tear.untouched, :finished, :shaky, :scrambled] {
-      for writes in 0..=40 {
+      for after in 0..=40 {
         var next = copy state
-        was_cut = next.live(Day { writes, tear, reading, increments })
+        was_cut = next.live(Day { after, tear, reading, increments })
         visit(next)
         if not was_cut { break }
       }
     }
   }
-}
-
-fn readings(state: Rig) -> List<Reading> {
-  List.filled_by(1 << state.chip.cells.patches.size, bits => Reading.by_patch(u64(bits)))
 }
 
 fn fingerprint(state: Rig) -> u64 {
@@ -86,24 +82,19 @@ test "the rules hold through every four startups of a move" {
 test "the rules hold when a sector's header has been shaky for as long as it was in use" {
   var rig = Rig.new(8)
   rig.use_frames(15)
-  expect rig.live(Day { writes: 7, tear: :shaky, reading: :zeros, increments: [] })
+  expect rig.live(Day { after: 7, tear: :shaky, reading: :zeros, increments: [] })
   for _ in 0..14 {
-    expect not rig.live(Day { writes: 40, tear: :mixed, reading: :zeros, increments: [(0, 1)] })
+    expect not rig.live(Day { after: 40, tear: :mixed, reading: :zeros, increments: [(0, 1)] })
   }
 
   expect rig.chip.cells.patches.map(patch => (patch.sector, patch.start)) == [(1, 0)]
   search(rig, 2, work, expect_safe)
 }
 
-// Returns a full sector whose move has been cut so often, just before `kept`, that it has used this
-// many of its log's 64 slots.
 fn with_slots_used(slots: Size) -> Rig {
   var rig = Rig.new(8)
   rig.use_frames(30)
-  for _ in 0..slots {
-    expect rig.live(Day { writes: 6, tear: :untouched, reading: :random, increments: [] })
-  }
-
+  rig.use_slots(slots)
   rig
 }
 

@@ -22,7 +22,7 @@ test "totals follow the model through years of brownouts" {
   var rig = Rig.new(channels, sectors), rng = random.new(channels * sectors)
   for _ in 0..1000 {
     day = Day {
-      writes: rng.below(12),
+      after: rng.below(12),
       tear: Tear.all[rng.below(Tear.all.size)],
       reading: if rng.chance(0.5) { :random } else { :by_patch(rng.next()) },
       increments: List.filled_by(12, _ => (u8.wrap(rng.next()), Amount(rng.below(300)))),
@@ -41,9 +41,9 @@ test "the meter still starts after the same cut 100 times in a row" {
   rig.use_frames(15)
 
   // The sector is full, so each startup tries to move to the next.
-  writes = each(0..=8)
+  after = each(0..=8)
   for _ in 0..100 {
-    _ = rig.live(Day { writes, tear: :shaky, reading: :ones, increments: [] })
+    _ = rig.live(Day { after, tear: :shaky, reading: :ones, increments: [] })
   }
 
   rig.expect_recovery()

@@ -7,10 +7,14 @@ import ../simulated { Reading, SimulatedFlash, Tear }
 
 // An amount over 192 never fits in a lane, so a few of them fill a sector.
 pub type Amount = Int where 0 <= it <= 400
-pub type Writes = Int where 0 <= it <= 40
+pub type Operations = Int where 0 <= it <= 40
 
-// The power comes on, and fails after this many writes, which may be before the meter has started.
-pub data Day { writes: Writes, tear: Tear, reading: Reading, increments: List<(u8, Amount)> }
+// What ends a day. After an error the chip still works, so a meter could carry on by mistake.
+pub type Trouble = cut | write_error | read_error
+
+// The power comes on, and the trouble comes `after` this many writes, or reads for a read error.
+// That may be before the meter has started.
+pub data Day { after: Operations, tear: Tear, reading: Reading, increments: List<(u8, Amount)> }
 
 // `allowed` has the totals that the next startup may report. After an interrupted increment, those
 // are the totals before it and the totals after it.
@@ -20,26 +24,47 @@ pub fn Rig.new(channels: ChannelCount, sectors: flash.SectorCount = 2, seed: Int
   Rig { chip: SimulatedFlash.new(sectors, seed), channels, allowed: [List.filled(channels, 0)] }
 }
 
-// Returns whether the power failed before the day's work was done.
-pub fn Rig.live(edit self, day: Day) -> Bool {
+// Returns whether the trouble came before the day's work was done.
+pub fn Rig.live(edit self, day: Day, trouble: Trouble = :cut) -> Bool {
   @chip.reading = day.reading
-  @chip.cut_power(day.writes, day.tear)
-  was_cut = with Flash = edit @chip { work(@channels, day.increments, edit @allowed) }
+  match trouble {
+    :cut => @chip.cut_power(day.after, day.tear)
+    :write_error => @chip.fail_write(day.after, day.tear)
+    :read_error => @chip.fail_read(day.after)
+  }
+
+  faults = @chip.counts.faults
+  has_failed = with Flash = edit @chip { work(@channels, day.increments, edit @allowed) }
   @chip.restore_power()
-  was_cut
+
+  // The caller hears of every fault, and of none that didn't happen.
+  expect @chip.counts.faults == faults + Int(has_failed)
+  has_failed
+}
+
+// Every way for the cells that each cut left shaky to read as all 0 or all 1.
+pub fn Rig.readings(self) -> List<Reading> {
+  List.filled_by(1 << @chip.cells.patches.size, bits => Reading.by_patch(u64(bits)))
 }
 
 // Each startup takes one frame.
 pub fn Rig.use_frames(edit self, count: Size) {
   for _ in 0..count {
-    expect not @live(Day { writes: 40, tear: :mixed, reading: :random, increments: [(0, 1)] })
+    expect not @live(Day { after: 40, tear: :mixed, reading: :random, increments: [(0, 1)] })
+  }
+}
+
+// Cuts a full sector's move so often, just before `kept`, that it uses this many of its 64 slots.
+pub fn Rig.use_slots(edit self, count: Size) {
+  for _ in 0..count {
+    expect @live(Day { after: 6, tear: :untouched, reading: :random, increments: [] })
   }
 }
 
 // Starts the meter with steady power, once for each way that shaky cells may lean.
 pub fn Rig.expect_recovery(edit self) {
   for reading in [Reading.random, :zeros, :ones] {
-    expect not @live(Day { writes: 40, tear: :mixed, reading, increments: [] })
+    expect not @live(Day { after: 40, tear: :mixed, reading, increments: [] })
   }
 
   expect @chip.counts.unsafe_programs == 0

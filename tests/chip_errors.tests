@@ -1,0 +1,70 @@
+// One read or write fails while the power stays on. After a cut every later operation fails too,
+// which hides a Fault that the meter ignored. Here it would carry on, and the rig would notice.
+
+import shakymeter { ChannelCount }
+import ../simulated { Tear }
+import ./rig { Amount, Day, Rig, Trouble }
+
+// A tick, and then an increment that needs a fresh frame.
+const work: List<(u8, Amount)> = [(0, 1), (1, 400)]
+
+const errors: List<(Trouble, Tear)> = [
+  (:read_error, :untouched),
+  (:write_error, :untouched),
+  (:write_error, :finished),
+  (:write_error, :shaky),
+  (:write_error, :scrambled),
+]
+
+// Fails each read and each write of a day in turn, and then checks what later startups report.
+fn try_each_error(state: Rig) {
+  for reading in state.readings() {
+    for (trouble, tear) in errors {
+      for after in 0..=40 {
+        var next = copy state
+        has_failed = next.live(Day { after, tear, reading, increments: work }, trouble)
+        next.expect_recovery()
+        if not has_failed { break }
+      }
+    }
+  }
+}
+
+// The day before is cut at each write, so that the errors also fall in every kind of recovery.
+fn try_each_error_after_each_cut(start: Rig) {
+  for after in 0..=40 {
+    var state = copy start
+    was_cut = state.live(Day { after, tear: :shaky, reading: :ones, increments: work })
+    try_each_error(state)
+    if not was_cut { break }
+  }
+}
+
+test "an error in any read or write is reported, and the rules still hold" {
+  set_time_limit(120s)
+
+  // A sector has 15 frames, so these include the moves into a blank sector and into a used one.
+  (sectors, frames) = each((2, 0), (2, 1), (2, 13), (2, 15), (2, 30), (3, 0), (3, 45))
+  var rig = Rig.new(8, sectors)
+  rig.use_frames(frames)
+  try_each_error_after_each_cut(rig)
+}
+
+// Only there does a startup program the next sector's record again.
+test "an error is reported while a move is finished from the log's last slot" {
+  var rig = Rig.new(8)
+  rig.use_frames(30)
+  rig.use_slots(63)
+  expect rig.live(Day { after: 6, tear: :finished, reading: :ones, increments: [] })
+  try_each_error(rig)
+}
+
+test "totals follow the model through any mix of cuts and errors" (
+  channels: ChannelCount,
+  seed: Int,
+  days: List<(Day, Trouble)>,
+) {
+  var rig = Rig.new(channels, seed: seed)
+  for (day, trouble) in days { _ = rig.live(day, trouble) }
+  rig.expect_recovery()
+}
