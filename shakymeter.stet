@@ -59,6 +59,10 @@ pub unique type Meter {
 // A frame of a sector.
 data Tail { place: Place, index: frame.Index }
 
+spec fn has_faulted() -> Bool {
+  Flash.read failed _ or Flash.program failed _ or Flash.erase failed _
+}
+
 // Recovers the totals, or starts them at 0 on a new chip. It always writes to the flash, and may
 // erase a sector. If the power fails meanwhile, just call it again.
 pub fn Meter.open(channels: ChannelCount) -> Meter fails Fault | Damaged | OtherLayout | WornOut
@@ -66,6 +70,11 @@ pub fn Meter.open(channels: ChannelCount) -> Meter fails Fault | Damaged | Other
   claim if succeeds { result.channels() == channels and not result.must_reopen }
   claim every Flash.sector_count() returned sectors { Flash.read.calls.size <= sectors + 3 }
   claim Flash.erase.calls.size <= 1
+
+  // The caller hears of every fault, and nothing is written after one.
+  claim (fails Fault) == has_faulted()
+  claim before Flash.program(_, _, _) { not has_faulted() }
+  claim before Flash.erase(_) { not has_faulted() }
 
   // What it reports has first been sealed, in a fresh frame or in the next sector.
   claim if succeeds {
@@ -125,6 +134,11 @@ pub fn Meter.add(edit self, channel: Size, amount: Total = 1)
   }
 
   claim before Flash.erase(sector) { sector != old @tail.place.sector }
+
+  // The caller hears of every fault, and nothing is written after one.
+  claim (fails Fault) == has_faulted()
+  claim before Flash.program(_, _, _) { not has_faulted() }
+  claim before Flash.erase(_) { not has_faulted() }
 
   total = @total(channel).checked_add(amount) else fail TooLarge {}
   if amount == 0 { return }
