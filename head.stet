@@ -9,7 +9,7 @@ import ./flash { Fault, Flash, Sector, SectorCount }
 
 pub const head_size = 64
 pub const marks_in_row = 64
-const header_size = 16
+pub const header_size = 16
 const signature: u64 = 0x4d53
 
 // With more channels, a sector would no longer hold thousands of ticks for each.
