@@ -12,7 +12,8 @@
 // believes a record that was torn.
 
 import crc
-import ./flash { Fault, Flash, Sector, sector_size }
+import ./chip { Chip }
+import ./flash { Fault, Sector, sector_size }
 import ./head { ChannelCount, Mark, head_size, marks_in_row, max_channels }
 
 const lane_size = 24
@@ -52,11 +53,12 @@ pub fn count(channels: ChannelCount) -> Size {
 // One reading of a frame.
 pub type Frame { channels: ChannelCount, bytes: [u8; max_frame_size] }
 
-pub fn Frame.read(sector: Sector, index: Index, channels: ChannelCount) -> Frame fails Fault {
+pub fn Frame.read(edit chip: Chip, sector: Sector, index: Index, channels: ChannelCount) -> Frame
+    fails Fault {
   require index < count(channels)
 
   var bytes = [u8(0); max_frame_size]
-  Flash.read(sector, frame_offset(channels, index), edit bytes[..frame_size(channels)])
+  chip.read(sector, frame_offset(channels, index), edit bytes[..frame_size(channels)])
   Frame { channels, bytes }
 }
 
@@ -97,15 +99,15 @@ fn Frame.position(self, channel: Size) -> Position {
 
 // Begins a frame that no startup has reserved yet. Once this returns, no earlier frame of the
 // sector is ever read again.
-pub fn append(sector: Sector, index: Mark, totals: Totals) fails Fault {
+pub fn append(edit chip: Chip, sector: Sector, index: Mark, totals: Totals) fails Fault {
   require index < count(totals.channels)
 
-  head.set_mark(sector, :reserved, index)
-  write_record(sector, index, totals)
-  head.set_mark(sector, :committed, index)
+  head.set_mark(edit chip, sector, :reserved, index)
+  write_record(edit chip, sector, index, totals)
+  head.set_mark(edit chip, sector, :committed, index)
 }
 
-pub fn write_record(sector: Sector, index: Index, totals: Totals) fails Fault {
+pub fn write_record(edit chip: Chip, sector: Sector, index: Index, totals: Totals) fails Fault {
   require index < count(totals.channels)
 
   var bytes = [u8(0); max_record_size]
@@ -113,11 +115,12 @@ pub fn write_record(sector: Sector, index: Index, totals: Totals) fails Fault {
   end = 8 * totals.channels
   checksum = crc.crc32c(0, bytes[..end])
   bytes.store_le32(end, checksum)
-  Flash.program(sector, frame_offset(totals.channels, index), bytes[..record_size(totals.channels)])
+  chip.program(sector, frame_offset(totals.channels, index), bytes[..record_size(totals.channels)])
 }
 
 // Moves a channel's lane on to `position`.
 pub fn write_tick(
+  edit chip: Chip,
   sector: Sector,
   index: Index,
   channels: ChannelCount,
@@ -127,5 +130,5 @@ pub fn write_tick(
   require index < count(channels), channel < channels, position > 0
 
   lane = frame_offset(channels, index) + lane_offset(channels, channel)
-  head.clear_cell(sector, lane * 8 + position - 1)
+  head.clear_cell(edit chip, sector, lane * 8 + position - 1)
 }

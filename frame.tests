@@ -1,3 +1,4 @@
+import ./flash { Flash }
 import ./head { Head }
 import ./simulated { SimulatedFlash }
 
@@ -18,48 +19,55 @@ test count {
 }
 
 test "the format, worked by hand" {
-  append(0, 1, totals_of([0x0102, 3]))
-  write_tick(0, 1, 2, 1, 10)
+  var chip = Chip.unknown()
+  append(edit chip, 0, 1, totals_of([0x0102, 3]))
+  write_tick(edit chip, 0, 1, 2, 1, 10)
 
   // With two channels a frame has 68 bytes, so frame 1 begins at 64 + 68.
   bytes = Flash.cells.bytes[132..200]
   expect bytes[..16] == [2, 1, 0, 0, 0, 0, 0, 0, 3, 0, 0, 0, 0, 0, 0, 0]
   expect bytes.load_le32(16) == crc.crc32c(0, bytes[..16])
   expect bytes[45] == 0xfd and bytes[20..].count(byte => byte != 0xff) == 1
-  expect Head.read(0).last(:reserved) == 1 and Head.read(0).last(:committed) == 1
+  expect Head.read(edit chip, 0).last(:reserved) == 1
+    and Head.read(edit chip, 0).last(:committed) == 1
 }
 
 test "every position of a lane reads back, and leaves the other lanes alone" {
+  var chip = Chip.unknown()
   channel = each(0..3)
-  write_record(0, 39, totals_of([5, 5, 5]))
+  write_record(edit chip, 0, 39, totals_of([5, 5, 5]))
   for position in 1..=lane_cells {
-    write_tick(0, 39, 3, channel, position)
+    write_tick(edit chip, 0, 39, 3, channel, position)
     expected = List.filled_by(3, i => if i == channel { 5 + position } else { 5 })
-    expect Frame.read(0, 39, 3).totals() == totals_of(expected.map(n => Total(n)))
+    expect Frame.read(edit chip, 0, 39, 3).totals() == totals_of(expected.map(n => Total(n)))
   }
 
-  expect Frame.read(0, 39, 3).base() == totals_of([5, 5, 5])
+  expect Frame.read(edit chip, 0, 39, 3).base() == totals_of([5, 5, 5])
 }
 
 test "frames don't overlap each other or the head" {
+  var chip = Chip.unknown()
   channels = each(1..=max_channels)
   for index in 0..count(channels) {
-    write_record(0, index, totals_of(List.filled(channels, Total(index))))
-    for channel in 0..channels { write_tick(0, index, channels, channel, lane_cells) }
+    write_record(edit chip, 0, index, totals_of(List.filled(channels, Total(index))))
+    for channel in 0..channels {
+      write_tick(edit chip, 0, index, channels, channel, lane_cells)
+    }
   }
 
   for index in 0..count(channels) {
     expected = totals_of(List.filled(channels, Total(index + lane_cells)))
-    expect Frame.read(0, index, channels).totals() == expected
+    expect Frame.read(edit chip, 0, index, channels).totals() == expected
   }
 
   expect Flash.cells.bytes[..head_size].all(byte => byte == 0xff)
 }
 
 test "a blank record isn't whole, and nor is one with any cell flipped" {
-  expect Frame.read(0, 0, each(1..=max_channels)).base() is none
-  write_record(0, 0, totals_of([77, Int.max_value()]))
-  whole = Frame.read(0, 0, 2)
+  var chip = Chip.unknown()
+  expect Frame.read(edit chip, 0, 0, each(1..=max_channels)).base() is none
+  write_record(edit chip, 0, 0, totals_of([77, Int.max_value()]))
+  whole = Frame.read(edit chip, 0, 0, 2)
   expect whole.base() == totals_of([77, Int.max_value()])
   for cell in 0..record_size(2) * 8 {
     var flipped = copy whole
@@ -69,7 +77,8 @@ test "a blank record isn't whole, and nor is one with any cell flipped" {
 }
 
 test "ticks can't take a total past the largest Int" {
-  write_record(0, 0, totals_of([Int.max_value()]))
-  write_tick(0, 0, 1, 0, 1)
-  expect Frame.read(0, 0, 1).totals() is none
+  var chip = Chip.unknown()
+  write_record(edit chip, 0, 0, totals_of([Int.max_value()]))
+  write_tick(edit chip, 0, 0, 1, 0, 1)
+  expect Frame.read(edit chip, 0, 0, 1).totals() is none
 }

@@ -16,6 +16,7 @@
 // shaky `kept` can't vouch for a sector that has been half erased since, and a shaky `erasing`
 // can't condemn one that's in use.
 
+import ./chip { Chip }
 import ./flash { Fault, Flash, Sector }
 import ./frame { Frame, Totals }
 import ./head { Head, Header, LastMark, Mark, marks_in_row, set_mark }
@@ -76,7 +77,8 @@ fn Log.slot_for_erase(self) -> Mark {
 }
 
 // Erases the next sector and moves there, with `totals` as its frame 0.
-pub fn start(from: Place, log: Log, totals: Totals) -> Place fails Fault | WornOut {
+pub fn start(edit chip: Chip, from: Place, log: Log, totals: Totals) -> Place
+    fails Fault | WornOut {
   // Nothing is written to the next sector until this very call has erased it completely.
   claim before Flash.program(sector, _, _) {
     sector == from.sector or Flash.erase(sector) returned _
@@ -87,39 +89,39 @@ pub fn start(from: Place, log: Log, totals: Totals) -> Place fails Fault | WornO
   to = from.next()
 
   // This header may be shaky, and the next sector may hold the only other one.
-  if not from.is_new() { head.write_header(from.sector, from.header) }
+  if not from.is_new() { head.write_header(edit chip, from.sector, from.header) }
 
   slot = log.slot_for_erase()
-  set_mark(from.sector, :opened, slot)
-  set_mark(from.sector, :erasing, slot)
-  Flash.erase(to.sector)
-  frame.write_record(to.sector, 0, totals)
-  keep(from, slot, to)
+  set_mark(edit chip, from.sector, :opened, slot)
+  set_mark(edit chip, from.sector, :erasing, slot)
+  chip.erase(to.sector)
+  frame.write_record(edit chip, to.sector, 0, totals)
+  keep(edit chip, from, slot, to)
   to
 }
 
 // Finishes an interrupted move, if the log says to keep what it wrote. Otherwise returns none.
-pub fn finish(from: Place, log: Log) -> Place? fails Fault | Damaged | WornOut {
+pub fn finish(edit chip: Chip, from: Place, log: Log) -> Place? fails Fault | Damaged | WornOut {
   if not log.says_keep() { return none }
   slot = Mark.of(log.opened) else fail Damaged { sector: from.sector }
   to = from.next()
-  base = Frame.read(to.sector, 0, to.header.channels).base()
+  base = Frame.read(edit chip, to.sector, 0, to.header.channels).base()
 
   // Only in the last slot may an erase have followed `kept`. So there, the record has to speak for
   // itself, and is programmed again in case it's shaky.
   if log.kept == marks_in_row {
-    frame.write_record(to.sector, 0, try base)
+    frame.write_record(edit chip, to.sector, 0, try base)
   } else if base is none {
     fail Damaged { sector: to.sector }
   }
 
-  set_mark(from.sector, :opened, slot)
-  keep(from, slot, to)
+  set_mark(edit chip, from.sector, :opened, slot)
+  keep(edit chip, from, slot, to)
   to
 }
 
-fn keep(from: Place, slot: Mark, to: Place) fails Fault {
-  set_mark(from.sector, :filled, slot)
-  set_mark(from.sector, :kept, slot)
-  head.write_header(to.sector, to.header)
+fn keep(edit chip: Chip, from: Place, slot: Mark, to: Place) fails Fault {
+  set_mark(edit chip, from.sector, :filled, slot)
+  set_mark(edit chip, from.sector, :kept, slot)
+  head.write_header(edit chip, to.sector, to.header)
 }

@@ -5,7 +5,8 @@
 // finished, so even a shaky mark that reads as set shows that the step before it is firm. One that
 // reads as unset shows that the step after it hasn't begun.
 
-import ./flash { Fault, Flash, Sector, SectorCount }
+import ./chip { Chip }
+import ./flash { Fault, Sector, SectorCount }
 
 pub const head_size = 64
 pub const marks_in_row = 64
@@ -36,9 +37,9 @@ pub data Header { generation: u32, channels: ChannelCount, sectors: SectorCount 
 // One reading of a head. Decisions are made from it, since a second read might differ.
 pub type Head { bytes: [u8; head_size] }
 
-pub fn Head.read(sector: Sector) -> Head fails Fault {
+pub fn Head.read(edit chip: Chip, sector: Sector) -> Head fails Fault {
   var bytes = [u8(0); head_size]
-  Flash.read(sector, 0, edit bytes)
+  chip.read(sector, 0, edit bytes)
   Head { bytes }
 }
 
@@ -52,23 +53,23 @@ pub fn Head.last(self, row: Row) -> LastMark { (~@bytes.load_le64(row.offset)).b
 // Whether there's no trace of a header or of a frame.
 pub fn Head.is_unused(self) -> Bool { @bytes[..Row.opened.offset].all(byte => byte == 0xff) }
 
-pub fn write_header(sector: Sector, header: Header) fails Fault {
+pub fn write_header(edit chip: Chip, sector: Sector, header: Header) fails Fault {
   word = encode_header(header)
   var bytes = [u8(0); header_size]
   bytes.store_le64(0, word)
   bytes.store_le64(8, ~word)
-  Flash.program(sector, 0, bytes)
+  chip.program(sector, 0, bytes)
 }
 
-pub fn set_mark(sector: Sector, row: Row, mark: Mark) fails Fault {
-  clear_cell(sector, row.offset * 8 + mark - 1)
+pub fn set_mark(edit chip: Chip, sector: Sector, row: Row, mark: Mark) fails Fault {
+  clear_cell(edit chip, sector, row.offset * 8 + mark - 1)
 }
 
 // Cells are numbered from the lowest bit of the sector's first byte.
-pub fn clear_cell(sector: Sector, cell: Size) fails Fault {
+pub fn clear_cell(edit chip: Chip, sector: Sector, cell: Size) fails Fault {
   require cell < flash.sector_size * 8
 
-  Flash.program(sector, cell / 8, [~(u8(1) << (cell % 8))])
+  chip.program(sector, cell / 8, [~(u8(1) << (cell % 8))])
 }
 
 fn encode_header(header: Header) -> u64 {

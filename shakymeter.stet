@@ -12,6 +12,7 @@ pub module
 // also covers the provider of Flash, and the simulated one panics if it's misused.
 must only panic explicitly
 
+import ./chip { Chip }
 import ./flash { Fault, Flash }
 import ./frame { Frame, Position, Totals, lane_cells }
 import ./handover { Log, Place }
@@ -49,6 +50,7 @@ TooLarge is Shown {
 
 // Only one Meter may be in use on a flash at a time, which is why it can't be copied.
 pub unique type Meter {
+  chip: Chip,
   tail: Tail,
   totals: Totals,
   positions: [Position; max_channels] = [0; max_channels],
@@ -76,16 +78,28 @@ pub fn Meter.open(channels: ChannelCount) -> Meter fails Fault | Damaged | Other
   claim before Flash.program(_, _, _) { not has_faulted() }
   claim before Flash.erase(_) { not has_faulted() }
 
+  // The proofs would miss an operation that went round the Chip.
+  claim never uses Flash except [Chip.sector_count, Chip.read, Chip.program, Chip.erase]
+
   // What it reports has first been sealed, in a fresh frame or in the next sector.
   claim if succeeds {
     frame.append(totals: result.totals) returned _
       or handover.start(totals: result.totals) returned _
   }
 
-  (place, head) = recover_sector(channels)
-  totals = read_totals(place, head)
-  tail = write_base(Tail { place, index: head.last(:reserved) }, Log.of(head), totals)
-  Meter { tail, totals }
+  var chip = Chip.unknown()
+  Meter.recover(edit chip, channels)
+}
+
+// The work of `open`, on a chip whose past the proofs may know.
+internal fn Meter.recover(edit chip: Chip, channels: ChannelCount) -> Meter {
+  claim if succeeds { result.channels() == channels and not result.must_reopen }
+  claim every Flash.sector_count() returned sectors { Flash.read.calls.size <= sectors + 3 }
+
+  (place, head) = recover_sector(edit chip, channels)
+  totals = read_totals(edit chip, place, head)
+  tail = write_base(edit chip, Tail { place, index: head.last(:reserved) }, Log.of(head), totals)
+  Meter { chip, tail, totals }
 }
 
 pub fn Meter.channels(self) -> ChannelCount { @totals.channels }
@@ -140,6 +154,9 @@ pub fn Meter.add(edit self, channel: Size, amount: Total = 1)
   claim before Flash.program(_, _, _) { not has_faulted() }
   claim before Flash.erase(_) { not has_faulted() }
 
+  // The proofs would miss an operation that went round the Chip.
+  claim never uses Flash except [Chip.sector_count, Chip.read, Chip.program, Chip.erase]
+
   total = @total(channel).checked_add(amount) else fail TooLarge {}
   if amount == 0 { return }
 
@@ -148,9 +165,16 @@ pub fn Meter.add(edit self, channel: Size, amount: Total = 1)
   @totals.values[channel] = total
   if amount <= lane_cells - @positions[channel] {
     @positions[channel] += amount
-    frame.write_tick(@tail.place.sector, @tail.index, @channels(), channel, @positions[channel])
+    frame.write_tick(
+      edit @chip,
+      @tail.place.sector,
+      @tail.index,
+      @channels(),
+      channel,
+      @positions[channel],
+    )
   } else {
-    @tail = write_base(@tail, Log {}, @totals)
+    @tail = write_base(edit @chip, @tail, Log {}, @totals)
     @positions = [0; max_channels]
   }
 
@@ -158,32 +182,38 @@ pub fn Meter.add(edit self, channel: Size, amount: Total = 1)
 }
 
 // Writes the totals as a fresh frame after `last`, which is in the next sector if need be.
-fn write_base(last: Tail, log: Log, totals: Totals) -> Tail fails Fault | WornOut {
+fn write_base(edit chip: Chip, last: Tail, log: Log, totals: Totals) -> Tail fails Fault | WornOut {
   index = last.index + 1
   if last.place.is_new() or log.has_begun() or index >= frame.count(totals.channels) {
-    return Tail { place: handover.start(last.place, log, totals), index: 0 }
+    return Tail { place: handover.start(edit chip, last.place, log, totals), index: 0 }
   }
 
-  frame.append(last.place.sector, index, totals)
+  frame.append(edit chip, last.place.sector, index, totals)
   Tail { place: last.place, index }
 }
 
 // Returns the current sector and its head, after finishing any move that's to be kept.
-fn recover_sector(channels: ChannelCount) -> (Place, Head) {
-  (place, head) = find_newest_sector(channels)
-  moved = handover.finish(place, Log.of(head)) else return (place, head)
-  moved_head = Head.read(moved.sector)
+fn recover_sector(edit chip: Chip, channels: ChannelCount) -> (Place, Head) {
+  claim if succeeds { result.0.header.channels == channels }
+  claim every Flash.sector_count() returned sectors { Flash.read.calls.size <= sectors + 2 }
+
+  (place, head) = find_newest_sector(edit chip, channels)
+  moved = handover.finish(edit chip, place, Log.of(head)) else return (place, head)
+  moved_head = Head.read(edit chip, moved.sector)
   if moved_head.header() != moved.header { fail Damaged { sector: moved.sector } }
   (moved, moved_head)
 }
 
 // Reads each sector's head once, and returns the one whose header has the highest generation.
-fn find_newest_sector(channels: ChannelCount) -> (Place, Head) {
-  sectors = Flash.sector_count()
+fn find_newest_sector(edit chip: Chip, channels: ChannelCount) -> (Place, Head) {
+  claim if succeeds { result.0.header.channels == channels }
+  claim every Flash.sector_count() returned sectors { Flash.read.calls.size <= sectors }
+
+  sectors = chip.sector_count()
   var sector = sectors - 1
-  var head = Head.read(sector)
+  var head = Head.read(edit chip, sector)
   for other in 0..sectors - 1 {
-    other_head = Head.read(other)
+    other_head = Head.read(edit chip, other)
     if generation_of(other_head) > generation_of(head) { (sector, head) = (other, other_head) }
   }
 
@@ -205,7 +235,9 @@ fn generation_of(head: Head) -> u32 { head.header()?.generation else 0 }
 
 // Reads the last frame that was committed. Its record is firm, so one that isn't whole is damage,
 // and falling back on an earlier frame would report too little.
-fn read_totals(place: Place, head: Head) -> Totals {
+fn read_totals(edit chip: Chip, place: Place, head: Head) -> Totals {
+  claim if succeeds { result.channels == place.header.channels }
+
   channels = place.header.channels
   if place.is_new() { return Totals { channels } }
 
@@ -214,5 +246,6 @@ fn read_totals(place: Place, head: Head) -> Totals {
     fail Damaged { sector: place.sector }
   }
 
-  Frame.read(place.sector, index, channels).totals() else fail Damaged { sector: place.sector }
+  Frame.read(edit chip, place.sector, index, channels).totals()
+    else fail Damaged { sector: place.sector }
 }

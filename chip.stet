@@ -1,0 +1,85 @@
+// The meter's only way to the flash. A Chip passes each operation on to the port, and notes for the
+// proofs what that has done to the cells. The notes are never built, so a Chip costs nothing.
+
+import ./cells { Cells }
+import ./flash { Fault, Flash, Sector, SectorCount, sector_size }
+
+const max_sectors = 255
+
+pub spec data Model {
+  sector_count: Int,
+  sectors: [Cells; max_sectors],
+  // Whether each answer from the port so far is one that such a chip could give. What's proved of
+  // the totals depends on this.
+  is_faithful: Bool,
+  has_used_half_erased: Bool = false,
+}
+
+pub type Chip { pub readonly model: ProofOnly<Model> }
+
+pub fn Chip.erased(sector_count: SectorCount) -> Chip {
+  Chip { model: proof_only(erased_model(sector_count, is_faithful: true)) }
+}
+
+// A chip of which the proofs know nothing. Code can't tell it from any other.
+pub fn Chip.unknown() -> Chip {
+  Chip { model: proof_only(erased_model(0, is_faithful: false)) }
+}
+
+pub fn Chip.sector_count(edit self) -> SectorCount {
+  count = Flash.sector_count()
+  @model = proof_only(@model.given(count == @model.sector_count))
+  count
+}
+
+pub fn Chip.read(edit self, sector: Sector, offset: Size, edit bytes: [u8]) fails Fault {
+  require offset + bytes.size <= sector_size
+
+  Flash.read(sector, offset, edit bytes)
+  @model = proof_only(@model.given(@model.sectors[sector].allows(offset, bytes)))
+}
+
+pub fn Chip.program(edit self, sector: Sector, offset: Size, bytes: [u8]) fails Fault {
+  require offset + bytes.size <= sector_size
+
+  spec before = @model
+  @model = proof_only(before.after_program(sector, offset, bytes, has_finished: false))
+  Flash.program(sector, offset, bytes)
+  @model = proof_only(before.after_program(sector, offset, bytes, has_finished: true))
+}
+
+pub fn Chip.erase(edit self, sector: Sector) fails Fault {
+  spec before = @model
+  @model = proof_only(before.after_erase(sector, has_finished: false))
+  Flash.erase(sector)
+  @model = proof_only(before.after_erase(sector, has_finished: true))
+}
+
+spec fn erased_model(sector_count: Int, is_faithful: Bool) -> Model {
+  Model { sector_count, sectors: [Cells.erased(); max_sectors], is_faithful }
+}
+
+spec fn Model.given(self, is_possible: Bool) -> Model {
+  Model { ..self, is_faithful: @is_faithful and is_possible }
+}
+
+spec fn Model.after_program(
+  self,
+  sector: Sector,
+  offset: Size,
+  bytes: [u8],
+  has_finished: Bool,
+) -> Model {
+  require offset + bytes.size <= sector_size
+
+  var model = self
+  model.has_used_half_erased = @has_used_half_erased or @sectors[sector].is_half_erased
+  model.sectors[sector] = @sectors[sector].after_program(offset, bytes, has_finished)
+  model
+}
+
+spec fn Model.after_erase(self, sector: Sector, has_finished: Bool) -> Model {
+  var model = self
+  model.sectors[sector] = @sectors[sector].after_erase(has_finished)
+  model
+}
