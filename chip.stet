@@ -3,8 +3,9 @@
 
 import ./cells { Cells }
 import ./flash { Fault, Flash, Sector, SectorCount, sector_size }
+import ./view { FrameCells, Survey }
 
-const max_sectors = 255
+pub const max_sectors = 255
 
 pub spec data Model {
   sector_count: Int,
@@ -25,6 +26,10 @@ pub fn Chip.erased(sector_count: SectorCount) -> Chip {
 pub fn Chip.unknown() -> Chip {
   Chip { model: proof_only(erased_model(0, is_faithful: false)) }
 }
+
+pub spec fn Chip.survey(self) -> Survey { Survey.of(@model) }
+
+pub spec fn Chip.frames(self, sector: Sector) -> FrameCells { @survey().views[sector].frames }
 
 pub fn Chip.sector_count(edit self) -> SectorCount {
   count = Flash.sector_count()
@@ -59,11 +64,11 @@ spec fn erased_model(sector_count: Int, is_faithful: Bool) -> Model {
   Model { sector_count, sectors: [Cells.erased(); max_sectors], is_faithful }
 }
 
-spec fn Model.given(self, is_possible: Bool) -> Model {
+pub spec fn Model.given(self, is_possible: Bool) -> Model {
   Model { ..self, is_faithful: @is_faithful and is_possible }
 }
 
-spec fn Model.after_program(
+pub spec fn Model.after_program(
   self,
   sector: Sector,
   offset: Size,
@@ -78,7 +83,7 @@ spec fn Model.after_program(
   model
 }
 
-spec fn Model.after_erase(self, sector: Sector, has_finished: Bool) -> Model {
+pub spec fn Model.after_erase(self, sector: Sector, has_finished: Bool) -> Model {
   var model = self
   model.sectors[sector] = @sectors[sector].after_erase(has_finished)
   model

@@ -12,9 +12,13 @@
 // believes a record that was torn.
 
 import crc
-import ./chip { Chip }
+import ./cells { Cells }
+import ./chip { Chip, Model }
 import ./flash { Fault, Sector, sector_size }
 import ./head { ChannelCount, Mark, head_size, marks_in_row, max_channels }
+import ./view { Body, FrameCells, Span, Survey, View }
+
+part proofs/frame
 
 const lane_size = 24
 pub const lane_cells = lane_size * 8
@@ -57,13 +61,26 @@ pub fn Frame.read(edit chip: Chip, sector: Sector, index: Index, channels: Chann
     fails Fault {
   require index < count(channels)
 
+  claim chip.survey().is_after_reading((old chip).survey())
+  claim if succeeds { result.channels == channels }
+  claim if succeeds and chip.survey().is_faithful {
+    span(chip.frames(sector).body, channels, index).allows(result.content())
+  }
+
   var bytes = [u8(0); max_frame_size]
+  spec before = chip.model
   chip.read(sector, frame_offset(channels, index), edit bytes[..frame_size(channels)])
+  proof frame_reads(before, sector, channels, index, bytes[..frame_size(channels)])
   Frame { channels, bytes }
 }
 
 // Returns the totals in the record, or none if it isn't whole.
 pub fn Frame.base(self) -> Totals? {
+  claim (result is not none) == is_whole(@content(), @channels)
+  claim if result is some(base) {
+    base.channels == @channels and base.is_tidy() and has_base(@content(), base)
+  }
+
   end = 8 * @channels
   if @bytes.load_le32(end) != crc.crc32c(0, @bytes[..end]) { return none }
 
@@ -77,8 +94,19 @@ pub fn Frame.base(self) -> Totals? {
 
 // Returns the totals with their ticks, or none if the meter can't have written this frame.
 pub fn Frame.totals(self) -> Totals? {
+  claim if result is some(totals) { totals.channels == @channels }
+  claim every totals: Totals {
+    if totals.channels == @channels and shows(@content(), totals) { result == totals }
+  }
+
   var totals = try @base()
   for channel in 0..@channels {
+    invariant totals.channels == @channels and totals.is_tidy()
+    invariant every other in 0..@channels {
+      ticks = if other < channel { position_in(@content(), @channels, other) } else { 0 }
+      totals.values[other] == @content().load_le64(8 * other) + ticks
+    }
+
     totals.values[channel] = try totals.values[channel].checked_add(@position(channel))
   }
 
@@ -87,6 +115,8 @@ pub fn Frame.totals(self) -> Totals? {
 
 fn Frame.position(self, channel: Size) -> Position {
   require channel < @channels
+
+  claim result == position_in(@content(), @channels, channel)
 
   lane = lane_offset(@channels, channel)
   for word in reverse 0..lane_size / 8 {
@@ -110,11 +140,22 @@ pub fn append(edit chip: Chip, sector: Sector, index: Mark, totals: Totals) fail
 pub fn write_record(edit chip: Chip, sector: Sector, index: Index, totals: Totals) fails Fault {
   require index < count(totals.channels)
 
+  spec before = (old chip).frames(sector)
+
+  claim chip.survey() == (old chip).survey()
+    .with_frames(sector, FrameCells { ..before, body: chip.frames(sector).body })
+  claim is_record_written(chip.frames(sector).body, before.body, index, totals, succeeds)
+
   var bytes = [u8(0); max_record_size]
   for channel in 0..totals.channels { bytes.store_le64(8 * channel, u64(totals.values[channel])) }
   end = 8 * totals.channels
   checksum = crc.crc32c(0, bytes[..end])
   bytes.store_le32(end, checksum)
+  proof {
+    record_is_seen(chip.model, sector, index, totals, bytes[..record_size(totals.channels)], false)
+    record_is_seen(chip.model, sector, index, totals, bytes[..record_size(totals.channels)], true)
+  }
+
   chip.program(sector, frame_offset(totals.channels, index), bytes[..record_size(totals.channels)])
 }
 

@@ -5,8 +5,12 @@
 // finished, so even a shaky mark that reads as set shows that the step before it is firm. One that
 // reads as unset shows that the step after it hasn't begun.
 
-import ./chip { Chip }
+import ./chip { Chip, Model }
 import ./flash { Fault, Sector, SectorCount }
+import ./cells { Cells }
+import ./view { Survey, View }
+
+part proofs/head
 
 pub const head_size = 64
 pub const marks_in_row = 64
@@ -38,8 +42,19 @@ pub data Header { generation: u32, channels: ChannelCount, sectors: SectorCount 
 pub type Head { bytes: [u8; head_size] }
 
 pub fn Head.read(edit chip: Chip, sector: Sector) -> Head fails Fault {
+  claim chip.survey().is_after_reading((old chip).survey())
+  claim if succeeds and chip.survey().is_faithful {
+    chip.survey().views[sector].may_read_as(result)
+  }
+
   var bytes = [u8(0); head_size]
+  spec before = chip.model
   chip.read(sector, 0, edit bytes)
+  proof {
+    view.read_is_seen(before, before.sectors[sector].allows(0, bytes))
+    if chip.model.is_faithful { head_reads(before.sectors[sector], bytes) }
+  }
+
   Head { bytes }
 }
 
@@ -54,14 +69,28 @@ pub fn Head.last(self, row: Row) -> LastMark { (~@bytes.load_le64(row.offset)).b
 pub fn Head.is_unused(self) -> Bool { @bytes[..Row.opened.offset].all(byte => byte == 0xff) }
 
 pub fn write_header(edit chip: Chip, sector: Sector, header: Header) fails Fault {
+  claim chip.survey() == (old chip).survey().with_header(sector, header, succeeds)
+
   word = encode_header(header)
   var bytes = [u8(0); header_size]
   bytes.store_le64(0, word)
   bytes.store_le64(8, ~word)
+  proof {
+    header_is_seen(chip.model, sector, header, bytes, false)
+    header_is_seen(chip.model, sector, header, bytes, true)
+  }
+
   chip.program(sector, 0, bytes)
 }
 
 pub fn set_mark(edit chip: Chip, sector: Sector, row: Row, mark: Mark) fails Fault {
+  claim chip.survey() == (old chip).survey().with_mark(sector, row, mark, succeeds)
+
+  proof {
+    mark_is_seen(chip.model, sector, row, mark, false)
+    mark_is_seen(chip.model, sector, row, mark, true)
+  }
+
   clear_cell(edit chip, sector, row.offset * 8 + mark - 1)
 }
 
@@ -72,7 +101,7 @@ pub fn clear_cell(edit chip: Chip, sector: Sector, cell: Size) fails Fault {
   chip.program(sector, cell / 8, [~(u8(1) << (cell % 8))])
 }
 
-fn encode_header(header: Header) -> u64 {
+pub fn encode_header(header: Header) -> u64 {
   claim decode_header(result, ~result) == header
 
   (signature << 48)
@@ -81,7 +110,7 @@ fn encode_header(header: Header) -> u64 {
     | u64(header.generation)
 }
 
-fn decode_header(word: u64, complement: u64) -> Header? {
+pub fn decode_header(word: u64, complement: u64) -> Header? {
   if complement != ~word or word >> 48 != signature { return none }
   Header {
     generation: u32.wrap(word),
