@@ -3,7 +3,9 @@
 
 import ./cells { Cells }
 import ./flash { Fault, Flash, Sector, SectorCount, sector_size }
+import ./promise { Promise }
 import ./view { FrameCells, Survey }
+import ./head
 
 pub const max_sectors = 255
 
@@ -16,15 +18,21 @@ pub spec data Model {
   has_used_half_erased: Bool = false,
 }
 
-pub type Chip { pub readonly model: ProofOnly<Model> }
+pub type Chip { pub readonly model: ProofOnly<Model>, pub promise: ProofOnly<Promise> }
 
-pub fn Chip.erased(sector_count: SectorCount) -> Chip {
-  Chip { model: proof_only(erased_model(sector_count, is_faithful: true)) }
+pub fn Chip.erased(channels: head.ChannelCount, sectors: SectorCount) -> Chip {
+  Chip {
+    model: proof_only(erased_model(sectors, is_faithful: true)),
+    promise: proof_only(Promise.new(channels, sectors)),
+  }
 }
 
 // A chip of which the proofs know nothing. Code can't tell it from any other.
 pub fn Chip.unknown() -> Chip {
-  Chip { model: proof_only(erased_model(0, is_faithful: false)) }
+  Chip {
+    model: proof_only(erased_model(2, is_faithful: false)),
+    promise: proof_only(Promise.new(1, 2)),
+  }
 }
 
 pub spec fn Chip.survey(self) -> Survey { Survey.of(@model) }

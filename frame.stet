@@ -12,10 +12,11 @@
 // believes a record that was torn.
 
 import crc
-import ./cells { Cells }
+import ./cells { Cells, is_between }
 import ./chip { Chip, Model }
 import ./flash { Fault, Sector, sector_size }
 import ./head { ChannelCount, Mark, head_size, marks_in_row, max_channels }
+import ./promise { Allowed }
 import ./view { Body, FrameCells, Span, Survey, View }
 
 part proofs/frame
@@ -132,8 +133,30 @@ fn Frame.position(self, channel: Size) -> Position {
 pub fn append(edit chip: Chip, sector: Sector, index: Mark, totals: Totals) fails Fault {
   require index < count(totals.channels)
 
+  spec before = (old chip).frames(sector)
+  spec allowed = old chip.promise.allowed
+  spec channels = totals.channels
+  spec is_next = gives(before, channels, allowed)
+    and index > before.reserved.firm()
+    and allowed.has(totals)
+    and totals.is_tidy()
+
+  claim chip.survey() == (old chip).survey().with_frames(sector, chip.frames(sector))
+  claim span(chip.frames(sector).body, channels, 0) == span(before.body, channels, 0)
+
+  // Wherever it's interrupted, a startup still finds allowed totals.
+  claim if is_next { gives(chip.frames(sector), channels, allowed) }
+  claim if is_next and succeeds {
+    is_sealed(chip.frames(sector), index, totals)
+      and has_no_ticks(span(chip.frames(sector).body, channels, index), channels)
+  }
+
   head.set_mark(edit chip, sector, :reserved, index)
   write_record(edit chip, sector, index, totals)
+  proof if is_next {
+    firm_frame_shows(span(chip.frames(sector).body, channels, index), totals, allowed)
+  }
+
   head.set_mark(edit chip, sector, :committed, index)
 }
 
@@ -170,6 +193,26 @@ pub fn write_tick(
 ) fails Fault {
   require index < count(channels), channel < channels, position > 0
 
+  spec before = (old chip).frames(sector)
+  spec allowed = old chip.promise.allowed
+  spec is_next = is_next_tick(before, index, channels, channel, position, allowed)
+
+  claim chip.survey() == (old chip).survey().with_frames(sector, chip.frames(sector))
+  claim is_only_change(chip.frames(sector).body, before.body, channels, index)
+
+  // If it's interrupted, the frame reads with the whole increment or without it.
+  claim if is_next { gives(chip.frames(sector), channels, allowed) }
+  claim if is_next and succeeds {
+    now = span(chip.frames(sector).body, channels, index)
+    is_sealed(chip.frames(sector), index, allowed.attempted)
+      and has_moved_lane(now, span(before.body, channels, index), channels, channel, position)
+  }
+
   lane = frame_offset(channels, index) + lane_offset(channels, channel)
+  proof {
+    tick_is_seen(chip.model, sector, index, channels, channel, position, allowed, false)
+    tick_is_seen(chip.model, sector, index, channels, channel, position, allowed, true)
+  }
+
   head.clear_cell(edit chip, sector, lane * 8 + position - 1)
 }

@@ -1,7 +1,7 @@
 // A sector's cells, sorted into the parts of its format. The proofs of recovery read this view, and
 // head.stet and frame.stet prove what each of their reads and writes means in it.
 
-import ./cells { Cells, Image, cleared, is_between }
+import ./cells { Cells, cleared, is_between }
 import ./chip { Model, max_sectors }
 import ./flash { Sector, sector_size }
 import ./head { Head, Header, Mark, Row, encode_header, head_size }

@@ -67,12 +67,88 @@ pub spec fn shows(bytes: [u8], totals: Totals) -> Bool {
     }
 }
 
-// Whether the frame has no shaky cell, and has these totals with its lanes at these positions.
-pub spec fn is_firm_at(frame: Span, totals: Totals, positions: [Position; max_channels]) -> Bool {
+// Whether the frame has no shaky cell, and has these totals.
+pub spec fn is_firm_at(frame: Span, totals: Totals) -> Bool {
   opaque
 
-  frame.low == frame.high and shows(frame.low, totals) and every channel in 0..totals.channels {
-    position_in(frame.low, totals.channels, channel) == positions[channel]
+  frame.low == frame.high and shows(frame.low, totals)
+}
+
+pub spec fn has_no_ticks(frame: Span, channels: ChannelCount) -> Bool {
+  every channel in 0..channels { position_in(frame.low, channels, channel) == 0 }
+}
+
+// Whether the frame has one of the allowed totals, however its cells read.
+pub spec fn always_shows(frame: Span, allowed: Allowed) -> Bool {
+  opaque
+
+  every bytes: List<u8> {
+    not frame.allows(bytes) or shows(bytes, allowed.reported) or shows(bytes, allowed.attempted)
+  }
+}
+
+// A record is only written once its frame is firmly reserved, and only committed after that.
+pub spec fn is_orderly(frames: FrameCells, channels: ChannelCount) -> Bool {
+  frames.committed.firm() <= frames.committed.traced() <= frames.reserved.firm()
+    and frames.reserved.firm() < count(channels)
+    and frames.reserved.traced() < count(channels)
+    and every index in frames.reserved.firm() + 1..count(channels) {
+      span(frames.body, channels, index).is_blank()
+    }
+}
+
+// Whether every frame that may read as the last one committed has allowed totals.
+pub spec fn gives(frames: FrameCells, channels: ChannelCount, allowed: Allowed) -> Bool {
+  opaque
+
+  is_orderly(frames, channels) and every index in 0..count(channels) {
+    not frames.committed.may_end_at(index)
+      or always_shows(span(frames.body, channels, index), allowed)
+  }
+}
+
+// Whether this frame is firmly the last, and firmly has these totals.
+pub spec fn is_sealed(frames: FrameCells, index: Int, totals: Totals) -> Bool {
+  opaque
+
+  is_orderly(frames, totals.channels)
+    and frames.reserved.firm() == index
+    and frames.committed.firm() == index
+    and is_firm_at(span(frames.body, totals.channels, index), totals)
+}
+
+pub spec fn is_raised(after: Totals, before: Totals, channel: Int, amount: Int) -> Bool {
+  after.channels == before.channels and every other in 0..max_channels {
+    after.values[other] == before.values[other] + if other == channel { amount } else { 0 }
+  }
+}
+
+// Whether a tick to `position` takes a sealed frame from the reported totals to the attempted ones.
+pub spec fn is_next_tick(
+  frames: FrameCells,
+  index: Int,
+  channels: ChannelCount,
+  channel: Int,
+  position: Int,
+  allowed: Allowed,
+) -> Bool {
+  amount = position - position_in(span(frames.body, channels, index).low, channels, channel)
+  allowed.reported.channels == channels
+    and is_sealed(frames, index, allowed.reported)
+    and amount > 0
+    and is_raised(allowed.attempted, allowed.reported, channel, amount)
+}
+
+pub spec fn has_moved_lane(
+  now: Span,
+  was: Span,
+  channels: ChannelCount,
+  channel: Int,
+  position: Int,
+) -> Bool {
+  every other in 0..channels {
+    position_in(now.low, channels, other)
+      == if other == channel { position } else { position_in(was.low, channels, other) }
   }
 }
 
@@ -93,7 +169,7 @@ pub spec fn is_record_written(
   now = span(after, totals.channels, index)
   is_only_change(after, before, totals.channels, index)
     and (not (has_finished and was.is_blank() and totals.is_tidy())
-      or is_firm_at(now, totals, [0; max_channels]))
+      or (is_firm_at(now, totals) and has_no_ticks(now, totals.channels)))
     and (not (was.low == was.high and has_base(was.low, totals)) or now == was)
 }
 
@@ -230,7 +306,7 @@ proof fn record_on_blank(now: Span, was: Span, record: [u8], totals: Totals) {
   require was.low.size == frame_size(totals.channels),
     was.is_blank(),
     now.is_after_program(was, 0, record, true)
-  claim is_firm_at(now, totals, [0; max_channels])
+  claim is_firm_at(now, totals) and has_no_ticks(now, totals.channels)
 
   prove now.low == now.high
   prove now.low[..record.size] == record
@@ -252,4 +328,124 @@ proof fn record_on_itself(now: Span, was: Span, record: [u8], totals: Totals, ha
 
   prove was.low[..end] == record[..end]
   prove every at in 0..record.size { was.low[at] == record[at] }
+}
+
+pub proof fn firm_frame_shows(frame: Span, totals: Totals, allowed: Allowed) {
+  require is_firm_at(frame, totals), allowed.has(totals)
+  claim always_shows(frame, allowed)
+
+  prove every bytes: List<u8> { not frame.allows(bytes) or bytes == frame.low }
+}
+
+pub proof fn sealed_frame_gives(frames: FrameCells, index: Int, totals: Totals, allowed: Allowed) {
+  require is_sealed(frames, index, totals), allowed.has(totals)
+  claim gives(frames, totals.channels, allowed)
+
+  firm_frame_shows(span(frames.body, totals.channels, index), totals, allowed)
+}
+
+proof fn tick_is_seen(
+  model: Model,
+  sector: Sector,
+  index: Index,
+  channels: ChannelCount,
+  channel: Size,
+  position: Position,
+  allowed: Allowed,
+  has_finished: Bool,
+) {
+  require index < count(channels), channel < channels, position > 0
+
+  spec cell = (frame_offset(channels, index) + lane_offset(channels, channel)) * 8 + position - 1
+  spec tick = [~(u8(1) << (cell % 8))]
+  spec survey = Survey.of(model.after_program(sector, cell / 8, tick, has_finished))
+  spec before = Survey.of(model).views[sector].frames
+  spec after = survey.views[sector].frames
+  spec was = span(before.body, channels, index)
+  spec now = span(after.body, channels, index)
+
+  claim survey == Survey.of(model).with_frames(sector, after)
+  claim is_only_change(after.body, before.body, channels, index)
+  claim if is_next_tick(before, index, channels, channel, position, allowed) {
+    gives(after, channels, allowed)
+  }
+
+  claim if is_next_tick(before, index, channels, channel, position, allowed) and has_finished {
+    is_sealed(after, index, allowed.attempted)
+      and has_moved_lane(now, was, channels, channel, position)
+  }
+
+  at = lane_offset(channels, channel) + (position - 1) / 8
+  prove cell / 8 == frame_offset(channels, index) + at and cell % 8 == (position - 1) % 8
+  write_is_seen(model, sector, channels, index, at, tick, has_finished)
+  if is_next_tick(before, index, channels, channel, position, allowed) {
+    prove was.low == was.high and shows(was.low, allowed.reported)
+    tick_counts(now.low, was.low, channel, position, allowed.reported, allowed.attempted)
+    prove every bytes: List<u8> {
+      not now.allows(bytes) or bytes == now.low or bytes == was.low
+    } by {
+      if now.allows(bytes) {
+        one_cell_reads_two_ways(now, was.low, at, (position - 1) % 8, has_finished, bytes)
+      }
+    }
+
+    prove always_shows(now, allowed)
+    prove is_orderly(after, channels)
+  }
+}
+
+proof fn one_cell_reads_two_ways(
+  now: Span,
+  was: [u8],
+  at: Int,
+  bit: Int,
+  has_finished: Bool,
+  bytes: [u8],
+) {
+  require 0 <= at < was.size, 0 <= bit < 8, now.allows(bytes)
+  require now.is_after_program(Span { low: was, high: was }, at, [~(u8(1) << bit)], has_finished)
+  claim bytes == now.low or bytes == was
+
+  prove every i in 0..was.size { is_between(now.low[i], bytes[i], now.high[i]) }
+  prove every i in 0..was.size { i == at or now.low[i] == was[i] == now.high[i] }
+  prove every i in 0..was.size { i == at or bytes[i] == was[i] }
+  prove bytes[at] == was[at] or bytes[at] == now.low[at]
+}
+
+proof fn tick_counts(
+  now: [u8],
+  was: [u8],
+  channel: Size,
+  position: Position,
+  before: Totals,
+  after: Totals,
+) {
+  require channel < before.channels, shows(was, before)
+  require position > position_in(was, before.channels, channel)
+  require is_raised(after, before, channel, position - position_in(was, before.channels, channel))
+  require view.is_cleared(now, was, lane_offset(before.channels, channel) + (position - 1) / 8, [
+    ~(u8(1) << ((position - 1) % 8)),
+  ])
+  claim shows(now, after)
+  claim every other in 0..before.channels {
+    position_in(now, before.channels, other)
+      == if other == channel { position } else { position_in(was, before.channels, other) }
+  }
+
+  channels = before.channels
+  word = lane_offset(channels, channel) + (position - 1) / 64 * 8
+  bit = (position - 1) % 64
+  view.cell_cleared(now, was, word, bit)
+  prove every at in 0..was.size - 7 {
+    if at + 8 <= word or word + 8 <= at { now.load_le64(at) == was.load_le64(at) }
+  }
+
+  view.highest_cleared(was.load_le64(word), bit)
+  prove position_in(now, channels, channel) == position by { cases (position - 1) / 64 }
+  prove every other in 0..channels {
+    other == channel or position_in(now, channels, other) == position_in(was, channels, other)
+  }
+
+  prove now[..8 * channels] == was[..8 * channels]
+  prove has_checksum(now, channels)
 }

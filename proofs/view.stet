@@ -44,29 +44,30 @@ pub proof fn word_cell_cleared(cells: Cells, at: Int, bit: Int, has_finished: Bo
   claim Word.at(cells.after_program(at + bit / 8, [~(u8(1) << (bit % 8))], has_finished), at)
     == Word.at(cells, at).after_program(~(u64(1) << bit), has_finished)
 
-  cell_cleared(cells.low, at, bit)
-  cell_cleared(cells.high, at, bit)
+  cell = [~(u8(1) << (bit % 8))]
+  cell_cleared(cleared(cells.low, at + bit / 8, cell), cells.low, at, bit)
+  cell_cleared(cleared(cells.high, at + bit / 8, cell), cells.high, at, bit)
 }
 
-pub proof fn cell_cleared(image: Image, at: Int, bit: Int) {
-  require 0 <= at <= sector_size - 8, 0 <= bit < 64
-  claim cleared(image, at + bit / 8, [~(u8(1) << (bit % 8))]).load_le64(at)
-    == image.load_le64(at) & ~(u64(1) << bit)
+// Clearing a cell of a byte clears that bit of the word that it's in.
+pub proof fn cell_cleared(after: [u8], before: [u8], at: Int, bit: Int) {
+  require 0 <= at <= before.size - 8, before.size <= sector_size, 0 <= bit < 64
+  require is_cleared(after, before, at + bit / 8, [~(u8(1) << (bit % 8))])
+  claim after.load_le64(at) == before.load_le64(at) & ~(u64(1) << bit)
 
-  after = cleared(image, at + bit / 8, [~(u8(1) << (bit % 8))])
   mask = ~(u64(1) << bit)
   prove every k in 0..8 {
     byte_of(mask, k) == if k == bit / 8 { ~(u8(1) << (bit % 8)) } else { 0xff }
   } by bits
 
-  prove every k in 0..8 { after[at + k] == image[at + k] & byte_of(mask, k) }
-  word_masked(image, after, at, mask)
+  prove every k in 0..8 { after[at + k] == before[at + k] & byte_of(mask, k) }
+  word_masked(after, before, at, mask)
 }
 
-proof fn word_masked(image: Image, after: Image, at: Int, mask: u64) {
-  require 0 <= at <= sector_size - 8
-  require every k in 0..8 { after[at + k] == image[at + k] & byte_of(mask, k) }
-  claim after.load_le64(at) == image.load_le64(at) & mask
+proof fn word_masked(after: [u8], before: [u8], at: Int, mask: u64) {
+  require 0 <= at <= before.size - 8, after.size == before.size <= sector_size
+  require every k in 0..8 { after[at + k] == before[at + k] & byte_of(mask, k) }
+  claim after.load_le64(at) == before.load_le64(at) & mask
 }
 
 pub proof fn program_is_seen(
@@ -104,4 +105,9 @@ pub proof fn head_untouched(cells: Cells, offset: Size, bytes: [u8], has_finishe
   prove every at in 0..57 { Word.at(after, at) == Word.at(cells, at) } by {
     word_untouched(cells, offset, bytes, has_finished, at)
   }
+}
+
+pub proof fn highest_cleared(word: u64, bit: Int) {
+  require 0 <= bit < 64
+  claim (~(word & ~(u64(1) << bit))).bit_width() == max((~word).bit_width(), bit + 1)
 }
