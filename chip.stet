@@ -4,7 +4,7 @@
 import ./cells { Cells }
 import ./flash { Fault, Flash, Sector, SectorCount, sector_size }
 import ./promise { Promise }
-import ./view { FrameCells, Survey }
+import ./view { FrameCells, Survey, View }
 import ./head
 
 pub const max_sectors = 255
@@ -36,8 +36,22 @@ pub fn Chip.unknown() -> Chip {
 }
 
 pub spec fn Chip.survey(self) -> Survey { Survey.of(@model) }
+pub spec fn Chip.is_faithful(self) -> Bool { @survey().is_faithful }
+pub spec fn Chip.view(self, sector: Sector) -> View { @survey().views[sector] }
+pub spec fn Chip.frames(self, sector: Sector) -> FrameCells { @view(sector).frames }
+pub spec fn Chip.slots_used(self) -> Int { promise.slots_used(@survey(), @promise.place) }
 
-pub spec fn Chip.frames(self, sector: Sector) -> FrameCells { @survey().views[sector].frames }
+pub spec fn Chip.keeps_promise(self) -> Bool {
+  not @is_faithful() or promise.is_kept(@survey(), @promise)
+}
+
+// What each step of a startup or an increment leaves, even if it fails: the same totals are
+// allowed, the cells still give no others, and at most one more slot of the log is used up.
+pub spec fn Chip.carries_on_from(self, before: Chip) -> Bool {
+  @keeps_promise()
+    and @promise.allowed == before.promise.allowed
+    and (not @is_faithful() or (before.is_faithful() and @slots_used() <= before.slots_used() + 1))
+}
 
 pub fn Chip.sector_count(edit self) -> SectorCount {
   count = Flash.sector_count()
@@ -62,7 +76,15 @@ pub fn Chip.program(edit self, sector: Sector, offset: Size, bytes: [u8]) fails 
 }
 
 pub fn Chip.erase(edit self, sector: Sector) fails Fault {
+  claim @survey() == (old self).survey().with_view(sector, @view(sector))
+  claim @view(sector).is_after_erase((old self).view(sector), succeeds)
+
   spec before = @model
+  proof {
+    view.erase_is_seen(before, sector, false)
+    view.erase_is_seen(before, sector, true)
+  }
+
   @model = proof_only(before.after_erase(sector, has_finished: false))
   Flash.erase(sector)
   @model = proof_only(before.after_erase(sector, has_finished: true))

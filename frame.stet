@@ -146,10 +146,7 @@ pub fn append(edit chip: Chip, sector: Sector, index: Mark, totals: Totals) fail
 
   // Wherever it's interrupted, a startup still finds allowed totals.
   claim if is_next { gives(chip.frames(sector), channels, allowed) }
-  claim if is_next and succeeds {
-    is_sealed(chip.frames(sector), index, totals)
-      and has_no_ticks(span(chip.frames(sector).body, channels, index), channels)
-  }
+  claim if is_next and succeeds { is_fresh(chip.frames(sector), index, totals) }
 
   head.set_mark(edit chip, sector, :reserved, index)
   write_record(edit chip, sector, index, totals)

@@ -19,7 +19,11 @@
 import ./chip { Chip }
 import ./flash { Fault, Flash, Sector }
 import ./frame { Frame, Totals }
-import ./head { Head, Header, LastMark, Mark, marks_in_row, set_mark }
+import ./head { Head, Header, LastMark, Mark, Row, marks_in_row, set_mark }
+import ./promise { Promise, following, is_filled, is_kept, is_settled, may_be_found, preceding }
+import ./view { LogCells, Survey, View }
+
+part proofs/handover
 
 // A sector, and the header that it has or will have. Generation 0 is the last sector of a new chip,
 // which has no header and no totals, and only holds the log of the first move.
@@ -79,6 +83,14 @@ fn Log.slot_for_erase(self) -> Mark {
 // Erases the next sector and moves there, with `totals` as its frame 0.
 pub fn start(edit chip: Chip, from: Place, log: Log, totals: Totals) -> Place
     fails Fault | WornOut {
+  proved require may_start(chip, from, log, totals)
+
+  claim chip.carries_on_from(old chip)
+  claim if succeeds and chip.is_faithful() {
+    has_arrived(chip.survey(), chip.promise, result)
+      and frame.is_fresh(chip.frames(result.sector), 0, totals)
+  }
+
   // Nothing is written to the next sector until this very call has erased it completely.
   claim before Flash.program(sector, _, _) {
     sector == from.sector or Flash.erase(sector) returned _
@@ -89,23 +101,41 @@ pub fn start(edit chip: Chip, from: Place, log: Log, totals: Totals) -> Place
   to = from.next()
 
   // This header may be shaky, and the next sector may hold the only other one.
+  proof header_may_be_repeated(chip)
   if not from.is_new() { head.write_header(edit chip, from.sector, from.header) }
 
   slot = log.slot_for_erase()
+  proof attempt_may_be_logged(chip, from, to, :opened, slot)
   set_mark(edit chip, from.sector, :opened, slot)
+  proof attempt_may_be_logged(chip, from, to, :erasing, slot)
   set_mark(edit chip, from.sector, :erasing, slot)
-  chip.erase(to.sector)
-  frame.write_record(edit chip, to.sector, 0, totals)
+  prove if chip.is_faithful() { chip.view(from.sector).log.opened.firm() == slot }
+  fill(edit chip, from, to, totals)
   keep(edit chip, from, slot, to)
   to
 }
 
 // Finishes an interrupted move, if the log says to keep what it wrote. Otherwise returns none.
 pub fn finish(edit chip: Chip, from: Place, log: Log) -> Place? fails Fault | Damaged | WornOut {
+  proved require may_finish(chip, from, log)
+
+  claim chip.carries_on_from(old chip)
+  claim if chip.is_faithful() { never fails Damaged }
+  claim if succeeds and chip.is_faithful() {
+    if result is some(to) {
+      has_arrived(chip.survey(), chip.promise, to)
+    } else {
+      chip.promise.place == from and chip.survey() == (old chip).survey()
+    }
+  }
+
+  proof kept_sector_is_filled(chip, from, log)
   if not log.says_keep() { return none }
   slot = Mark.of(log.opened) else fail Damaged { sector: from.sector }
   to = from.next()
-  base = Frame.read(edit chip, to.sector, 0, to.header.channels).base()
+  first = Frame.read(edit chip, to.sector, 0, to.header.channels)
+  base = first.base()
+  proof first_record_is_whole(chip, to, first)
 
   // Only in the last slot may an erase have followed `kept`. So there, the record has to speak for
   // itself, and is programmed again in case it's shaky.
@@ -115,13 +145,47 @@ pub fn finish(edit chip: Chip, from: Place, log: Log) -> Place? fails Fault | Da
     fail Damaged { sector: to.sector }
   }
 
+  proof choice_may_be_logged(chip, from, to, :opened, slot)
   set_mark(edit chip, from.sector, :opened, slot)
   keep(edit chip, from, slot, to)
   to
 }
 
+fn fill(edit chip: Chip, from: Place, to: Place, totals: Totals) fails Fault {
+  proved require may_fill(chip, from, to, totals)
+
+  claim chip.keeps_promise() and chip.is_faithful() == (old chip).is_faithful()
+  claim if chip.is_faithful() { chip.view(from.sector) == (old chip).view(from.sector) }
+  claim if succeeds and chip.is_faithful() {
+    may_keep(chip.survey(), chip.promise, from, to)
+      and frame.is_fresh(chip.frames(to.sector), 0, totals)
+  }
+
+  proof next_may_change(chip, from, to)
+  chip.erase(to.sector)
+  spec erased = chip.frames(to.sector)
+  proof next_may_change(chip, from, to)
+  frame.write_record(edit chip, to.sector, 0, totals)
+  proof if chip.is_faithful() {
+    frame.first_record_seals(erased, chip.frames(to.sector).body, totals)
+    frame.sealed_frame_gives(chip.frames(to.sector), 0, totals, chip.promise.allowed)
+  }
+}
+
 fn keep(edit chip: Chip, from: Place, slot: Mark, to: Place) fails Fault {
+  proved require if chip.is_faithful() {
+    may_keep(chip.survey(), chip.promise, from, to)
+      and chip.view(from.sector).log.opened.firm() == slot
+  }
+
+  claim chip.carries_on_from(old chip) and chip.frames(to.sector) == (old chip).frames(to.sector)
+  claim if succeeds and chip.is_faithful() { has_arrived(chip.survey(), chip.promise, to) }
+
+  proof choice_may_be_logged(chip, from, to, :filled, slot)
   set_mark(edit chip, from.sector, :filled, slot)
+  proof choice_may_be_logged(chip, from, to, :kept, slot)
   set_mark(edit chip, from.sector, :kept, slot)
+  proof header_may_be_begun(chip, from, to)
+  chip.promise = proof_only(Promise { ..chip.promise, place: to })
   head.write_header(edit chip, to.sector, to.header)
 }

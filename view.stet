@@ -135,6 +135,21 @@ pub spec fn View.may_read_as(self, head: Head) -> Bool {
     and (not @is_unused() or head.is_unused())
 }
 
+pub spec fn View.is_erased(self) -> Bool {
+  not @is_half_erased and @header.is_blank() and @frames.is_blank() and @log.is_blank()
+}
+
+// An erase that's interrupted can only take away from a header.
+pub spec fn View.is_after_erase(self, before: View, has_finished: Bool) -> Bool {
+  if has_finished {
+    @is_erased()
+  } else if before.header.is_blank() {
+    @header.is_blank()
+  } else {
+    before.header.written() is none or @header.written() == before.header.written()
+  }
+}
+
 pub spec fn View.is_unused(self) -> Bool {
   @header.is_blank() and @frames.reserved.traced() == 0 and @frames.committed.traced() == 0
 }
@@ -196,6 +211,33 @@ pub spec fn HeaderCells.with_header(self, header: Header, has_finished: Bool) ->
   }
 
   after
+}
+
+// Whether it can't read as a header of this generation or a later one.
+pub spec fn HeaderCells.is_older(self, generation: u32) -> Bool {
+  @is_blank() or (@written() is some(header) and header.generation < generation)
+}
+
+// Each mark of a slot is only begun once the marks that it relies on are firm.
+pub spec fn LogCells.is_orderly(self) -> Bool {
+  @opened.firm() <= @opened.traced() <= @filled.traced() + 1
+    and @erasing.firm() <= @erasing.traced() <= @opened.firm()
+    and @filled.firm() <= @filled.traced() <= @opened.firm()
+    and @kept.firm() <= @kept.traced() <= @filled.firm()
+}
+
+pub spec fn LogCells.is_blank(self) -> Bool { @is_orderly() and @opened.traced() == 0 }
+
+// Whether some reading has `kept` in force.
+pub spec fn LogCells.may_say_keep(self) -> Bool { @kept.traced() >= max(@erasing.firm(), 1) }
+
+// Whether every reading has.
+pub spec fn LogCells.must_say_keep(self) -> Bool { @kept.firm() >= max(@erasing.traced(), 1) }
+
+pub spec fn FrameCells.is_blank(self) -> Bool {
+  @reserved.firm() == @reserved.traced() == 0
+    and @committed.firm() == @committed.traced() == 0
+    and @body.is_blank()
 }
 
 pub spec fn Body.of(cells: Cells) -> Body {

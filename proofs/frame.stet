@@ -74,6 +74,12 @@ pub spec fn is_firm_at(frame: Span, totals: Totals) -> Bool {
   frame.low == frame.high and shows(frame.low, totals)
 }
 
+pub spec fn has_firm_record(frame: Span, channels: ChannelCount) -> Bool {
+  opaque
+
+  frame.low == frame.high and is_whole(frame.low, channels)
+}
+
 pub spec fn has_no_ticks(frame: Span, channels: ChannelCount) -> Bool {
   every channel in 0..channels { position_in(frame.low, channels, channel) == 0 }
 }
@@ -115,6 +121,12 @@ pub spec fn is_sealed(frames: FrameCells, index: Int, totals: Totals) -> Bool {
     and frames.reserved.firm() == index
     and frames.committed.firm() == index
     and is_firm_at(span(frames.body, totals.channels, index), totals)
+}
+
+// Whether it's sealed, and its lanes are still blank.
+pub spec fn is_fresh(frames: FrameCells, index: Int, totals: Totals) -> Bool {
+  is_sealed(frames, index, totals)
+    and has_no_ticks(span(frames.body, totals.channels, index), totals.channels)
 }
 
 pub spec fn is_raised(after: Totals, before: Totals, channel: Int, amount: Int) -> Bool {
@@ -342,6 +354,27 @@ pub proof fn sealed_frame_gives(frames: FrameCells, index: Int, totals: Totals, 
   claim gives(frames, totals.channels, allowed)
 
   firm_frame_shows(span(frames.body, totals.channels, index), totals, allowed)
+}
+
+// The first record of an erased sector is all that it takes to seal it.
+pub proof fn first_record_seals(before: FrameCells, body: Body, totals: Totals) {
+  spec first = span(body, totals.channels, 0)
+
+  require before.is_blank(), totals.is_tidy(), is_record_written(body, before.body, 0, totals, true)
+
+  claim is_sealed(FrameCells { ..before, body }, 0, totals)
+  claim has_firm_record(first, totals.channels) and has_no_ticks(first, totals.channels)
+
+  prove every index in 0..count(totals.channels) {
+    span(before.body, totals.channels, index).is_blank()
+  }
+
+  prove is_firm_at(first, totals)
+}
+
+pub proof fn firm_record_reads(frame: Span, channels: ChannelCount, bytes: [u8]) {
+  require has_firm_record(frame, channels), frame.allows(bytes)
+  claim bytes == frame.low and frame.low == frame.high and is_whole(bytes, channels)
 }
 
 proof fn tick_is_seen(

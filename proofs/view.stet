@@ -86,6 +86,26 @@ pub proof fn program_is_seen(
 pub proof fn erase_is_seen(model: Model, sector: Sector, has_finished: Bool) {
   claim Survey.of(model.after_erase(sector, has_finished))
     == Survey.of(model).with_view(sector, View.of(model.sectors[sector].after_erase(has_finished)))
+  claim View.of(model.sectors[sector].after_erase(has_finished))
+    .is_after_erase(Survey.of(model).views[sector], has_finished)
+
+  cells = model.sectors[sector]
+  after = cells.after_erase(has_finished)
+  prove Survey.of(model).views[sector] == View.of(cells)
+  erased_is_blank()
+  if not has_finished {
+    prove Word.at(after, 0) == Word { low: Word.at(cells, 0).low, high: ones }
+    prove Word.at(after, 8) == Word { low: Word.at(cells, 8).low, high: ones }
+  }
+}
+
+pub proof fn erased_is_blank() {
+  claim View.of(Cells.erased()).is_erased()
+
+  blank = Word { low: ones, high: ones }
+  prove every at in 0..57 { Word.at(Cells.erased(), at) == blank }
+  prove blank.firm() == 0 and blank.traced() == 0
+  prove Body.of(Cells.erased()).is_blank()
 }
 
 pub proof fn read_is_seen(model: Model, is_possible: Bool) {
