@@ -3,7 +3,7 @@
 
 import ./cells { Cells }
 import ./flash { Fault, Flash, Sector, SectorCount, sector_size }
-import ./promise { Promise }
+import ./promise { Allowed, Promise }
 import ./view { FrameCells, Survey, View }
 import ./head
 
@@ -35,6 +35,10 @@ pub fn Chip.unknown() -> Chip {
   }
 }
 
+pub spec fn has_faulted() -> Bool {
+  Flash.read failed _ or Flash.program failed _ or Flash.erase failed _
+}
+
 pub spec fn Chip.survey(self) -> Survey { Survey.of(@model) }
 pub spec fn Chip.is_faithful(self) -> Bool { @survey().is_faithful }
 pub spec fn Chip.view(self, sector: Sector) -> View { @survey().views[sector] }
@@ -53,7 +57,15 @@ pub spec fn Chip.carries_on_from(self, before: Chip) -> Bool {
     and (not @is_faithful() or (before.is_faithful() and @slots_used() <= before.slots_used() + 1))
 }
 
+// The proofs only accept this where the cells can give no other totals.
+pub fn Chip.allow(edit self, allowed: ProofOnly<Allowed>) {
+  @promise = proof_only(Promise { ..@promise, allowed })
+}
+
 pub fn Chip.sector_count(edit self) -> SectorCount {
+  claim @survey().is_after_reading((old self).survey())
+  claim if @is_faithful() { result == @survey().sector_count }
+
   count = Flash.sector_count()
   @model = proof_only(@model.given(count == @model.sector_count))
   count

@@ -16,7 +16,7 @@
 // shaky `kept` can't vouch for a sector that has been half erased since, and a shaky `erasing`
 // can't condemn one that's in use.
 
-import ./chip { Chip }
+import ./chip { Chip, has_faulted }
 import ./flash { Fault, Flash, Sector }
 import ./frame { Frame, Totals }
 import ./head { Head, Header, LastMark, Mark, Row, marks_in_row, set_mark }
@@ -86,6 +86,7 @@ pub fn start(edit chip: Chip, from: Place, log: Log, totals: Totals) -> Place
   proved require may_start(chip, from, log, totals)
 
   claim chip.carries_on_from(old chip)
+  claim (fails Fault) == has_faulted()
   claim if succeeds and chip.is_faithful() {
     has_arrived(chip.survey(), chip.promise, result)
       and frame.is_fresh(chip.frames(result.sector), 0, totals)
@@ -96,7 +97,9 @@ pub fn start(edit chip: Chip, from: Place, log: Log, totals: Totals) -> Place
     sector == from.sector or Flash.erase(sector) returned _
   }
 
-  claim before Flash.erase(sector) { sector != from.sector }
+  claim before Flash.program(_, _, _) { not has_faulted() }
+  claim before Flash.erase(sector) { sector != from.sector and not has_faulted() }
+  claim Flash.erase.calls.size <= 1
 
   to = from.next()
 
@@ -120,6 +123,10 @@ pub fn finish(edit chip: Chip, from: Place, log: Log) -> Place? fails Fault | Da
   proved require may_finish(chip, from, log)
 
   claim chip.carries_on_from(old chip)
+  claim (fails Fault) == has_faulted()
+  claim before Flash.program(_, _, _) { not has_faulted() }
+  claim Flash.read.calls.size <= 1
+  claim if succeeds and result is some(to) { to.header.channels == from.header.channels }
   claim if chip.is_faithful() { never fails Damaged }
   claim if succeeds and chip.is_faithful() {
     if result is some(to) {
@@ -133,6 +140,7 @@ pub fn finish(edit chip: Chip, from: Place, log: Log) -> Place? fails Fault | Da
   if not log.says_keep() { return none }
   slot = Mark.of(log.opened) else fail Damaged { sector: from.sector }
   to = from.next()
+  prove if chip.is_faithful() { may_keep(chip.survey(), chip.promise, from, to) }
   first = Frame.read(edit chip, to.sector, 0, to.header.channels)
   base = first.base()
   proof first_record_is_whole(chip, to, first)
@@ -145,6 +153,8 @@ pub fn finish(edit chip: Chip, from: Place, log: Log) -> Place? fails Fault | Da
     fail Damaged { sector: to.sector }
   }
 
+  // Programming a firm record again changes nothing.
+  prove if chip.is_faithful() { chip.survey() == (old chip).survey() }
   proof choice_may_be_logged(chip, from, to, :opened, slot)
   set_mark(edit chip, from.sector, :opened, slot)
   keep(edit chip, from, slot, to)

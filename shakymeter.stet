@@ -12,11 +12,15 @@ pub module
 // also covers the provider of Flash, and the simulated one panics if it's misused.
 must only panic explicitly
 
-import ./chip { Chip }
-import ./flash { Fault, Flash }
+import ./chip { Chip, has_faulted, max_sectors }
+import ./flash { Fault, Flash, Sector }
 import ./frame { Frame, Position, Totals, lane_cells }
 import ./handover { Log, Place }
-import ./head { Head, Header, Mark, max_channels }
+import ./head { Head, Header, Mark, marks_in_row, max_channels }
+import ./promise { Allowed, Promise, is_kept, is_settled, may_be_found, preceding }
+import ./view { FrameCells, View }
+
+part proofs/shakymeter
 
 pub type ChannelCount = head.ChannelCount
 pub type Total = frame.Total
@@ -50,7 +54,7 @@ TooLarge is Shown {
 
 // Only one Meter may be in use on a flash at a time, which is why it can't be copied.
 pub unique type Meter {
-  chip: Chip,
+  internal readonly chip: Chip,
   tail: Tail,
   totals: Totals,
   positions: [Position; max_channels] = [0; max_channels],
@@ -58,12 +62,12 @@ pub unique type Meter {
 }
   claim @tail.index < frame.count(@totals.channels)
 
+  // Unless an increment has failed, the flash can only give back the totals that the meter has.
+  claim @chip.keeps_promise()
+  claim if @chip.is_faithful() and not @must_reopen { is_live(@chip, @tail, @totals, @positions) }
+
 // A frame of a sector.
 data Tail { place: Place, index: frame.Index }
-
-spec fn has_faulted() -> Bool {
-  Flash.read failed _ or Flash.program failed _ or Flash.erase failed _
-}
 
 // Recovers the totals, or starts them at 0 on a new chip. It always writes to the flash, and may
 // erase a sector. If the power fails meanwhile, just call it again.
@@ -93,12 +97,29 @@ pub fn Meter.open(channels: ChannelCount) -> Meter fails Fault | Damaged | Other
 
 // The work of `open`, on a chip whose past the proofs may know.
 internal fn Meter.recover(edit chip: Chip, channels: ChannelCount) -> Meter {
+  proved require may_recover(chip, channels)
+  proved require if chip.is_faithful() { chip.slots_used() < marks_in_row }
+
+  claim if fails { chip.carries_on_from(old chip) }
+  claim if chip.is_faithful() { succeeds or fails Fault or fails WornOut }
+  claim if succeeds and result.chip.is_faithful() {
+    (old chip).is_faithful() and (old chip).promise.allowed.has(result.totals)
+  }
+
   claim if succeeds { result.channels() == channels and not result.must_reopen }
   claim every Flash.sector_count() returned sectors { Flash.read.calls.size <= sectors + 3 }
+  claim Flash.erase.calls.size <= 1
+  claim (fails Fault) == has_faulted()
+  claim if succeeds {
+    frame.append(totals: result.totals) returned _
+      or handover.start(totals: result.totals) returned _
+  }
 
   (place, head) = recover_sector(edit chip, channels)
   totals = read_totals(edit chip, place, head)
   tail = write_base(edit chip, Tail { place, index: head.last(:reserved) }, Log.of(head), totals)
+  proof may_allow(chip, tail, totals, Allowed.only(totals))
+  chip.allow(proof_only(Allowed.only(totals)))
   Meter { chip, tail, totals }
 }
 
@@ -157,19 +178,31 @@ pub fn Meter.add(edit self, channel: Size, amount: Total = 1)
   // The proofs would miss an operation that went round the Chip.
   claim never uses Flash except [Chip.sector_count, Chip.read, Chip.program, Chip.erase]
 
+  // After a failure, the flash has the old totals or the new ones, and no others.
+  claim if @chip.is_faithful() { (old @chip).is_faithful() }
+  claim if fails and not is_refused and @chip.is_faithful() {
+    @chip.promise.allowed == Allowed { reported: old @totals, attempted: @totals }
+      and frame.is_raised(@totals, old @totals, channel, amount)
+      and @chip.slots_used() <= 1
+  }
+
   total = @total(channel).checked_add(amount) else fail TooLarge {}
   if amount == 0 { return }
 
   // This stays set if a write fails.
   @must_reopen = true
   @totals.values[channel] = total
+  spec either = Allowed { reported: old @totals, attempted: @totals }
+  proof may_allow(@chip, @tail, old @totals, either)
+  @chip.allow(proof_only(either))
   if amount <= lane_cells - @positions[channel] {
     @positions[channel] += amount
+    proof frames_may_change(@chip)
     frame.write_tick(
       edit @chip,
       @tail.place.sector,
       @tail.index,
-      @channels(),
+      @totals.channels,
       channel,
       @positions[channel],
     )
@@ -178,24 +211,56 @@ pub fn Meter.add(edit self, channel: Size, amount: Total = 1)
     @positions = [0; max_channels]
   }
 
+  proof may_allow(@chip, @tail, @totals, Allowed.only(@totals))
+  @chip.allow(proof_only(Allowed.only(@totals)))
   @must_reopen = false
 }
 
 // Writes the totals as a fresh frame after `last`, which is in the next sector if need be.
 fn write_base(edit chip: Chip, last: Tail, log: Log, totals: Totals) -> Tail fails Fault | WornOut {
+  proved require handover.may_start(chip, last.place, log, totals)
+  proved require if chip.is_faithful() {
+    last.index >= chip.frames(last.place.sector).reserved.firm()
+  }
+
+  claim chip.carries_on_from(old chip)
+  claim if succeeds { result.index < frame.count(totals.channels) }
+  claim Flash.erase.calls.size <= 1
+  claim if succeeds {
+    frame.append(totals: totals) returned _ or handover.start(totals: totals) returned _
+  }
+
+  claim (fails Fault) == has_faulted()
+  claim if succeeds and chip.is_faithful() {
+    is_last(chip, result, totals)
+      and frame.is_fresh(chip.frames(result.place.sector), result.index, totals)
+  }
+
+  proof if chip.is_faithful() { unfold is_kept(chip.survey(), chip.promise) }
   index = last.index + 1
   if last.place.is_new() or log.has_begun() or index >= frame.count(totals.channels) {
     return Tail { place: handover.start(edit chip, last.place, log, totals), index: 0 }
   }
 
+  proof frames_may_change(chip)
   frame.append(edit chip, last.place.sector, index, totals)
   Tail { place: last.place, index }
 }
 
 // Returns the current sector and its head, after finishing any move that's to be kept.
 fn recover_sector(edit chip: Chip, channels: ChannelCount) -> (Place, Head) {
+  proved require may_recover(chip, channels)
+
+  claim chip.carries_on_from(old chip)
+  claim if chip.is_faithful() { succeeds or fails Fault or fails WornOut }
+  claim if succeeds and chip.is_faithful() {
+    is_current(chip, result.0, result.1) and chip.slots_used() <= (old chip).slots_used()
+  }
+
   claim if succeeds { result.0.header.channels == channels }
   claim every Flash.sector_count() returned sectors { Flash.read.calls.size <= sectors + 2 }
+  claim Flash.erase never called
+  claim (fails Fault) == has_faulted()
 
   (place, head) = find_newest_sector(edit chip, channels)
   moved = handover.finish(edit chip, place, Log.of(head)) else return (place, head)
@@ -206,17 +271,37 @@ fn recover_sector(edit chip: Chip, channels: ChannelCount) -> (Place, Head) {
 
 // Reads each sector's head once, and returns the one whose header has the highest generation.
 fn find_newest_sector(edit chip: Chip, channels: ChannelCount) -> (Place, Head) {
+  proved require may_recover(chip, channels)
+
+  claim chip.survey().is_after_reading((old chip).survey())
+  claim if chip.is_faithful() { succeeds or fails Fault }
+  claim if succeeds and chip.is_faithful() {
+    may_be_found(chip.survey(), chip.promise.place, result.0)
+      and chip.view(result.0.sector).may_read_as(result.1)
+  }
+
   claim if succeeds { result.0.header.channels == channels }
   claim every Flash.sector_count() returned sectors { Flash.read.calls.size <= sectors }
+  claim (fails Fault) == has_faulted()
 
   sectors = chip.sector_count()
   var sector = sectors - 1
   var head = Head.read(edit chip, sector)
   for other in 0..sectors - 1 {
+    invariant chip.survey().is_after_reading((old chip).survey())
+    invariant sector < sectors and (sector == sectors - 1 or (head.header()?.generation else 0) > 0)
+    invariant if chip.is_faithful() {
+      sectors == chip.survey().sector_count
+        and chip.view(sector).may_read_as(head)
+        and is_no_newer(chip.view(sectors - 1), head)
+        and every passed in 0..other { is_no_newer(chip.view(passed), head) }
+    }
+
     other_head = Head.read(edit chip, other)
     if generation_of(other_head) > generation_of(head) { (sector, head) = (other, other_head) }
   }
 
+  proof newest_is_found(chip, sectors, sector, head)
   header = head.header() else {
     // The last sector of a new chip stays unused until another has a header. If it isn't, starting
     // from 0 could lose totals.
@@ -236,8 +321,16 @@ fn generation_of(head: Head) -> u32 { head.header()?.generation else 0 }
 // Reads the last frame that was committed. Its record is firm, so one that isn't whole is damage,
 // and falling back on an earlier frame would report too little.
 fn read_totals(edit chip: Chip, place: Place, head: Head) -> Totals {
-  claim if succeeds { result.channels == place.header.channels }
+  proved require chip.keeps_promise(), not chip.is_faithful() or is_current(chip, place, head)
 
+  claim chip.survey().is_after_reading((old chip).survey())
+  claim if chip.is_faithful() { succeeds or fails Fault }
+  claim if succeeds and chip.is_faithful() { chip.promise.allowed.has(result) and result.is_tidy() }
+  claim if succeeds { result.channels == place.header.channels }
+  claim Flash.read.calls.size <= 1
+  claim (fails Fault) == has_faulted()
+
+  proof last_frame_is_allowed(chip, place, head)
   channels = place.header.channels
   if place.is_new() { return Totals { channels } }
 

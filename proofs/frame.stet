@@ -182,7 +182,7 @@ pub spec fn is_record_written(
   is_only_change(after, before, totals.channels, index)
     and (not (has_finished and was.is_blank() and totals.is_tidy())
       or (is_firm_at(now, totals) and has_no_ticks(now, totals.channels)))
-    and (not (was.low == was.high and has_base(was.low, totals)) or now == was)
+    and (not (was.low == was.high and has_base(was.low, totals)) or after == before)
 }
 
 proof fn frame_reads(
@@ -227,6 +227,7 @@ proof fn write_is_seen(
 
   claim survey == Survey.of(model).with_frames(sector, FrameCells { ..before, body })
   claim is_only_change(body, before.body, channels, index)
+  claim if span(body, channels, index) == span(before.body, channels, index) { body == before.body }
   claim span(body, channels, index)
     .is_after_program(span(before.body, channels, index), at, bytes, has_finished)
 
@@ -237,6 +238,7 @@ proof fn write_is_seen(
   prove Survey.of(model).views[sector] == View.of(cells)
   prove before.body == Body.of(cells) and body == Body.of(after)
   span_programmed(cells, channels, index, at, bytes, has_finished)
+  span_unchanged(cells, channels, index, at, bytes, has_finished)
   prove every other in 0..count(channels) {
     other == index or span(body, channels, other) == span(before.body, channels, other)
   } by {
@@ -260,6 +262,33 @@ proof fn span_programmed(
 
   claim span(Body.of(after), channels, index)
     .is_after_program(span(Body.of(cells), channels, index), at, bytes, has_finished)
+}
+
+proof fn span_unchanged(
+  cells: Cells,
+  channels: ChannelCount,
+  index: Index,
+  at: Int,
+  bytes: [u8],
+  has_finished: Bool,
+) {
+  require index < count(channels), 0 <= at, at + bytes.size <= frame_size(channels)
+
+  spec before = Body.of(cells)
+  spec after = Body.of(cells.after_program(frame_offset(channels, index) + at, bytes, has_finished))
+
+  claim if span(after, channels, index) == span(before, channels, index) { after == before }
+
+  if span(after, channels, index) == span(before, channels, index) {
+    start = index * frame_size(channels)
+    prove every i in start..start + frame_size(channels) {
+      after.low[i] == span(after, channels, index).low[i - start] == before.low[i]
+        and after.high[i] == span(after, channels, index).high[i - start] == before.high[i]
+    }
+
+    prove after.low == before.low
+    prove after.high == before.high
+  }
 }
 
 proof fn span_untouched(

@@ -1,0 +1,136 @@
+// Why a startup finds allowed totals, and why those that it reports stay the only ones.
+
+part of shakymeter
+
+// Whether every startup ends up at this frame, and no move from its sector has begun for certain.
+spec fn is_last(chip: Chip, tail: Tail, totals: Totals) -> Bool {
+  here = chip.view(tail.place.sector)
+  chip.promise.place == tail.place
+    and not tail.place.is_new()
+    and totals.channels == tail.place.header.channels
+    and here.log.opened.firm() == 0
+    and (tail.index > 0 or is_settled(here, tail.place))
+    and frame.is_sealed(here.frames, tail.index, totals)
+}
+
+// Whether the flash firmly has what an open meter has in memory.
+spec fn is_live(
+  chip: Chip,
+  tail: Tail,
+  totals: Totals,
+  positions: [Position; max_channels],
+) -> Bool {
+  cells = frame.span(chip.frames(tail.place.sector).body, totals.channels, tail.index)
+  is_last(chip, tail, totals)
+    and chip.promise.allowed == Allowed.only(totals)
+    and chip.slots_used() == 0
+    and every channel in 0..totals.channels {
+      frame.position_in(cells.low, totals.channels, channel) == positions[channel]
+    }
+}
+
+spec fn may_recover(chip: Chip, channels: ChannelCount) -> Bool {
+  chip.keeps_promise()
+    and (not chip.is_faithful() or chip.promise.place.header.channels == channels)
+}
+
+// Whether this is the current place, and a reading of its head.
+spec fn is_current(chip: Chip, place: Place, head: Head) -> Bool {
+  chip.promise.place == place and chip.view(place.sector).may_read_as(head)
+}
+
+// A sector that a search has passed had no firm header above that of its best head so far.
+spec fn is_no_newer(view: View, head: Head) -> Bool {
+  not view.header.is_firm()
+    or (view.header.written()?.generation else 0) <= (head.header()?.generation else 0)
+}
+
+proof fn newest_is_found(chip: Chip, sectors: Int, sector: Sector, head: Head) {
+  spec place = chip.promise.place
+  spec header = head.header() else Header { ..place.header, generation: 0 }
+
+  require chip.keeps_promise()
+  require if chip.is_faithful() {
+    sector < sectors == chip.survey().sector_count
+      and chip.view(sector).may_read_as(head)
+      and (sector == sectors - 1 or (head.header()?.generation else 0) > 0)
+      and every other in 0..min(sectors, max_sectors) { is_no_newer(chip.view(other), head) }
+  }
+
+  claim if chip.is_faithful() {
+    header.channels == place.header.channels
+      and header.sectors == place.header.sectors == sectors
+      and (head.header() is not none or head.is_unused())
+      and may_be_found(chip.survey(), place, Place { sector, header })
+  }
+
+  if chip.is_faithful() {
+    unfold is_kept(chip.survey(), chip.promise)
+    prove sectors == place.header.sectors
+    prove is_no_newer(chip.view(place.sector), head)
+    prove is_no_newer(chip.view(preceding(place).sector), head)
+    prove sector == place.sector or sector == preceding(place).sector
+  }
+}
+
+proof fn last_frame_is_allowed(chip: Chip, place: Place, head: Head) {
+  spec channels = place.header.channels
+  spec index = head.last(:committed)
+  spec cells = frame.span(chip.frames(place.sector).body, channels, index)
+
+  require chip.keeps_promise(), not chip.is_faithful() or is_current(chip, place, head)
+
+  claim if chip.is_faithful() { chip.promise.allowed.has_channels(channels) }
+  claim if chip.is_faithful() and place.is_new() { chip.promise.allowed.has(Totals { channels }) }
+  claim if chip.is_faithful() and not place.is_new() {
+    index <= head.last(:reserved) < frame.count(channels)
+      and frame.always_shows(cells, chip.promise.allowed)
+  }
+
+  unfold is_kept(chip.survey(), chip.promise)
+}
+
+// Until a move has begun for certain, no other sector has these totals, so the frames may change.
+proof fn frames_may_change(chip: Chip) {
+  spec place = chip.promise.place
+  spec channels = place.header.channels
+  spec here = chip.view(place.sector)
+
+  require chip.keeps_promise()
+  require if chip.is_faithful() { not place.is_new() and here.log.opened.firm() == 0 }
+
+  claim if chip.is_faithful() {
+    frame.gives(here.frames, channels, chip.promise.allowed)
+      and chip.promise.allowed.has_channels(channels)
+      and here.log.is_orderly()
+  }
+
+  claim every frames: FrameCells {
+    keeps_first = frame.span(frames.body, channels, 0) == frame.span(here.frames.body, channels, 0)
+    if chip.is_faithful()
+        and frame.gives(frames, channels, chip.promise.allowed)
+        and (keeps_first or is_settled(here, place)) {
+      is_kept(chip.survey().with_frames(place.sector, frames), chip.promise)
+    }
+  }
+
+  unfold is_kept(chip.survey(), chip.promise)
+}
+
+// Once totals are sealed, a startup can find no others, so any choice that has them will do.
+proof fn may_allow(chip: Chip, tail: Tail, totals: Totals, allowed: Allowed) {
+  require chip.keeps_promise(), allowed.has(totals), allowed.has_channels(totals.channels)
+  require if chip.is_faithful() { is_last(chip, tail, totals) }
+  claim if chip.is_faithful() {
+    is_kept(chip.survey(), Promise { ..chip.promise, allowed })
+      and totals.is_tidy()
+      and chip.slots_used() == 0
+      and Log {}.is_reading_of(chip.view(tail.place.sector).log)
+      and chip.frames(tail.place.sector).reserved.firm() == tail.index
+  }
+
+  if chip.is_faithful() {
+    unfold is_kept(chip.survey(), chip.promise)
+    frame.sealed_frame_gives(chip.frames(tail.place.sector), tail.index, totals, allowed)
+  }
+}
