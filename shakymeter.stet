@@ -82,8 +82,12 @@ pub fn Meter.open(channels: ChannelCount) -> Meter fails Fault | Damaged | Other
   claim before Flash.program(_, _, _) { not has_faulted() }
   claim before Flash.erase(_) { not has_faulted() }
 
-  // The proofs would miss an operation that went round the Chip.
-  claim never uses Flash except [Chip.sector_count, Chip.read, Chip.program, Chip.erase]
+  // It's one call of `recover`, so what proved.stet shows of that is true of this.
+  claim never uses Flash except [Meter.recover]
+  claim Meter.recover.calls.size == 1
+  claim if succeeds {
+    any Meter.recover returned meter { identical(meter, result) }
+  }
 
   // What it reports has first been sealed, in a fresh frame or in the next sector.
   claim if succeeds {
@@ -114,6 +118,9 @@ internal fn Meter.recover(edit chip: Chip, channels: ChannelCount) -> Meter {
     frame.append(totals: result.totals) returned _
       or handover.start(totals: result.totals) returned _
   }
+
+  // The proofs would miss an operation that went round the Chip.
+  claim never uses Flash except [Chip.sector_count, Chip.read, Chip.program, Chip.erase]
 
   (place, head) = recover_sector(edit chip, channels)
   totals = read_totals(edit chip, place, head)

@@ -1,0 +1,145 @@
+// The rules that span many startups, proved of the real meter for a whole life. Nothing runs this.
+//
+// The flash is any provider of the port, so any operation may fail, and each read may give anything
+// that cells.stet allows. The rules are the `proved require` lines below. Each is stated as long as
+// the chip `is_faithful`, which means that no read has gone outside that model.
+
+import ./chip { Chip }
+import ./flash { Fault, Flash, SectorCount }
+import ./frame { Totals }
+import ./head { marks_in_row }
+import ./shakymeter { ChannelCount, Meter, MustReopen, TooLarge, Total, WornOut }
+
+pub data Increment { channel: Size, amount: Total }
+
+// What the caller knows: the totals that it was last told, and what they'd be with an increment
+// that has failed since. With no such increment, the two are the same.
+spec data Ledger { reported: List<Int>, attempted: List<Int> }
+
+// Each day the meter is opened, and counts until its work is done or something fails.
+//
+// It begins on an erased chip, and stops once 64 calls in a row have failed, since a move's log may
+// then be out of slots (NOTES.md).
+pub fn live(channels: ChannelCount, sectors: SectorCount, days: [List<Increment>]) uses Flash {
+  // Nothing swaps the chip for one whose past is forgotten, of which the rules would say nothing.
+  claim never uses Chip.unknown
+  claim Chip.erased.calls.size <= 1
+
+  var chip = Chip.erased(channels, sectors), failures_in_row = 0
+  var ledger: ProofOnly<Ledger> = proof_only(Ledger.of(Totals { channels }))
+  for increments in days {
+    invariant is_in_step(chip, ledger, channels)
+    invariant not chip.is_faithful() or chip.slots_used() <= failures_in_row <= marks_in_row
+    invariant failures_in_row >= 0
+
+    if failures_in_row >= marks_in_row { return }
+    var meter = Meter.recover(edit chip, channels) catch problem {
+      only_fault_or_wear_stops_startup(chip, problem is Fault(_) | WornOut(_))
+      half_erased_sector_is_not_used(chip)
+      failures_in_row += 1
+      continue
+    }
+
+    startup_reports_allowed_totals(meter, ledger)
+    ledger = proof_only(Ledger.reported_by(meter))
+    failures_in_row = Int(not count(edit meter, increments, edit ledger))
+    chip = copy meter.chip
+    half_erased_sector_is_not_used(chip)
+  }
+}
+
+// Returns false if an increment failed part way.
+fn count(edit meter: Meter, increments: [Increment], edit ledger: ProofOnly<Ledger>) -> Bool {
+  proved require is_in_step(meter.chip, ledger, meter.channels()),
+    has_totals(meter, ledger.reported)
+  proved require ledger.attempted == ledger.reported
+
+  claim is_in_step(meter.chip, ledger, (old meter).channels())
+  claim if meter.chip.is_faithful() { meter.chip.slots_used() <= Int(not result) }
+
+  for increment in increments {
+    invariant meter.channels() == (old meter).channels()
+    invariant is_in_step(meter.chip, ledger, meter.channels())
+      and has_totals(meter, ledger.reported)
+    invariant ledger.attempted == ledger.reported
+
+    if increment.channel >= meter.channels() { continue }
+    spec raised = ledger.reported.with_item_at(
+      increment.channel,
+      ledger.reported[increment.channel] + increment.amount,
+    )
+    meter.add(increment.channel, increment.amount) catch problem {
+      if problem is TooLarge(_) { continue }
+      ledger = proof_only(Ledger { ..ledger, attempted: raised })
+      return false
+    }
+
+    ledger = proof_only(Ledger { reported: raised, attempted: raised })
+    increment_is_reported(meter, ledger)
+  }
+
+  true
+}
+
+// An interrupted increment counts fully or not at all, and nothing else changes. Since `live` then
+// makes this answer the only one in the ledger, that choice is final.
+fn startup_reports_allowed_totals(meter: Meter, ledger: ProofOnly<Ledger>) {
+  proved require if meter.chip.is_faithful() {
+    has_totals(meter, ledger.reported) or has_totals(meter, ledger.attempted)
+  }
+
+  // No total is ever smaller than one that was reported.
+  proved require if meter.chip.is_faithful() {
+    every channel in 0..min(meter.channels(), ledger.reported.size) {
+      meter.total(channel) >= ledger.reported[channel]
+    }
+  }
+}
+
+fn increment_is_reported(meter: Meter, ledger: ProofOnly<Ledger>) {
+  proved require has_totals(meter, ledger.reported)
+}
+
+// No cut leaves a chip that's refused as damaged, or as another meter's.
+fn only_fault_or_wear_stops_startup(chip: Chip, is_fault_or_wear: Bool) {
+  proved require if chip.is_faithful() { is_fault_or_wear }
+}
+
+// Nothing has ever been programmed in a sector whose last erase was interrupted.
+fn half_erased_sector_is_not_used(chip: Chip) {
+  proved require if chip.is_faithful() { not chip.model.has_used_half_erased }
+}
+
+spec fn has_totals(meter: Meter, totals: [Int]) -> Bool {
+  totals.size == meter.channels() and every channel in 0..meter.channels() {
+    meter.total(channel) returns total and total == totals[channel]
+  }
+}
+
+spec fn values_of(totals: Totals) -> List<Int> {
+  claim result.size == totals.channels
+  claim every channel in 0..totals.channels { result[channel] == totals.values[channel] }
+
+  range_list(0, totals.channels).map(channel => Int(totals.values[channel]))
+}
+
+spec fn Ledger.of(totals: Totals) -> Ledger {
+  Ledger { reported: values_of(totals), attempted: values_of(totals) }
+}
+
+spec fn Ledger.reported_by(meter: Meter) -> Ledger {
+  totals = range_list(0, meter.channels()).map(channel => Int(meter.total(channel) catch _ { 0 }))
+  Ledger { reported: totals, attempted: totals }
+}
+
+// Ties the caller's ledger to the invariant in promise.stet.
+spec fn is_in_step(chip: Chip, ledger: Ledger, channels: Int) -> Bool {
+  allowed = chip.promise.allowed
+  chip.keeps_promise()
+    and (not chip.is_faithful()
+      or (chip.promise.place.header.channels == channels
+        and ledger.reported == values_of(allowed.reported)
+        and ledger.attempted == values_of(allowed.attempted)
+        and ledger.reported.size == ledger.attempted.size == channels
+        and every channel in 0..channels { ledger.reported[channel] <= ledger.attempted[channel] }))
+}
