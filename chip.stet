@@ -56,6 +56,8 @@ pub spec fn Chip.view(self, sector: Sector) -> View { @survey().views[sector] }
 pub spec fn Chip.frames(self, sector: Sector) -> FrameCells { @view(sector).frames }
 pub spec fn Chip.slots_used(self) -> Int { promise.slots_used(@survey(), @promise.place) }
 
+pub spec fn Chip.is_worn_out(self) -> Bool { @promise.place.header.generation == u32.max_value() }
+
 pub spec fn Chip.keeps_promise(self) -> Bool {
   not @is_faithful() or promise.is_kept(@survey(), @promise)
 }

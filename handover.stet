@@ -87,6 +87,7 @@ pub fn start(edit chip: Chip, from: Place, log: Log, totals: Totals) -> Place
 
   claim chip.carries_on_from(old chip)
   claim (fails Fault) == has_faulted()
+  claim if fails WornOut and chip.is_faithful() { chip.is_worn_out() }
   claim if succeeds and chip.is_faithful() {
     has_arrived(chip.survey(), chip.promise, result)
       and frame.is_fresh(chip.frames(result.sector), 0, totals)
@@ -124,6 +125,7 @@ pub fn finish(edit chip: Chip, from: Place, log: Log) -> Place? fails Fault | Da
 
   claim chip.carries_on_from(old chip)
   claim (fails Fault) == has_faulted()
+  claim if fails WornOut and chip.is_faithful() { chip.is_worn_out() }
   claim before Flash.program(_, _, _) { not has_faulted() }
   claim Flash.read.calls.size <= 1
   claim if succeeds and result is some(to) { to.header.channels == from.header.channels }

@@ -34,7 +34,7 @@ pub fn live(channels: ChannelCount, sectors: SectorCount, days: [List<Increment>
 
     if failures_in_row >= marks_in_row { return }
     var meter = Meter.recover(edit chip, channels) catch problem {
-      only_fault_or_wear_stops_startup(chip, problem is Fault(_) | WornOut(_))
+      only_fault_or_wear_stops_startup(chip, problem is Fault(_), problem is WornOut(_))
       half_erased_sector_is_not_used(chip)
       failures_in_row += 1
       continue
@@ -101,8 +101,8 @@ fn increment_is_reported(meter: Meter, ledger: ProofOnly<Ledger>) {
 }
 
 // No cut leaves a chip that's refused as damaged, or as another meter's.
-fn only_fault_or_wear_stops_startup(chip: Chip, is_fault_or_wear: Bool) {
-  proved require if chip.is_faithful() { is_fault_or_wear }
+fn only_fault_or_wear_stops_startup(chip: Chip, is_fault: Bool, is_wear: Bool) {
+  proved require if chip.is_faithful() { is_fault or (is_wear and chip.is_worn_out()) }
 }
 
 // Nothing has ever been programmed in a sector whose last erase was interrupted.

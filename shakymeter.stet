@@ -105,7 +105,10 @@ internal fn Meter.recover(edit chip: Chip, channels: ChannelCount) -> Meter {
   proved require if chip.is_faithful() { chip.slots_used() < marks_in_row }
 
   claim if fails { chip.carries_on_from(old chip) }
-  claim if chip.is_faithful() { succeeds or fails Fault or fails WornOut }
+  claim if chip.is_faithful() {
+    succeeds or fails Fault or (fails WornOut and chip.is_worn_out())
+  }
+
   claim if succeeds and result.chip.is_faithful() {
     (old chip).is_faithful() and (old chip).promise.allowed.has(result.totals)
   }
@@ -193,6 +196,8 @@ pub fn Meter.add(edit self, channel: Size, amount: Total = 1)
       and @chip.slots_used() <= 1
   }
 
+  claim if fails WornOut and @chip.is_faithful() { @chip.is_worn_out() }
+
   total = @total(channel).checked_add(amount) else fail TooLarge {}
   if amount == 0 { return }
 
@@ -231,6 +236,7 @@ fn write_base(edit chip: Chip, last: Tail, log: Log, totals: Totals) -> Tail fai
   }
 
   claim chip.carries_on_from(old chip)
+  claim if fails WornOut and chip.is_faithful() { chip.is_worn_out() }
   claim if succeeds { result.index < frame.count(totals.channels) }
   claim Flash.erase.calls.size <= 1
   claim if succeeds {
@@ -259,7 +265,10 @@ fn recover_sector(edit chip: Chip, channels: ChannelCount) -> (Place, Head) {
   proved require may_recover(chip, channels)
 
   claim chip.carries_on_from(old chip)
-  claim if chip.is_faithful() { succeeds or fails Fault or fails WornOut }
+  claim if chip.is_faithful() {
+    succeeds or fails Fault or (fails WornOut and chip.is_worn_out())
+  }
+
   claim if succeeds and chip.is_faithful() {
     is_current(chip, result.0, result.1) and chip.slots_used() <= (old chip).slots_used()
   }
