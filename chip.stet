@@ -1,5 +1,6 @@
 // The meter's only way to the flash. A Chip passes each operation on to the port, and notes for the
-// proofs what that has done to the cells. The notes are never built, so a Chip costs nothing.
+// proofs what that has done to the cells. It also carries the promise that those cells have to keep
+// (promise.stet). Neither is ever built, so a Chip costs nothing.
 
 import ./cells { Cells }
 import ./flash { Fault, Flash, Sector, SectorCount, sector_size }
@@ -9,6 +10,7 @@ import ./head
 
 pub const max_sectors = 255
 
+// Every cell of the chip, and what has happened to it that the cells don't show.
 pub spec data Model {
   sector_count: Int,
   sectors: [Cells; max_sectors],
