@@ -115,3 +115,35 @@ test "a damaged header, mark or record is an error, and never a smaller total" {
   Flash.program(0, offset, [0])
   expect Meter.open(2) fails Damaged { sector: 0 }
 }
+
+// Fills sector `current` on the meter's second round, and cuts the move just after its erase.
+fn damage_header_during_move(current: Sector) {
+  erases = Flash.sector_count() + current + 1
+  for _ in 0..15 * erases { _ = Meter.open(8) }
+  Flash.cut_power(after: 4, tear: :untouched)
+  expect Meter.open(8) fails Fault {}
+  Flash.restore_power()
+  expect Flash.counts.erases == erases + 1
+  Flash.program(current, 0, [0])
+}
+
+test "a damaged header is an error even when a move has erased the next sector" {
+  (sectors, current) = each((2, 1), (3, 0), (3, 1), (3, 2))
+  with Flash = SimulatedFlash.new(sectors) {
+    damage_header_during_move(current)
+    expect Meter.open(8) fails Damaged { sector: current }
+  }
+}
+
+test "a chip with no header and a blank last sector counts as new" {
+  // The second case loses totals, and is an open question in NOTES.md.
+  if each(true, false) {
+    Flash.program(0, 0, "a boot loader")
+  } else {
+    damage_header_during_move(0)
+  }
+
+  var meter = Meter.open(8)
+  meter.add(7, 5)
+  expect totals_of(Meter.open(8)) == [0, 0, 0, 0, 0, 0, 0, 5]
+}
