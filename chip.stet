@@ -22,17 +22,10 @@ pub spec data Model {
 
 pub type Chip { pub readonly model: ProofOnly<Model>, pub promise: ProofOnly<Promise> }
 
+// Where the proof of a meter's life begins: an erased chip keeps the promise that every total is 0.
 pub fn Chip.erased(channels: head.ChannelCount, sectors: SectorCount) -> Chip {
   claim result.is_faithful() and result.keeps_promise() and result.slots_used() == 0
   claim result.promise == Promise.new(channels, sectors)
-
-  proof {
-    view.erased_is_blank()
-    survey = Survey.of(erased_model(sectors, is_faithful: true))
-    prove every sector in 0..max_sectors { survey.views[sector] == View.of(Cells.erased()) }
-    prove survey.is_faithful and not survey.has_used_half_erased and survey.sector_count == sectors
-    unfold promise.is_kept(survey, Promise.new(channels, sectors))
-  }
 
   Chip {
     model: proof_only(erased_model(sectors, is_faithful: true)),

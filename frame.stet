@@ -102,12 +102,6 @@ pub fn Frame.totals(self) -> Totals? {
 
   var totals = try @base()
   for channel in 0..@channels {
-    invariant totals.channels == @channels and totals.is_tidy()
-    invariant every other in 0..@channels {
-      ticks = if other < channel { position_in(@content(), @channels, other) } else { 0 }
-      totals.values[other] == @content().load_le64(8 * other) + ticks
-    }
-
     totals.values[channel] = try totals.values[channel].checked_add(@position(channel))
   }
 

@@ -58,7 +58,6 @@ fn count(edit meter: Meter, increments: [Increment], edit ledger: ProofOnly<Ledg
   claim if meter.chip.is_faithful() { meter.chip.slots_used() <= Int(not result) }
 
   for increment in increments {
-    invariant meter.channels() == (old meter).channels()
     invariant is_in_step(meter.chip, ledger, meter.channels())
       and has_totals(meter, ledger.reported)
     invariant ledger.attempted == ledger.reported

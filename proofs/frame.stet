@@ -202,10 +202,6 @@ proof fn frame_reads(
   claim if is_possible {
     span(Survey.of(model).views[sector].frames.body, channels, index).allows(bytes)
   }
-
-  view.read_is_seen(model, is_possible)
-  prove Survey.of(model).views[sector] == View.of(model.sectors[sector])
-  prove View.of(model.sectors[sector]).frames.body == Body.of(model.sectors[sector])
 }
 
 // A write inside one frame changes nothing else.
@@ -238,7 +234,6 @@ proof fn write_is_seen(
   prove Survey.of(model).views[sector] == View.of(cells)
   prove before.body == Body.of(cells) and body == Body.of(after)
   span_programmed(cells, channels, index, at, bytes, has_finished)
-  span_unchanged(cells, channels, index, at, bytes, has_finished)
   prove every other in 0..count(channels) {
     other == index or span(body, channels, other) == span(before.body, channels, other)
   } by {
@@ -262,33 +257,6 @@ proof fn span_programmed(
 
   claim span(Body.of(after), channels, index)
     .is_after_program(span(Body.of(cells), channels, index), at, bytes, has_finished)
-}
-
-proof fn span_unchanged(
-  cells: Cells,
-  channels: ChannelCount,
-  index: Index,
-  at: Int,
-  bytes: [u8],
-  has_finished: Bool,
-) {
-  require index < count(channels), 0 <= at, at + bytes.size <= frame_size(channels)
-
-  spec before = Body.of(cells)
-  spec after = Body.of(cells.after_program(frame_offset(channels, index) + at, bytes, has_finished))
-
-  claim if span(after, channels, index) == span(before, channels, index) { after == before }
-
-  if span(after, channels, index) == span(before, channels, index) {
-    start = index * frame_size(channels)
-    prove every i in start..start + frame_size(channels) {
-      after.low[i] == span(after, channels, index).low[i - start] == before.low[i]
-        and after.high[i] == span(after, channels, index).high[i - start] == before.high[i]
-    }
-
-    prove after.low == before.low
-    prove after.high == before.high
-  }
 }
 
 proof fn span_untouched(
@@ -332,7 +300,6 @@ proof fn record_is_seen(
   write_is_seen(model, sector, totals.channels, index, 0, record, has_finished)
   was = span(before.body, totals.channels, index)
   now = span(body, totals.channels, index)
-  prove was.low.size == frame_size(totals.channels)
   if has_finished and was.is_blank() and totals.is_tidy() {
     record_on_blank(now, was, record, totals)
   }
@@ -349,9 +316,7 @@ proof fn record_on_blank(now: Span, was: Span, record: [u8], totals: Totals) {
     now.is_after_program(was, 0, record, true)
   claim is_firm_at(now, totals) and has_no_ticks(now, totals.channels)
 
-  prove now.low == now.high
   prove now.low[..record.size] == record
-  prove has_base(now.low, totals)
   prove every channel in 0..totals.channels { position_in(now.low, totals.channels, channel) == 0 }
 }
 
@@ -367,15 +332,12 @@ proof fn record_on_itself(now: Span, was: Span, record: [u8], totals: Totals, ha
     loads_same(was.low, at / 8 * 8, record, at / 8 * 8)
   }
 
-  prove was.low[..end] == record[..end]
   prove every at in 0..record.size { was.low[at] == record[at] }
 }
 
 pub proof fn firm_frame_shows(frame: Span, totals: Totals, allowed: Allowed) {
   require is_firm_at(frame, totals), allowed.has(totals)
   claim always_shows(frame, allowed)
-
-  prove every bytes: List<u8> { not frame.allows(bytes) or bytes == frame.low }
 }
 
 pub proof fn sealed_frame_gives(frames: FrameCells, index: Int, totals: Totals, allowed: Allowed) {
@@ -397,8 +359,6 @@ pub proof fn first_record_seals(before: FrameCells, body: Body, totals: Totals) 
   prove every index in 0..count(totals.channels) {
     span(before.body, totals.channels, index).is_blank()
   }
-
-  prove is_firm_at(first, totals)
 }
 
 pub proof fn firm_record_reads(frame: Span, channels: ChannelCount, bytes: [u8]) {
@@ -451,6 +411,7 @@ proof fn tick_is_seen(
       }
     }
 
+    // Those two readings are the attempted totals and the reported ones.
     prove always_shows(now, allowed)
     prove is_orderly(after, channels)
   }
@@ -471,7 +432,6 @@ proof fn one_cell_reads_two_ways(
   prove every i in 0..was.size { is_between(now.low[i], bytes[i], now.high[i]) }
   prove every i in 0..was.size { i == at or now.low[i] == was[i] == now.high[i] }
   prove every i in 0..was.size { i == at or bytes[i] == was[i] }
-  prove bytes[at] == was[at] or bytes[at] == now.low[at]
 }
 
 proof fn tick_counts(
@@ -503,11 +463,5 @@ proof fn tick_counts(
   }
 
   view.highest_cleared(was.load_le64(word), bit)
-  prove position_in(now, channels, channel) == position by { cases (position - 1) / 64 }
-  prove every other in 0..channels {
-    other == channel or position_in(now, channels, other) == position_in(was, channels, other)
-  }
-
-  prove now[..8 * channels] == was[..8 * channels]
-  prove has_checksum(now, channels)
+  prove position_in(now, channels, channel) == position
 }

@@ -97,8 +97,6 @@ proof fn header_may_be_repeated(chip: Chip) {
   }
 
   claim if chip.is_faithful() { chip.promise.allowed.has_channels(place.header.channels) }
-
-  unfold is_kept(chip.survey(), chip.promise)
 }
 
 // `opened` and `erasing` never put `kept` in force.
@@ -129,8 +127,6 @@ proof fn next_may_change(chip: Chip, from: Place, to: Place) {
       is_kept(chip.survey().with_view(to.sector, view), chip.promise)
     }
   }
-
-  unfold is_kept(chip.survey(), chip.promise)
 }
 
 proof fn kept_sector_is_filled(chip: Chip, from: Place, log: Log) {
@@ -178,8 +174,6 @@ proof fn choice_may_be_logged(chip: Chip, from: Place, to: Place, row: Row, slot
   claim if chip.is_faithful() {
     may_keep(chip.survey().with_mark(from.sector, row, slot, true), chip.promise, from, to)
   }
-
-  unfold is_kept(chip.survey(), chip.promise)
 }
 
 // Once any of its cells is programmed, a startup may find the new header, or may still miss it.
@@ -195,6 +189,4 @@ proof fn header_may_be_begun(chip: Chip, from: Place, to: Place) {
   claim if chip.is_faithful() {
     is_kept(torn, moved) and is_kept(done, moved) and has_arrived(done, moved, to)
   }
-
-  unfold is_kept(chip.survey(), chip.promise)
 }

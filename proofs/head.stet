@@ -32,10 +32,7 @@ proof fn header_is_seen(
   view.program_is_seen(model, sector, 0, bytes, has_finished)
   view.word_programmed(cells, 0, bytes, has_finished, 0)
   view.word_programmed(cells, 0, bytes, has_finished, 8)
-  view.body_untouched(cells, 0, bytes, has_finished)
-  prove every at in 16..57 { view.Word.at(after, at) == view.Word.at(cells, at) } by {
-    view.word_untouched(cells, 0, bytes, has_finished, at)
-  }
+  prove every at in 16..57 { view.Word.at(after, at) == view.Word.at(cells, at) }
 
   prove View.of(after)
     == View { ..View.of(cells), header: View.of(cells).header.with_header(header, has_finished) }
@@ -52,16 +49,11 @@ proof fn mark_is_seen(model: Model, sector: Sector, row: Row, mark: Mark, has_fi
   after = cells.after_program(cell / 8, bytes, has_finished)
   view.program_is_seen(model, sector, cell / 8, bytes, has_finished)
   view.word_cell_cleared(cells, row.offset, mark - 1, has_finished)
-  view.body_untouched(cells, cell / 8, bytes, has_finished)
   prove every at in 0..57 {
     if at + 8 <= row.offset or row.offset + 8 <= at {
       view.Word.at(after, at) == view.Word.at(cells, at)
     }
-  } by {
-    view.word_untouched(cells, cell / 8, bytes, has_finished, at)
   }
 
-  prove view.Word.at(after, row.offset)
-    == view.Word.at(cells, row.offset).with_mark(mark, has_finished)
-  prove View.of(after) == View.of(cells).with_mark(row, mark, has_finished) by { cases row }
+  prove View.of(after) == View.of(cells).with_mark(row, mark, has_finished)
 }

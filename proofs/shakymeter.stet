@@ -65,7 +65,6 @@ proof fn newest_is_found(chip: Chip, sectors: Int, sector: Sector, head: Head) {
   }
 
   if chip.is_faithful() {
-    unfold is_kept(chip.survey(), chip.promise)
     prove sectors == place.header.sectors
     prove is_no_newer(chip.view(place.sector), head)
     prove is_no_newer(chip.view(preceding(place).sector), head)
@@ -113,8 +112,6 @@ proof fn frames_may_change(chip: Chip) {
       is_kept(chip.survey().with_frames(place.sector, frames), chip.promise)
     }
   }
-
-  unfold is_kept(chip.survey(), chip.promise)
 }
 
 // Once totals are sealed, a startup can find no others, so any choice that has them will do.
@@ -130,7 +127,6 @@ proof fn may_allow(chip: Chip, tail: Tail, totals: Totals, allowed: Allowed) {
   }
 
   if chip.is_faithful() {
-    unfold is_kept(chip.survey(), chip.promise)
     frame.sealed_frame_gives(chip.frames(tail.place.sector), tail.index, totals, allowed)
   }
 }

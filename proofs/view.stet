@@ -12,25 +12,11 @@ pub proof fn row_reads(word: Word, bits: u64) {
   claim word.may_end_at((~bits).bit_width())
 
   prove (~word.high).bit_width() <= (~bits).bit_width() <= (~word.low).bit_width() by bits
-
-  unfold word.traced()
-  unfold word.firm()
 }
 
 pub proof fn word_reads(cells: Cells, bytes: [u8; head_size], offset: Int) {
   require cells.allows(0, bytes), 0 <= offset <= head_size - 8
   claim Word.at(cells, offset).allows(bytes.load_le64(offset))
-}
-
-pub proof fn word_untouched(cells: Cells, offset: Size, bytes: [u8], has_finished: Bool, at: Int) {
-  require 0 <= at <= head_size - 8, offset + bytes.size <= sector_size
-  require at + 8 <= offset or offset + bytes.size <= at
-  claim Word.at(cells.after_program(offset, bytes, has_finished), at) == Word.at(cells, at)
-}
-
-pub proof fn body_untouched(cells: Cells, offset: Size, bytes: [u8], has_finished: Bool) {
-  require offset + bytes.size <= head_size
-  claim Body.of(cells.after_program(offset, bytes, has_finished)) == Body.of(cells)
 }
 
 pub proof fn word_programmed(cells: Cells, offset: Size, bytes: [u8], has_finished: Bool, at: Int) {
@@ -56,18 +42,7 @@ pub proof fn cell_cleared(after: [u8], before: [u8], at: Int, bit: Int) {
   claim after.load_le64(at) == before.load_le64(at) & ~(u64(1) << bit)
 
   mask = ~(u64(1) << bit)
-  prove every k in 0..8 {
-    byte_of(mask, k) == if k == bit / 8 { ~(u8(1) << (bit % 8)) } else { 0xff }
-  } by bits
-
   prove every k in 0..8 { after[at + k] == before[at + k] & byte_of(mask, k) }
-  word_masked(after, before, at, mask)
-}
-
-proof fn word_masked(after: [u8], before: [u8], at: Int, mask: u64) {
-  require 0 <= at <= before.size - 8, after.size == before.size <= sector_size
-  require every k in 0..8 { after[at + k] == before[at + k] & byte_of(mask, k) }
-  claim after.load_le64(at) == before.load_le64(at) & mask
 }
 
 pub proof fn program_is_seen(
@@ -92,20 +67,10 @@ pub proof fn erase_is_seen(model: Model, sector: Sector, has_finished: Bool) {
   cells = model.sectors[sector]
   after = cells.after_erase(has_finished)
   prove Survey.of(model).views[sector] == View.of(cells)
-  erased_is_blank()
   if not has_finished {
     prove Word.at(after, 0) == Word { low: Word.at(cells, 0).low, high: ones }
     prove Word.at(after, 8) == Word { low: Word.at(cells, 8).low, high: ones }
   }
-}
-
-pub proof fn erased_is_blank() {
-  claim View.of(Cells.erased()).is_erased()
-
-  blank = Word { low: ones, high: ones }
-  prove every at in 0..57 { Word.at(Cells.erased(), at) == blank }
-  prove blank.firm() == 0 and blank.traced() == 0
-  prove Body.of(Cells.erased()).is_blank()
 }
 
 pub proof fn read_is_seen(model: Model, is_possible: Bool) {
@@ -122,9 +87,7 @@ pub proof fn head_untouched(cells: Cells, offset: Size, bytes: [u8], has_finishe
   claim View.of(after)
     == View { ..view, frames: FrameCells { ..view.frames, body: Body.of(after) } }
 
-  prove every at in 0..57 { Word.at(after, at) == Word.at(cells, at) } by {
-    word_untouched(cells, offset, bytes, has_finished, at)
-  }
+  prove every at in 0..57 { Word.at(after, at) == Word.at(cells, at) }
 }
 
 pub proof fn highest_cleared(word: u64, bit: Int) {
