@@ -44,6 +44,8 @@ After a `Fault`, open the meter again. Keep only one open at a time. The first t
 
 For a real chip, provide the `Flash` port in flash.stet. It needs 2 to 255 sectors of 4 KiB that nothing else uses, and that start out erased. The chip has to allow a byte to be programmed more than once, which rules out flash with ECC, and a program that finishes has to make a shaky cell a firm 0.
 
+To test your own program on the simulated chip, `cut_power` interrupts a write, and `fail_write` and `fail_read` fail one operation while the power stays on.
+
 demo/main.stet runs a meter through ten years of nightly cuts, in about a quarter of a second: `stet build demo/main.stet -o tmp/demo && tmp/demo`.
 
 ## How it works
@@ -58,7 +60,17 @@ A sector is a series of frames, each a base record followed by a lane of 192 tic
 Increments that are spread over the channels go further. An increment of n takes n cells of its lane, and one that doesn't fit begins a new frame. So does each startup, so a meter with three channels that restarts nightly erases at least every 40 days. With two sectors, a startup normally makes three reads, of under 400 bytes in all.
 
 ## What's proved
-- Nothing that the flash holds can make the meter panic. A channel that's out of range is the caller's bug, and does panic.
+**Over a meter's whole life,** for any number of channels and sectors, any increments, a cut or an error in any flash operation, and any reading of each shaky cell (proved.stet):
+
+- No startup reports a smaller total than one that was reported before.
+- A startup reports exactly the totals that were last reported, or those with the whole of the one increment that was interrupted. Its answer is final, and no energy is made up.
+- Nothing is ever programmed in a sector whose last erase was interrupted.
+- A startup only fails if a flash operation does, or if the count of erases has reached 2^32 - 1. No cut leaves a chip that's refused as `Damaged` or `OtherLayout`.
+
+**Of each call,** whatever the flash holds:
+
+- The meter can't panic, unless the caller names a channel that's out of range. That's checked at run time.
+- `open` and `add` fail with `Fault` exactly when one of their flash operations has, and they write nothing after that.
 - An `add` that succeeds raises the meter's total for that channel by exactly the amount, and no other. One that fails has either changed nothing, or left a meter that refuses to report.
 - An increment that fits in its lane is one write of a single cell, with no erase.
 - `add` never erases the sector that the meter is in.
@@ -66,7 +78,29 @@ Increments that are spread over the channels go further. An increment of n takes
 - The step that erases a sector writes nothing there until that erase has finished.
 - A header that's half written or half erased, so that some of its zeros read as ones, is never taken for another header.
 
-## What's only tested
-The three rules at the top span several startups, and are tested against a model, not proved. So are the contents of what's written and read back, and the figures in the table.
+To follow the proof, begin with the invariant in promise.stet. view.stet sorts a sector's cells into the parts of its format, and proofs/ has the lemmas. None of that is built into a program.
 
-tests/every_cut.tests tries every sequence of three days (four, for the startups of a move) from a range of starting states. It cuts the power at each write, tears that write in four ways, and lets each cut's shaky cells read as all 0 or all 1. tests/nights.tests adds years of random cuts, in which each shaky cell is read at random. Nothing has been run on a real chip.
+### Where the proof of a whole life stops
+- It begins on an erased chip, which has one meter open at a time, always with the same channels and sectors.
+- It ends once 64 calls have been interrupted with no startup finishing in between, since a move's log may then be out of slots (NOTES.md).
+- It takes the chip to behave as cells.stet says. A write that finishes is firm, and firm cells never decay. An interrupted program only shakes the cells that it was clearing. An interrupted erase may leave anything, except that no 1 in the sector's first 16 bytes becomes a 0.
+- It trusts that model, and the four methods in chip.stet that apply it to each operation. It's proved that the meter has no other way to the flash.
+- It's about calls that return. The meter's own loops are all bounded, but a driver could hang.
+
+## What's only tested
+- The totals, and that the meter still starts, after 64 or more cuts in one move. The rule on erases can bend there.
+- The rules after an erase that scrambles those first 16 bytes too.
+- That damage, foreign contents and other settings are refused, with the exceptions in NOTES.md.
+- The figures in the table, that the sectors are erased in turn, and the exact layout of the bytes.
+- That the simulated chip stays within the proofs' model, apart from that scrambled erase (cells.tests).
+
+The tests also check the proved rules on the simulated chip, against a model of their own:
+
+| In tests/ | What it tries |
+|-|-|
+| every_cut.tests | Every sequence of three days (four, for the startups of a move) from a range of starting states. It cuts the power at each write, tears that write in four ways, and lets each cut's shaky cells read as all 0 or all 1. |
+| chip_errors.tests | An error in each read and each write while the power stays on, after a cut at each write of the day before |
+| old_age.tests | The count of erases passing each power of two, up to the last that it can hold |
+| nights.tests | Years of random cuts, in which each shaky cell is read at random |
+
+Nothing has been run on a real chip.
