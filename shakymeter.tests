@@ -128,21 +128,33 @@ fn damage_header_during_move(current: Sector) {
 }
 
 test "a damaged header is an error even when a move has erased the next sector" {
-  (sectors, current) = each((2, 1), (3, 0), (3, 1), (3, 2))
+  (sectors, current) = each((2, 0), (2, 1), (3, 0), (3, 1), (3, 2))
   with Flash = SimulatedFlash.new(sectors) {
     damage_header_during_move(current)
     expect Meter.open(8) fails Damaged { sector: current }
   }
 }
 
-test "a chip with no header and a blank last sector counts as new" {
-  // The second case loses totals, and is an open question in NOTES.md.
-  if each(true, false) {
-    Flash.program(0, 0, "a boot loader")
-  } else {
-    damage_header_during_move(0)
+// Sector 1 has only held the first move's log, which has so few zeros that a cut erase may well
+// leave it looking like a first move that has only just begun.
+test "a damaged header is an error when a cut erase has left part of the first move's log" {
+  for _ in 0..15 {
+    var meter = Meter.open(8)
+    meter.add(0)
   }
 
+  Flash.cut_power(after: 3, tear: :untouched)
+  expect Meter.open(8) fails Fault {}
+  Flash.restore_power()
+  Flash.erase(1)
+  Flash.program(1, head.Row.opened.offset, [0xfe])
+
+  Flash.program(0, 0, [0])
+  expect Meter.open(8) fails Damaged { sector: 0 }
+}
+
+test "a chip with no header and a blank last sector counts as new" {
+  Flash.program(0, 0, "a boot loader")
   var meter = Meter.open(8)
   meter.add(7, 5)
   expect totals_of(Meter.open(8)) == [0, 0, 0, 0, 0, 0, 0, 5]
