@@ -2,7 +2,7 @@
 // answered. It uses the package as any other program would.
 
 import shakymeter { ChannelCount, Meter }
-import ../flash { Fault, Flash }
+import ../flash { Fault, Flash, sector_size }
 import ../simulated { Reading, SimulatedFlash, Tear }
 
 // An amount over 192 never fits in a lane, so a few of them fill a sector.
@@ -70,6 +70,31 @@ pub fn Rig.expect_recovery(edit self) {
   expect @chip.counts.unsafe_programs == 0
 }
 
+// Returns one reading of the whole chip.
+pub fn Rig.image(self, reading: Reading) -> List<u8> {
+  var chip = copy @chip, image = List.filled(@chip.cells.bytes.size, u8(0))
+  chip.reading = reading
+  with Flash = edit chip {
+    for sector in 0..Flash.sector_count() {
+      Flash.read(sector, 0, edit image[sector * sector_size..(sector + 1) * sector_size])
+    }
+  }
+
+  image
+}
+
+// Returns a chip whose cells firmly hold these sectors.
+pub fn chip_holding(image: [u8]) -> SimulatedFlash {
+  var chip = SimulatedFlash.new(image.size / sector_size)
+  with Flash = edit chip {
+    for sector in 0..Flash.sector_count() {
+      Flash.program(sector, 0, image[sector * sector_size..(sector + 1) * sector_size])
+    }
+  }
+
+  chip
+}
+
 fn work(channels: ChannelCount, increments: [(u8, Amount)], edit allowed: List<List<Int>>) -> Bool {
   var meter = Meter.open(channels) catch Fault(_) { return true }
 
@@ -90,7 +115,7 @@ fn work(channels: ChannelCount, increments: [(u8, Amount)], edit allowed: List<L
   false
 }
 
-fn report(meter: Meter) -> List<Int> {
+pub fn report(meter: Meter) -> List<Int> {
   var totals = List<Int>()
   for channel in 0..meter.channels() { totals.push(meter.total(channel)) }
   totals

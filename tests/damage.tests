@@ -1,0 +1,56 @@
+// A header goes bad, at any point in the chip's life. The proofs assume that this never happens.
+// The meter may refuse such a chip, but it mustn't report any totals other than the right ones.
+
+import shakymeter { ChannelCount, Damaged, Meter }
+import ../flash { Flash, sector_size }
+import ../simulated { Reading, SimulatedFlash, Tear }
+import ./rig { Day, Rig, chip_holding, report }
+
+// With one channel, that is a little more than a sector holds.
+type FrameCount = Int where 0 <= it <= 70
+
+// Flips cells in one of the two words of each sector's header in turn.
+fn try_damage(state: Rig, reading: Reading, word: Size, flips: u64) {
+  image = state.image(reading)
+  for start in 0..image.size by sector_size {
+    var damaged = copy image
+    damaged.store_le64(start + 8 * word, image.load_le64(start + 8 * word) ^ flips)
+    with Flash = chip_holding(damaged) {
+      meter = Meter.open(state.channels) catch Damaged(_) { continue }
+      expect state.allowed.has(report(meter))
+    }
+  }
+}
+
+test "a damaged header never changes the totals, after a cut in any write of a move" {
+  set_time_limit(120s)
+  (sectors, moves, seed) = (each(2, 3), each(1..=4), each(0..8))
+  var full = Rig.new(8, sectors, seed)
+  full.use_frames(15 * moves)
+  for tear in Tear.all {
+    for after in 0..=8 {
+      var state = copy full
+      _ = state.live(Day { after, tear, reading: :random, increments: [] })
+      for reading in [Reading.random, :zeros, :ones] {
+        try_damage(state, reading, seed % 2, u64(1) << (9 * seed))
+      }
+    }
+  }
+}
+
+test "a damaged header never changes the totals, after any days" (
+  channels: ChannelCount,
+  has_third_sector: Bool,
+  frames: FrameCount,
+  days: List<Day>,
+  reading: Reading,
+  is_in_complement: Bool,
+  flips: u64,
+) {
+  var rig = Rig.new(channels, if has_third_sector { 3 } else { 2 })
+  rig.use_frames(frames)
+  for day in days {
+    _ = rig.live(day)
+    try_damage(rig, reading, Int(is_in_complement), flips)
+  }
+}
