@@ -3,7 +3,6 @@
 ## Open questions
 - **Should the meter stop for good, rather than bend rule 4?** A shaky "erase finished" mark can't be told from a missing one, so each cut that lands on the two marks that end a move has to use up fresh cells, and a sector has room for 64 such attempts. Cuts during the erase itself use up none. After 64 in one move, rules 4 and 5 conflict, and we chose 5: the meter reuses the last attempt's cells. If a further cut then interrupts an erase and leaves the new record reading perfectly, that sector is used without another erase. The record is programmed again first.
 - **May a new chip be taken to be erased?** We assume so. The log of the very first move goes in the last sector without erasing it, because no cell anywhere could show that such an erase had finished. Totals only ever go in a sector that the meter erased itself. Whoever resets a meter has to erase all of its sectors, and repeat that if it's interrupted.
-- **Should a chip be refused if it has no header, but its first sector isn't blank?** Today it counts as new. That can lose every total, though it takes two faults: on a chip of two sectors, a move from sector 0 is cut after it has erased sector 1, and then sector 0's header decays. Refusing would also turn away a chip whose first sector holds leftovers, so we've kept the rule as it was.
 
 ## Rules that must always hold
 1. Once a total has been reported, no later startup reports a smaller one.
@@ -16,8 +15,8 @@
 
 ## Other rules
 - An interrupted increment is decided by the first startup that finishes. One that's itself interrupted reports nothing, and decides nothing.
-- If the current header or record is damaged, `open` fails with `Damaged`. It doesn't fall back on older totals, and only starts from 0 if the damage leaves a chip that counts as new.
-- A chip counts as new if no sector has a header and the last sector's head is blank. Whatever the other sectors hold is then erased in its turn.
+- If the current header or record is damaged, `open` fails with `Damaged`. It doesn't fall back on older totals, or start from 0.
+- A chip counts as new if no sector has a header, and the first 16 bytes of sector 0 and the first 32 of the last sector are blank. Once the first move has begun, those of sector 0 may be anything, as long as it holds no total above 0. Whatever else a new chip holds is erased in its turn.
 - Ticks and marks have no checksum. A cell that decays long after it was firmly written is outside the model, and can change a total.
 - Adding 0 writes nothing.
 - The sectors are erased in turn, so more of them spread the wear.

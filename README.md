@@ -100,6 +100,7 @@ The tests also check the proved rules on the simulated chip, against a model of 
 |-|-|
 | every_cut.tests | Every sequence of three days (four, for the startups of a move) from a range of starting states. It cuts the power at each write, tears that write in four ways, and lets each cut's shaky cells read as all 0 or all 1. |
 | chip_errors.tests | An error in each read and each write while the power stays on, after a cut at each write of the day before |
+| damage.tests | A damaged header in each sector, after a cut in any write of a move |
 | old_age.tests | The count of erases passing each power of two, up to the last that it can hold |
 | nights.tests | Years of random cuts, in which each shaky cell is read at random |
 

@@ -128,7 +128,10 @@ pub fn finish(edit chip: Chip, from: Place, log: Log) -> Place? fails Fault | Da
   claim if fails WornOut and chip.is_faithful() { chip.is_worn_out() }
   claim before Flash.program(_, _, _) { not has_faulted() }
   claim Flash.read.calls.size <= 1
-  claim if succeeds and result is some(to) { to.header.channels == from.header.channels }
+  claim if succeeds and result is some(to) {
+    to.header.channels == from.header.channels and not to.is_new()
+  }
+
   claim if chip.is_faithful() { never fails Damaged }
   claim if succeeds and chip.is_faithful() {
     if result is some(to) {

@@ -62,6 +62,8 @@ pub fn Head.read(edit chip: Chip, sector: Sector) -> Head fails Fault {
 // what it leaves of a word and its complement can't pass for another header.
 pub fn Head.header(self) -> Header? { decode_header(@bytes.load_le64(0), @bytes.load_le64(8)) }
 
+pub fn Head.has_blank_header(self) -> Bool { ~(@bytes.load_le64(0) & @bytes.load_le64(8)) == 0 }
+
 // Returns the highest mark of the row that reads as set.
 pub fn Head.last(self, row: Row) -> LastMark { (~@bytes.load_le64(row.offset)).bit_width() }
 

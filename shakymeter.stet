@@ -274,7 +274,10 @@ fn recover_sector(edit chip: Chip, channels: ChannelCount) -> (Place, Head) {
   }
 
   claim if succeeds { result.0.header.channels == channels }
-  claim every Flash.sector_count() returned sectors { Flash.read.calls.size <= sectors + 2 }
+  claim every Flash.sector_count() returned sectors {
+    Flash.read.calls.size <= sectors + if succeeds and result.0.is_new() { 1 } else { 2 }
+  }
+
   claim Flash.erase never called
   claim (fails Fault) == has_faulted()
 
@@ -343,18 +346,36 @@ fn read_totals(edit chip: Chip, place: Place, head: Head) -> Totals {
   claim if chip.is_faithful() { succeeds or fails Fault }
   claim if succeeds and chip.is_faithful() { chip.promise.allowed.has(result) and result.is_tidy() }
   claim if succeeds { result.channels == place.header.channels }
-  claim Flash.read.calls.size <= 1
+  claim Flash.read.calls.size <= if place.is_new() { 2 } else { 1 }
   claim (fails Fault) == has_faulted()
 
   proof last_frame_is_allowed(chip, place, head)
   channels = place.header.channels
-  if place.is_new() { return Totals { channels } }
-
-  index = head.last(:committed)
-  if not (index <= head.last(:reserved) < frame.count(channels)) {
-    fail Damaged { sector: place.sector }
+  if place.is_new() {
+    if has_lost_first_header(edit chip, Log.of(head), channels) { fail Damaged { sector: 0 } }
+    return Totals { channels }
   }
 
-  Frame.read(edit chip, place.sector, index, channels).totals()
+  read_last_frame(edit chip, place.sector, head, channels)
     else fail Damaged { sector: place.sector }
+}
+
+// A move from sector 0 may erase the only other header. If sector 0's is then damaged, the chip
+// looks new, and the first move would erase its totals. `log` is the last sector's.
+fn has_lost_first_header(edit chip: Chip, log: Log, channels: ChannelCount) -> Bool {
+  head = Head.read(edit chip, 0)
+  if head.has_blank_header() { return false }
+  if not log.has_begun() { return true }
+
+  // Either a new chip's first erase was cut and scrambled the header, or the log is what a cut
+  // erase left of an older one. Only in the second case has anything been counted.
+  totals = read_last_frame(edit chip, 0, head, channels) else return false
+  totals != Totals { channels }
+}
+
+// Returns none if the marks or the frame can't be the meter's.
+fn read_last_frame(edit chip: Chip, sector: Sector, head: Head, channels: ChannelCount) -> Totals? {
+  index = head.last(:committed)
+  if not (index <= head.last(:reserved) < frame.count(channels)) { return none }
+  Frame.read(edit chip, sector, index, channels).totals()
 }

@@ -82,7 +82,7 @@ test "a startup reads each head and one frame, and the sectors are erased in tur
     for night in 0..15 * 2 * sectors {
       Flash.counts = Counts {}
       var meter = Meter.open(8)
-      expect Flash.counts.reads == sectors + Int(night > 0)
+      expect Flash.counts.reads == sectors + 1
       expect meter.tail.place.sector == night / 15 % sectors and meter.total(7) == night
       meter.add(7)
     }
@@ -102,8 +102,9 @@ test "other settings are refused, and nothing is written" {
 }
 
 test "flash that holds something else is refused" {
-  Flash.program(1, 0, "a boot loader")
-  expect Meter.open(1) fails Damaged { sector: 1 }
+  sector = each(0, 1)
+  Flash.program(sector, 0, "a boot loader")
+  expect Meter.open(1) fails Damaged { sector }
   expect Flash.counts.erases == 0
 }
 
@@ -153,8 +154,13 @@ test "a damaged header is an error when a cut erase has left part of the first m
   expect Meter.open(8) fails Damaged { sector: 0 }
 }
 
-test "a chip with no header and a blank last sector counts as new" {
-  Flash.program(0, 0, "a boot loader")
+test "a chip is still new if a cut erase has scrambled its first header" {
+  // The first attempt may have written its record of zeros, and the cut erase may have spared that.
+  Flash.cut_power(after: each(2, 5), tear: :untouched)
+  expect Meter.open(8) fails Fault {}
+  Flash.restore_power()
+  Flash.program(0, 0, [0; head.header_size])
+
   var meter = Meter.open(8)
   meter.add(7, 5)
   expect totals_of(Meter.open(8)) == [0, 0, 0, 0, 0, 0, 0, 5]

@@ -132,6 +132,7 @@ pub spec fn View.may_read_as(self, head: Head) -> Bool {
     and @log.erasing.may_end_at(head.last(:erasing))
     and @log.filled.may_end_at(head.last(:filled))
     and @log.kept.may_end_at(head.last(:kept))
+    and (not @header.is_blank() or head.has_blank_header())
     and (not @is_unused() or head.is_unused())
 }
 

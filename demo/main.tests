@@ -9,6 +9,6 @@ test "ten years of cuts lose no confirmed increment, and wear the flash little" 
     "3576672 increments were confirmed",
     "3519 were interrupted, and 1748 of those counted",
     "219 erases, or one for every 16339 increments",
-    "10952 reads in 3651 startups",
+    "10953 reads in 3651 startups",
   ]
 }
