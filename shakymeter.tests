@@ -101,6 +101,23 @@ test "other settings are refused, and nothing is written" {
   }
 }
 
+test "more sectors are refused even if the only header was left shaky" {
+  Flash.cut_power(after: 6, tear: :shaky)
+  expect Meter.open(3) fails Fault {}
+  Flash.restore_power()
+  Flash.reading = :zeros
+  var meter = Meter.open(3)
+  meter.add(0, 5000)
+
+  // In `bytes`, a shaky cell is a 1.
+  before = Flash.cells
+  with Flash = SimulatedFlash.new(3) {
+    Flash.program(0, 0, before.bytes[..sector_size])
+    Flash.program(1, 0, before.bytes[sector_size..])
+    expect Meter.open(3) fails OtherLayout { channels: 3, sectors: 2 }
+  }
+}
+
 test "flash that holds something else is refused" {
   sector = each(0, 1)
   Flash.program(sector, 0, "a boot loader")
