@@ -17,6 +17,7 @@
 - An interrupted increment is decided by the first startup that finishes. One that's itself interrupted reports nothing, and decides nothing.
 - If the current header or record is damaged, `open` fails with `Damaged`. It doesn't fall back on older totals, or start from 0.
 - A chip counts as new if no sector has a header, and the first 16 bytes of sector 0 and the first 32 of the last sector are blank. Once the first move has begun, those of sector 0 may be anything, as long as it holds no total above 0. Whatever else a new chip holds is erased in its turn.
+- Other channels or sectors get `OtherLayout` once any startup has finished. Before that nothing has been counted, and the chip may count as new or as `Damaged` instead.
 - Ticks and marks have no checksum. A cell that decays long after it was firmly written is outside the model, and can change a total.
 - Adding 0 writes nothing.
 - The sectors are erased in turn, so more of them spread the wear.

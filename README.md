@@ -42,14 +42,14 @@ fn main() {
 
 After a `Fault`, open the meter again. Keep only one open at a time. The first two calls also fail with `WornOut` after 2^32 - 1 erases.
 
-For a real chip, provide the `Flash` port in flash.stet. It needs 2 to 255 sectors of 4 KiB that nothing else uses, and that start out erased. The chip has to allow a byte to be programmed more than once, which rules out flash with ECC, and a program that finishes has to make a shaky cell a firm 0.
+For a real chip, provide the `Flash` port in flash.stet. It needs 2 to 255 sectors of 4 KiB that nothing else uses, and that start out erased. The chip has to allow a byte to be programmed many times between erases, which rules out flash with ECC, and a program that finishes has to make a shaky cell a firm 0.
 
 To test your own program on the simulated chip, `cut_power` interrupts a write, and `fail_write` and `fail_read` fail one operation while the power stays on.
 
 demo/main.stet runs a meter through ten years of nightly cuts, in about a quarter of a second: `stet build demo/main.stet -o tmp/demo && tmp/demo`.
 
 ## How it works
-A sector is a series of frames, each a base record followed by a lane of 192 tick cells for each channel (frame.stet). An increment clears one cell. A startup reads the last committed frame, and seals off every cell that might be shaky by writing a fresh frame, before it reports anything. When a sector is full, the meter moves to the next, and logs the move in the old one (handover.stet).
+A sector is a series of frames, each a base record followed by a lane of 192 tick cells for each channel (frame.stet). An increment clears one cell. A startup programs the sector's header again, in case it's shaky. Then it reads the last committed frame, and seals off every cell that might be shaky by writing a fresh frame, before it reports anything. When a sector is full, the meter moves to the next, and logs the move in the old one (handover.stet).
 
 | Channels | Frames in a sector | Increments of 1 between erases, if all go to one channel |
 |-|-|-|
@@ -101,6 +101,7 @@ The tests also check the proved rules on the simulated chip, against a model of 
 | every_cut.tests | Every sequence of three days (four, for the startups of a move) from a range of starting states. It cuts the power at each write, tears that write in four ways, and lets each cut's shaky cells read as all 0 or all 1. |
 | chip_errors.tests | An error in each read and each write while the power stays on, after a cut at each write of the day before |
 | damage.tests | A damaged header in each sector, after a cut in any write of a move |
+| other_settings.tests | Other channels and sectors, after a cut in any write of a move |
 | old_age.tests | The count of erases passing each power of two, up to the last that it can hold |
 | nights.tests | Years of random cuts, in which each shaky cell is read at random |
 

@@ -80,7 +80,8 @@ fn Log.slot_for_erase(self) -> Mark {
   if @filled < @opened or @opened == marks_in_row { @opened } else { @opened + 1 }
 }
 
-// Erases the next sector and moves there, with `totals` as its frame 0.
+// Erases the next sector and moves there, with `totals` as its frame 0. The header of `from` has to
+// be firm, since the next sector may hold the only other one.
 pub fn start(edit chip: Chip, from: Place, log: Log, totals: Totals) -> Place
     fails Fault | WornOut {
   proved require may_start(chip, from, log, totals)
@@ -103,11 +104,7 @@ pub fn start(edit chip: Chip, from: Place, log: Log, totals: Totals) -> Place
   claim Flash.erase.calls.size <= 1
 
   to = from.next()
-
-  // This header may be shaky, and the next sector may hold the only other one.
-  proof header_may_be_repeated(chip)
-  if not from.is_new() { head.write_header(edit chip, from.sector, from.header) }
-
+  proof if chip.is_faithful() { unfold is_kept(chip.survey(), chip.promise) }
   slot = log.slot_for_erase()
   proof attempt_may_be_logged(chip, from, to, :opened, slot)
   set_mark(edit chip, from.sector, :opened, slot)

@@ -6,9 +6,9 @@ const old_place = Place { sector: 1, header: Header { generation: 7, channels: 1
 const new_place = Place { sector: 0, header: Header { generation: 8, channels: 1, sectors: 2 } }
 
 // How many writes of `start` come before each of its steps.
-const before_erase = 3
-const before_filled = 5
-const before_kept = 6
+const before_erase = 2
+const before_filled = 4
+const before_kept = 5
 
 fn totals_of(total: frame.Total) -> Totals {
   Totals { channels: 1, values: [total, 0, 0, 0, 0, 0, 0, 0] }

@@ -16,7 +16,7 @@ import ./chip { Chip, has_faulted, max_sectors }
 import ./flash { Fault, Flash, Sector }
 import ./frame { Frame, Position, Totals, lane_cells }
 import ./handover { Log, Place }
-import ./head { Head, Header, Mark, marks_in_row, max_channels }
+import ./head { Head, Header, Mark, marks_in_row, max_channels, write_header }
 import ./promise { Allowed, Promise, is_kept, is_settled, may_be_found, preceding }
 import ./view { FrameCells, View }
 
@@ -117,6 +117,8 @@ internal fn Meter.recover(edit chip: Chip, channels: ChannelCount) -> Meter {
   claim every Flash.sector_count() returned sectors { Flash.read.calls.size <= sectors + 3 }
   claim Flash.erase.calls.size <= 1
   claim (fails Fault) == has_faulted()
+  claim before Flash.program(_, _, _) { not has_faulted() }
+  claim before Flash.erase(_) { not has_faulted() }
   claim if succeeds {
     frame.append(totals: result.totals) returned _
       or handover.start(totals: result.totals) returned _
@@ -244,6 +246,8 @@ fn write_base(edit chip: Chip, last: Tail, log: Log, totals: Totals) -> Tail fai
   }
 
   claim (fails Fault) == has_faulted()
+  claim before Flash.program(_, _, _) { not has_faulted() }
+  claim before Flash.erase(_) { not has_faulted() }
   claim if succeeds and chip.is_faithful() {
     is_last(chip, result, totals)
       and frame.is_fresh(chip.frames(result.place.sector), result.index, totals)
@@ -260,7 +264,8 @@ fn write_base(edit chip: Chip, last: Tail, log: Log, totals: Totals) -> Tail fai
   Tail { place: last.place, index }
 }
 
-// Returns the current sector and its head, after finishing any move that's to be kept.
+// Returns the current sector and its head, after finishing any move that's to be kept. The sector's
+// header is then firm.
 fn recover_sector(edit chip: Chip, channels: ChannelCount) -> (Place, Head) {
   proved require may_recover(chip, channels)
 
@@ -280,9 +285,16 @@ fn recover_sector(edit chip: Chip, channels: ChannelCount) -> (Place, Head) {
 
   claim Flash.erase never called
   claim (fails Fault) == has_faulted()
+  claim before Flash.program(_, _, _) { not has_faulted() }
 
   (place, head) = find_newest_sector(edit chip, channels)
-  moved = handover.finish(edit chip, place, Log.of(head)) else return (place, head)
+  moved = handover.finish(edit chip, place, Log.of(head)) else {
+    // A shaky header may read as blank tomorrow, and nothing else says what the settings are.
+    proof header_may_be_repeated(chip)
+    if not place.is_new() { write_header(edit chip, place.sector, place.header) }
+    return (place, head)
+  }
+
   moved_head = Head.read(edit chip, moved.sector)
   if moved_head.header() != moved.header { fail Damaged { sector: moved.sector } }
   (moved, moved_head)
@@ -300,6 +312,7 @@ fn find_newest_sector(edit chip: Chip, channels: ChannelCount) -> (Place, Head) 
   }
 
   claim if succeeds { result.0.header.channels == channels }
+  claim if succeeds and not result.0.is_new() { result.1.header() == result.0.header }
   claim every Flash.sector_count() returned sectors { Flash.read.calls.size <= sectors }
   claim (fails Fault) == has_faulted()
 

@@ -54,6 +54,7 @@ pub spec fn may_start(chip: Chip, from: Place, log: Log, totals: Totals) -> Bool
   not chip.is_faithful()
     or (chip.keeps_promise()
       and chip.promise.place == from
+      and is_settled(chip.view(from.sector), from)
       and log.is_reading_of(chip.view(from.sector).log)
       and chip.slots_used() < marks_in_row
       and chip.promise.allowed.has(totals)
@@ -80,23 +81,6 @@ spec fn may_fill(chip: Chip, from: Place, to: Place, totals: Totals) -> Bool {
       or (chip.promise.allowed.has(totals)
         and totals.is_tidy()
         and totals.channels == to.header.channels))
-}
-
-proof fn header_may_be_repeated(chip: Chip) {
-  spec place = chip.promise.place
-  spec torn = chip.survey().with_header(place.sector, place.header, false)
-  spec done = chip.survey().with_header(place.sector, place.header, true)
-
-  require chip.keeps_promise()
-
-  claim if chip.is_faithful() and place.is_new() { is_settled(chip.view(place.sector), place) }
-  claim if chip.is_faithful() and not place.is_new() {
-    is_kept(torn, chip.promise)
-      and is_kept(done, chip.promise)
-      and is_settled(done.views[place.sector], place)
-  }
-
-  claim if chip.is_faithful() { chip.promise.allowed.has_channels(place.header.channels) }
 }
 
 // `opened` and `erasing` never put `kept` in force.

@@ -9,7 +9,7 @@ spec fn is_last(chip: Chip, tail: Tail, totals: Totals) -> Bool {
     and not tail.place.is_new()
     and totals.channels == tail.place.header.channels
     and here.log.opened.firm() == 0
-    and (tail.index > 0 or is_settled(here, tail.place))
+    and is_settled(here, tail.place)
     and frame.is_sealed(here.frames, tail.index, totals)
 }
 
@@ -34,9 +34,10 @@ spec fn may_recover(chip: Chip, channels: ChannelCount) -> Bool {
     and (not chip.is_faithful() or chip.promise.place.header.channels == channels)
 }
 
-// Whether this is the current place, and a reading of its head.
+// Whether every startup finds this place, and this is a reading of its head.
 spec fn is_current(chip: Chip, place: Place, head: Head) -> Bool {
-  chip.promise.place == place and chip.view(place.sector).may_read_as(head)
+  here = chip.view(place.sector)
+  chip.promise.place == place and is_settled(here, place) and here.may_read_as(head)
 }
 
 // A sector that a search has passed had no firm header above that of its best head so far.
@@ -72,6 +73,23 @@ proof fn newest_is_found(chip: Chip, sectors: Int, sector: Sector, head: Head) {
   }
 }
 
+proof fn header_may_be_repeated(chip: Chip) {
+  spec place = chip.promise.place
+  spec torn = chip.survey().with_header(place.sector, place.header, false)
+  spec done = chip.survey().with_header(place.sector, place.header, true)
+
+  require chip.keeps_promise()
+
+  claim if chip.is_faithful() and place.is_new() { is_settled(chip.view(place.sector), place) }
+  claim if chip.is_faithful() and not place.is_new() {
+    is_kept(torn, chip.promise)
+      and is_kept(done, chip.promise)
+      and is_settled(done.views[place.sector], place)
+  }
+
+  claim if chip.is_faithful() { chip.promise.allowed.has_channels(place.header.channels) }
+}
+
 proof fn last_frame_is_allowed(chip: Chip, place: Place, head: Head) {
   spec channels = place.header.channels
   spec index = head.last(:committed)
@@ -96,7 +114,9 @@ proof fn frames_may_change(chip: Chip) {
   spec here = chip.view(place.sector)
 
   require chip.keeps_promise()
-  require if chip.is_faithful() { not place.is_new() and here.log.opened.firm() == 0 }
+  require if chip.is_faithful() {
+    not place.is_new() and is_settled(here, place) and here.log.opened.firm() == 0
+  }
 
   claim if chip.is_faithful() {
     frame.gives(here.frames, channels, chip.promise.allowed)
@@ -105,10 +125,7 @@ proof fn frames_may_change(chip: Chip) {
   }
 
   claim every frames: FrameCells {
-    keeps_first = frame.span(frames.body, channels, 0) == frame.span(here.frames.body, channels, 0)
-    if chip.is_faithful()
-        and frame.gives(frames, channels, chip.promise.allowed)
-        and (keeps_first or is_settled(here, place)) {
+    if chip.is_faithful() and frame.gives(frames, channels, chip.promise.allowed) {
       is_kept(chip.survey().with_frames(place.sector, frames), chip.promise)
     }
   }

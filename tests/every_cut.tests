@@ -3,8 +3,9 @@
 // sequences that break a recovery are too particular for random cuts to find reliably.
 
 import crc
+import ../flash { Fault, Flash, sector_size }
 import ../simulated { Tear }
-import ./rig { Amount, Day, Rig }
+import ./rig { Amount, Day, Rig, chip_holding }
 
 // A tick, and then an increment that needs a fresh frame.
 const work: List<(u8, Amount)> = [(0, 1), (1, 400)]
@@ -79,13 +80,17 @@ test "the rules hold through every four startups of a move" {
   search(rig, 4, [], expect_safe)
 }
 
+// A startup makes the header firm, but a chip may come from a version that didn't.
 test "the rules hold when a sector's header has been shaky for as long as it was in use" {
   var rig = Rig.new(8)
-  rig.use_frames(15)
-  expect rig.live(Day { after: 7, tear: :shaky, reading: :zeros, increments: [] })
-  for _ in 0..14 {
-    expect not rig.live(Day { after: 40, tear: :mixed, reading: :zeros, increments: [(0, 1)] })
-  }
+  rig.use_frames(30)
+  var image = rig.image(:ones)
+  header = copy image[sector_size..sector_size + 16]
+  image[sector_size..sector_size + 16].fill(0xff)
+  rig.chip = chip_holding(image)
+  rig.chip.cut_power(after: 0, tear: :shaky)
+  with Flash = edit rig.chip { expect Flash.program(1, 0, header) fails Fault {} }
+  rig.chip.restore_power()
 
   expect rig.chip.cells.patches.map(patch => (patch.sector, patch.start)) == [(1, 0)]
   search(rig, 2, work, expect_safe)
