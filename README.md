@@ -3,7 +3,9 @@ A Stet package that keeps up to eight energy totals in NOR flash, through power 
 
 - Once a total has been reported, no later startup reports a smaller one.
 - An interrupted increment counts fully or not at all, and that choice never changes afterward.
-- A sector whose erase was interrupted is erased again before use. (NOTES.md has the two limits on this: the chip has to start out erased, and one move between sectors can absorb 64 cuts on its last two marks.)
+- A sector whose erase was interrupted is erased again before use.
+
+All three have the same limits, which NOTES.md explains. The chip has to start out erased, cells that were firmly written mustn't decay, and one move between sectors can absorb only 64 cuts on its last two marks.
 
 ## Using it
 Add it with `stet add PATH/TO/THIS/FOLDER solar/shakymeter`. This program runs on the package's simulated flash, and prints `5 Wh` twice:
@@ -40,9 +42,9 @@ fn main() {
 | `meter.add(channel, amount = 1)` | Adds to a total, and returns once that's durable | `Fault`, `MustReopen`, `TooLarge` past 2^63 - 1 |
 | `meter.total(channel)` | Returns a total, without touching the flash | `MustReopen` |
 
-After a `Fault`, open the meter again. Keep only one open at a time. The first two calls also fail with `WornOut` after 2^32 - 1 erases.
+After a `Fault`, open the meter again. Keep only one open at a time, since what an older one adds is lost. The first two calls also fail with `WornOut` after 2^32 - 1 erases.
 
-For a real chip, provide the `Flash` port in flash.stet. It needs 2 to 255 sectors of 4 KiB that nothing else uses, and that start out erased. The chip has to allow a byte to be programmed many times between erases, which rules out flash with ECC, and a program that finishes has to make a shaky cell a firm 0.
+For a real chip, provide the `Flash` port in flash.stet. It needs 2 to 255 sectors of 4 KiB that nothing else uses, and that start out erased. The driver has to block until each operation is done, since the port doesn't allow waits. The chip has to allow a byte to be programmed many times between erases, which rules out flash with ECC, and a program that finishes has to make a shaky cell a firm 0.
 
 To test your own program on the simulated chip, `cut_power` interrupts a write, and `fail_write` and `fail_read` fail one operation while the power stays on.
 
@@ -69,7 +71,7 @@ Increments that are spread over the channels go further. An increment of n takes
 
 **Of each call,** whatever the flash holds:
 
-- The meter can't panic, unless the caller names a channel that's out of range. That's checked at run time.
+- The meter can't panic, unless the caller passes a channel or a count of channels that's out of range, or a negative amount. Those are checked at run time.
 - `open` and `add` fail with `Fault` exactly when one of their flash operations has, and they write nothing after that.
 - An `add` that succeeds raises the meter's total for that channel by exactly the amount, and no other. One that fails has either changed nothing, or left a meter that refuses to report.
 - An increment that fits in its lane is one write of a single cell, with no erase.
@@ -88,7 +90,7 @@ To follow the proof, begin with the invariant in promise.stet. view.stet sorts a
 - It's about calls that return. The meter's own loops are all bounded, but a driver could hang.
 
 ## What's only tested
-- The totals, and that the meter still starts, after 64 or more cuts in one move. The rule on erases can bend there.
+- The totals, and that the meter still starts, after 64 or more cuts in one move. The rule on erases can bend there, and the totals then only hold if that erase shook no blank cell.
 - The rules after an erase that scrambles those first 16 bytes too.
 - That damage, foreign contents and other settings are refused, with the exceptions in NOTES.md.
 - The figures in the table, that the sectors are erased in turn, and the exact layout of the bytes.
