@@ -20,7 +20,8 @@ pub spec data Model {
   has_used_half_erased: Bool = false,
 }
 
-pub type Chip { pub readonly model: ProofOnly<Model>, pub promise: ProofOnly<Promise> }
+// It's unique because an operation through a copy would be missing from the original's model.
+pub unique type Chip { pub readonly model: ProofOnly<Model>, pub promise: ProofOnly<Promise> }
 
 // Where the proof of a meter's life begins: an erased chip keeps the promise that every total is 0.
 pub fn Chip.erased(channels: head.ChannelCount, sectors: SectorCount) -> Chip {
@@ -40,6 +41,9 @@ pub fn Chip.unknown() -> Chip {
     promise: proof_only(Promise.new(1, 2)),
   }
 }
+
+// Only one of the two may be used afterward, which is why `recover` and `add` have claims on this.
+pub fn Chip.duplicate(self) -> Chip { Chip { model: @model, promise: @promise } }
 
 pub spec fn has_faulted() -> Bool {
   Flash.read failed _ or Flash.program failed _ or Flash.erase failed _

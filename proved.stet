@@ -43,7 +43,7 @@ pub fn live(channels: ChannelCount, sectors: SectorCount, days: [List<Increment>
     startup_reports_allowed_totals(meter, ledger)
     ledger = proof_only(Ledger.reported_by(meter))
     failures_in_row = Int(not count(edit meter, increments, edit ledger))
-    chip = copy meter.chip
+    chip = meter.chip.duplicate()
     half_erased_sector_is_not_used(chip)
   }
 }

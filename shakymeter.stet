@@ -124,15 +124,17 @@ internal fn Meter.recover(edit chip: Chip, channels: ChannelCount) -> Meter {
       or handover.start(totals: result.totals) returned _
   }
 
-  // The proofs would miss an operation that went round the Chip.
+  // The proofs would miss an operation that went round the Chip, or through a duplicate.
   claim never uses Flash except [Chip.sector_count, Chip.read, Chip.program, Chip.erase]
+  claim before Flash.program(_, _, _) { Chip.duplicate never called }
+  claim before Flash.erase(_) { Chip.duplicate never called }
 
   (place, head) = recover_sector(edit chip, channels)
   totals = read_totals(edit chip, place, head)
   tail = write_base(edit chip, Tail { place, index: head.last(:reserved) }, Log.of(head), totals)
   proof may_allow(chip, tail, totals, Allowed.only(totals))
   chip.allow(proof_only(Allowed.only(totals)))
-  Meter { chip, tail, totals }
+  Meter { chip: chip.duplicate(), tail, totals }
 }
 
 pub fn Meter.channels(self) -> ChannelCount { @totals.channels }
@@ -187,8 +189,9 @@ pub fn Meter.add(edit self, channel: Size, amount: Total = 1)
   claim before Flash.program(_, _, _) { not has_faulted() }
   claim before Flash.erase(_) { not has_faulted() }
 
-  // The proofs would miss an operation that went round the Chip.
+  // The proofs would miss an operation that went round the Chip, or through a duplicate.
   claim never uses Flash except [Chip.sector_count, Chip.read, Chip.program, Chip.erase]
+  claim never uses Chip.duplicate
 
   // After a failure, the flash has the old totals or the new ones, and no others.
   claim if @chip.is_faithful() { (old @chip).is_faithful() }
