@@ -234,13 +234,6 @@ proof fn write_is_seen(
   prove Survey.of(model).views[sector] == View.of(cells)
   prove before.body == Body.of(cells) and body == Body.of(after)
   span_programmed(cells, channels, index, at, bytes, has_finished)
-  prove every other in 0..count(channels) {
-    other == index or span(body, channels, other) == span(before.body, channels, other)
-  } by {
-    if other != index {
-      span_untouched(cells, channels, index, at, bytes, has_finished, other)
-    }
-  }
 }
 
 proof fn span_programmed(
@@ -257,23 +250,6 @@ proof fn span_programmed(
 
   claim span(Body.of(after), channels, index)
     .is_after_program(span(Body.of(cells), channels, index), at, bytes, has_finished)
-}
-
-proof fn span_untouched(
-  cells: Cells,
-  channels: ChannelCount,
-  index: Index,
-  at: Int,
-  bytes: [u8],
-  has_finished: Bool,
-  other: Int,
-) {
-  require index < count(channels), 0 <= at, at + bytes.size <= frame_size(channels)
-  require 0 <= other < count(channels), other != index
-
-  spec after = cells.after_program(frame_offset(channels, index) + at, bytes, has_finished)
-
-  claim span(Body.of(after), channels, other) == span(Body.of(cells), channels, other)
 }
 
 proof fn record_is_seen(
@@ -316,7 +292,6 @@ proof fn record_on_blank(now: Span, was: Span, record: [u8], totals: Totals) {
     now.is_after_program(was, 0, record, true)
   claim is_firm_at(now, totals) and has_no_ticks(now, totals.channels)
 
-  prove now.low[..record.size] == record
   prove every channel in 0..totals.channels { position_in(now.low, totals.channels, channel) == 0 }
 }
 

@@ -6,12 +6,11 @@ proof fn head_reads(cells: Cells, bytes: [u8; head_size]) {
   require cells.allows(0, bytes)
   claim View.of(cells).may_read_as(Head { bytes })
 
-  unfold View.of(cells)
   view.word_reads(cells, bytes, 0)
-  view.word_reads(cells, bytes, 8)
+  view.word_reads(cells, bytes, 8)  // The header's complement is read in the same way.
   view.header_reads(View.of(cells).header, bytes.load_le64(0), bytes.load_le64(8))
   prove every row: Row { View.of(cells).row(row).may_end_at(Head { bytes }.last(row)) } by {
-    view.word_reads(cells, bytes, row.offset)
+    view.word_reads(cells, bytes, row.offset)  // Each row is one word too.
     view.row_reads(View.of(cells).row(row), bytes.load_le64(row.offset))
   }
 }
