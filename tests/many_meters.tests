@@ -1,0 +1,136 @@
+// Several meters are open on one chip, and take turns. Only the newest may count, it always may,
+// and the chip holds exactly what was confirmed.
+
+import shakymeter { ChannelCount, Meter, MustReopen, OtherLayout }
+import ../flash { Flash }
+import ../simulated { Reading, Tear }
+import ./rig { Amount, Day, Rig, report }
+
+// With eight channels, a sector has this many.
+const frames_in_sector = 15
+
+// This never fits in a lane, so it always takes a frame.
+const large = 400
+
+// A meter's age is how many have been opened since.
+type Step =
+  | open
+  | open_with_other_channels
+  | add(age: u8, channel: u8, amount: Amount)
+  | use_frames(Amount)
+  | change_reading(Reading)
+
+// Takes the steps with the power on, and then drops every meter.
+fn take_turns(edit rig: Rig, steps: [Step]) {
+  channels = rig.channels
+  with Flash = edit rig.chip {
+    var meters: List<Meter> = [Meter.open(channels)]
+    var confirmed = report(meters[0])
+    expect rig.allowed.has(confirmed)
+
+    for step in steps {
+      newest = meters.size - 1
+      match step {
+        :open => meters.push(Meter.open(channels))
+        :open_with_other_channels => expect Meter.open(channels % 8 + 1) fails OtherLayout(_)
+        :add(age, pick, amount) => {
+          (index, channel) = (newest - Int(age) % meters.size, Int(pick) % channels)
+          if index == newest {
+            meters[index].add(channel, amount)
+            confirmed[channel] += amount
+          } else if amount > 0 {
+            before = Flash.counts
+            expect meters[index].add(channel, amount) fails MustReopen {}
+            expect meters[index].total(channel) fails MustReopen {}
+            expect (Flash.counts.programs, Flash.counts.erases) == (before.programs, before.erases)
+          }
+        }
+        :use_frames(count) => {
+          for _ in 0..count { meters[newest].add(0, large) }
+          confirmed[0] += count * large
+        }
+        :change_reading(reading) => Flash.reading = reading
+      }
+
+      expect report(meters[meters.size - 1]) == confirmed
+    }
+
+    rig.allowed = [confirmed]
+  }
+}
+
+test "only the newest meter counts, whatever the turns and the cuts between them" (
+  channels: ChannelCount,
+  has_third_sector: Bool,
+  seed: Int,
+  rounds: List<(Day, List<Step>)>,
+) {
+  set_time_limit(120s)
+  var rig = Rig.new(channels, if has_third_sector { 3 } else { 2 }, seed)
+  for (day, steps) in rounds {
+    _ = rig.live(day)
+    take_turns(edit rig, steps)
+  }
+
+  rig.expect_recovery()
+}
+
+test "an older meter in any frame is refused, wherever the newest has got to in two rounds" {
+  set_time_limit(120s)
+  (sectors, amount) = (each(2, 3), each(1, large))
+  var start = Rig.new(8, sectors)
+  for _ in 0..frames_in_sector {
+    for distance in 0..=2 * sectors * frames_in_sector {
+      var rig = copy start
+      take_turns(edit rig, [:open, :use_frames(distance), :add(1, 0, amount), :add(0, 1, 1)])
+      rig.expect_recovery()
+    }
+
+    start.use_frames(1)
+  }
+}
+
+// Returns what a cut in each write of a startup leaves, however earlier cuts read.
+fn cut_startups(state: Rig) -> List<Rig> {
+  var states = List<Rig>()
+  for reading in state.readings() {
+    for tear in [Tear.shaky, :scrambled] {
+      for after in 0..=40 {
+        var next = copy state
+        if not next.live(Day { after, tear, reading, increments: [] }) { break }
+        states.push(next)
+      }
+    }
+  }
+
+  states
+}
+
+// The shaky cells read one way as the meter opens, and then every other way as it counts.
+fn count_on_shaky_cells(state: Rig) {
+  var steps = List<Step>()
+  for amount in [1, large] {
+    for reading in state.readings() { steps += [:change_reading(reading), :add(0, 0, amount)] }
+  }
+
+  for reading in state.readings() {
+    var rig = copy state
+    rig.chip.reading = reading
+    take_turns(edit rig, steps + [:open, :add(1, 0, 1)])
+    rig.expect_recovery()
+  }
+}
+
+test "the newest meter is never refused, after cuts in any writes of two startups" {
+  set_time_limit(120s)
+
+  // These are a new chip, early and late in a sector, and a move with none or all of its slots
+  // used.
+  (frames, slots) = each((0, 0), (1, 0), (13, 0), (14, 0), (30, 0), (30, 64))
+  var rig = Rig.new(8)
+  rig.use_frames(frames)
+  rig.use_slots(slots)
+  for once in cut_startups(rig) {
+    for twice in cut_startups(once) { count_on_shaky_cells(twice) }
+  }
+}
