@@ -39,19 +39,24 @@ fn main() {
 | Call | What it does | It fails with |
 |-|-|-|
 | `Meter.open(channels)` | Recovers the totals, or starts them at 0 on a new chip | `Fault` if the flash does, `OtherLayout` if the channels or sectors have changed, `Damaged` |
-| `meter.add(channel, amount = 1)` | Adds to a total, and returns once that's durable | `Fault`, `MustReopen`, `TooLarge` past 2^63 - 1 |
-| `meter.total(channel)` | Returns a total, without touching the flash | `MustReopen` |
+| `meter.add(channel, amount = 1)` | Adds to a total, and returns once that's durable | `Fault`, `MustReopen` after a failed increment or a later `open`, `TooLarge` past 2^63 - 1 |
+| `meter.total(channel)` | Returns a total, without touching the flash | `MustReopen` after a failed increment |
 
-After a `Fault`, open the meter again. Keep only one open at a time, since what an older one adds is lost. The first two calls also fail with `WornOut` after 2^32 - 1 erases.
+The first two calls also fail with `WornOut` after 2^32 - 1 erases.
+
+Only the newest meter on a chip can count. Once a later `Meter.open` has succeeded, an older meter's `add` fails with `MustReopen` and writes nothing, and from then on its `total` fails too. Until then it still gives its own last totals, since `total`, an increment of 0 and one that's `TooLarge` don't touch the flash. There are two limits:
+
+- **Calls on one chip mustn't overlap.**
+- **After a `Fault` from any call, drop every meter on that chip, and open a new one.**
 
 For a real chip, provide the `Flash` port in flash.stet. It needs 2 to 255 sectors of 4 KiB that nothing else uses, and that start out erased. The driver has to block until each operation is done, since the port doesn't allow waits. The chip has to allow a byte to be programmed many times between erases, which rules out flash with ECC, and a program that finishes has to make a shaky cell a firm 0.
 
 To test your own program on the simulated chip, `cut_power` interrupts a write, and `fail_write` and `fail_read` fail one operation while the power stays on.
 
-demo/main.stet runs a meter through ten years of nightly cuts, in about a quarter of a second: `stet build demo/main.stet -o tmp/demo && tmp/demo`.
+demo/main.stet runs a meter through ten years of nightly cuts, in about half a second: `stet build demo/main.stet -o tmp/demo && tmp/demo`.
 
 ## How it works
-A sector is a series of frames, each a base record followed by a lane of 192 tick cells for each channel (frame.stet). An increment clears one cell. A startup programs the sector's header again, in case it's shaky. Then it reads the last committed frame, and seals off every cell that might be shaky by writing a fresh frame, before it reports anything. When a sector is full, the meter moves to the next, and logs the move in the old one (handover.stet).
+A sector is a series of frames, each a base record followed by a lane of 192 tick cells for each channel (frame.stet). An increment reads the sector's first 64 bytes, to see that no newer meter has gone past its frame, and then clears one cell. A startup programs the sector's header again, in case it's shaky. Then it reads the last committed frame, and seals off every cell that might be shaky by writing a fresh frame, before it reports anything. When a sector is full, the meter moves to the next, and logs the move in the old one (handover.stet).
 
 | Channels | Frames in a sector | Increments of 1 between erases, if all go to one channel |
 |-|-|-|
@@ -67,6 +72,7 @@ Increments that are spread over the channels go further. An increment of n takes
 - No startup reports a smaller total than one that was reported before.
 - A startup reports exactly the totals that were last reported, or those with the whole of the one increment that was interrupted. Its answer is final, and no energy is made up.
 - Nothing is ever programmed in a sector whose last erase was interrupted.
+- The newest meter is never refused with `MustReopen`, unless one of its own increments has failed.
 - A startup only fails if a flash operation does, or if the count of erases has reached 2^32 - 1. No cut leaves a chip that's refused as `Damaged` or `OtherLayout`.
 
 **Of each call,** whatever the flash holds:
@@ -74,6 +80,7 @@ Increments that are spread over the channels go further. An increment of n takes
 - The meter can't panic, unless the caller passes a channel or a count of channels that's out of range, or a negative amount. Those are checked at run time.
 - `open` and `add` fail with `Fault` exactly when one of their flash operations has, and they write nothing after that.
 - An `add` that succeeds raises the meter's total for that channel by exactly the amount, and no other. One that fails has either changed nothing, or left a meter that refuses to report.
+- An `add` makes one read of at most 64 bytes, or none if the amount is 0 or too large or the meter has already failed. It writes nothing if that read fails, or if it fails with `MustReopen`.
 - An increment that fits in its lane is one write of a single cell, with no erase.
 - `add` never erases the sector that the meter is in.
 - A startup makes at most one read for each sector and three more, and at most one erase.
@@ -90,6 +97,7 @@ To follow the proof, begin with the invariant in promise.stet. view.stet sorts a
 - It's about calls that return. The meter's own loops are all bounded, but a driver could hang.
 
 ## What's only tested
+- That an older meter is refused.
 - The totals, and that the meter still starts, after 64 or more cuts in one move. The rule on erases can bend there, and the totals then only hold if that erase shook no blank cell.
 - The rules after an erase that scrambles those first 16 bytes too.
 - That damage, foreign contents and other settings are refused, with the exceptions in NOTES.md.
@@ -102,6 +110,8 @@ The tests also check the proved rules on the simulated chip, against a model of 
 |-|-|
 | every_cut.tests | Every sequence of three days (four, for the startups of a move) from a range of starting states. It cuts the power at each write, tears that write in four ways, and lets each cut's shaky cells read as all 0 or all 1. |
 | chip_errors.tests | An error in each read and each write while the power stays on, after a cut at each write of the day before |
+| older_meter.tests | Examples of a second meter that's opened while the first is counting |
+| many_meters.tests | Meters that take turns on one chip: at random, with the older in each frame and the newest anywhere in the next two rounds, and on the shaky cells of any two cut startups |
 | damage.tests | A damaged header in each sector, after a cut in any write of a move |
 | other_settings.tests | Other channels and sectors, after a cut in any write of a move |
 | old_age.tests | The count of erases passing each power of two, up to the last that it can hold |

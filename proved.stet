@@ -68,6 +68,7 @@ fn count(edit meter: Meter, increments: [Increment], edit ledger: ProofOnly<Ledg
       ledger.reported[increment.channel] + increment.amount,
     )
     meter.add(increment.channel, increment.amount) catch problem {
+      newest_meter_is_not_refused(meter.chip, problem is MustReopen(_))
       if problem is TooLarge(_) { continue }
       ledger = proof_only(Ledger { ..ledger, attempted: raised })
       return false
@@ -97,6 +98,11 @@ fn startup_reports_allowed_totals(meter: Meter, ledger: ProofOnly<Ledger>) {
 
 fn increment_is_reported(meter: Meter, ledger: ProofOnly<Ledger>) {
   proved require has_totals(meter, ledger.reported)
+}
+
+// No shaky cell makes the only meter look like an older one.
+fn newest_meter_is_not_refused(chip: Chip, is_refused: Bool) {
+  proved require if chip.is_faithful() { not is_refused }
 }
 
 // No cut leaves a chip that's refused as damaged, or as another meter's.
@@ -131,14 +137,16 @@ spec fn Ledger.reported_by(meter: Meter) -> Ledger {
   Ledger { reported: totals, attempted: totals }
 }
 
-// Ties the caller's ledger to the invariant in promise.stet.
+// Ties the caller's ledger to the invariant in promise.stet. An increment that failed in its read
+// is in the ledger, though the chip can't have it.
 spec fn is_in_step(chip: Chip, ledger: Ledger, channels: Int) -> Bool {
   allowed = chip.promise.allowed
   chip.keeps_promise()
     and (not chip.is_faithful()
       or (chip.promise.place.header.channels == channels
         and ledger.reported == values_of(allowed.reported)
-        and ledger.attempted == values_of(allowed.attempted)
+        and (ledger.attempted == values_of(allowed.attempted)
+          or allowed.attempted == allowed.reported)
         and ledger.reported.size == ledger.attempted.size == channels
         and every channel in 0..channels { ledger.reported[channel] <= ledger.attempted[channel] }))
 }

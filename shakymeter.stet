@@ -5,6 +5,9 @@
 // where they may be: in the lanes of the last committed frame, and in any frame that was reserved
 // after it. So it reads that frame once, and seals off all of those with a fresh frame beyond them.
 // Only then does it report a total, which no shaky cell can change any more.
+//
+// That also seals off the frame of any meter that's still open. So before an increment writes, it
+// reads its sector's head to see that its frame is still the last.
 
 pub module
 
@@ -30,7 +33,8 @@ pub type WornOut = handover.WornOut
 // The flash has totals that were kept with these other settings.
 pub data OtherLayout { channels: Int, sectors: Int }
 
-// An earlier increment failed part way. Only `Meter.open` can settle whether it counted.
+// This meter's totals may be out of date, because one of its increments failed or a newer meter has
+// been opened on the chip. Only `Meter.open` can settle what they are.
 pub data MustReopen {}
 
 // The increment would take a total past the largest Int.
@@ -44,7 +48,7 @@ OtherLayout is Shown {
 
 MustReopen is Shown {
   fn text(self) -> Text {
-    "an increment was interrupted, so the meter has to be opened again"
+    "an increment failed or a newer meter was opened, so this one has to be opened again"
   }
 }
 
@@ -52,7 +56,8 @@ TooLarge is Shown {
   fn text(self) -> Text { "the total would be too large" }
 }
 
-// Only one Meter may be in use on a flash at a time, which is why it can't be copied.
+// Only the newest Meter on a flash may count. It can't be copied, since a copy would pass for it.
+// Calls on one flash mustn't overlap, and after a Fault from any of them, drop all of its meters.
 pub unique type Meter {
   internal readonly chip: Chip,
   tail: Tail,
@@ -70,7 +75,8 @@ pub unique type Meter {
 data Tail { place: Place, index: frame.Index }
 
 // Recovers the totals, or starts them at 0 on a new chip. It always writes to the flash, and may
-// erase a sector. If the power fails meanwhile, just call it again.
+// erase a sector. If the power fails meanwhile, just call it again. Once it succeeds, no meter that
+// was opened earlier can add anything.
 pub fn Meter.open(channels: ChannelCount) -> Meter fails Fault | Damaged | OtherLayout | WornOut
     uses Flash {
   claim if succeeds { result.channels() == channels and not result.must_reopen }
@@ -139,7 +145,8 @@ internal fn Meter.recover(edit chip: Chip, channels: ChannelCount) -> Meter {
 
 pub fn Meter.channels(self) -> ChannelCount { @totals.channels }
 
-// Returns a channel's total, which no later startup will go below. It doesn't read the flash.
+// Returns a channel's total, which no later startup will go below. It doesn't read the flash, so it
+// doesn't notice a newer meter.
 pub fn Meter.total(self, channel: Size) -> Total fails MustReopen {
   require channel < @channels()
 
@@ -150,7 +157,8 @@ pub fn Meter.total(self, channel: Size) -> Total fails MustReopen {
 }
 
 // Adds to a channel's total, and returns once that will outlast any power cut. After a Fault the
-// amount has been counted fully or not at all, and the next `open` decides which, for good.
+// amount has been counted fully or not at all, and the next `open` decides which, for good. If a
+// newer meter has been opened, it fails with MustReopen, and the amount never counts.
 pub fn Meter.add(edit self, channel: Size, amount: Total = 1)
     fails Fault | MustReopen | TooLarge | WornOut uses Flash {
   require channel < @channels()
@@ -169,15 +177,34 @@ pub fn Meter.add(edit self, channel: Size, amount: Total = 1)
   }
 
   claim if is_refused {
-    fails and identical(self, old self) and Flash.program never called and Flash.erase never called
+    fails and identical(self, old self)
   } else {
-    succeeds or (@must_reopen and (fails Fault or fails WornOut))
+    succeeds or (@must_reopen and (fails Fault or fails WornOut or fails MustReopen))
   }
+
+  // It makes one read, and only writes once that has shown that no meter has overtaken it.
+  claim Flash.read.calls.size == if is_refused or amount == 0 { 0 } else { 1 }
+  claim before Flash.read(_, _, bytes) { bytes.size <= 64 }
+  claim before Flash.program(_, _, _) { is_overtaken(tail: old @tail) returned false }
+  claim before Flash.erase(_) { is_overtaken(tail: old @tail) returned false }
+  claim if is_refused or amount == 0 or fails MustReopen {
+    Flash.program never called and Flash.erase never called
+  }
+
+  claim if succeeds and amount > 0 { is_overtaken(tail: old @tail) returned false }
+  claim if not is_refused { (fails MustReopen) == (is_overtaken returned true) }
+
+  // While the chip only has this meter's writes, it's never taken for an older one.
+  claim if @chip.is_faithful() { (fails MustReopen) == old @must_reopen }
 
   // An increment that fits in its lane is one write, which clears a single cell.
   spec is_tick = not is_refused and 0 < amount <= lane_cells - old @positions[channel]
 
-  claim if is_tick { Flash.program.calls.size == 1 and Flash.erase never called }
+  claim if is_tick {
+    Flash.program.calls.size == if is_overtaken returned false { 1 } else { 0 }
+      and Flash.erase never called
+  }
+
   claim before Flash.program(_, _, bytes) {
     if is_tick { bytes.size == 1 and bytes[0].count_ones() == 7 }
   }
@@ -197,7 +224,11 @@ pub fn Meter.add(edit self, channel: Size, amount: Total = 1)
   claim if @chip.is_faithful() { (old @chip).is_faithful() }
   claim if fails and not is_refused and @chip.is_faithful() {
     @chip.promise.allowed == Allowed { reported: old @totals, attempted: @totals }
-      and frame.is_raised(@totals, old @totals, channel, amount)
+      and (if Flash.read failed _ {
+        @totals == old @totals
+      } else {
+        frame.is_raised(@totals, old @totals, channel, amount)
+      })
       and @chip.slots_used() <= 1
   }
 
@@ -206,8 +237,9 @@ pub fn Meter.add(edit self, channel: Size, amount: Total = 1)
   total = @total(channel).checked_add(amount) else fail TooLarge {}
   if amount == 0 { return }
 
-  // This stays set if a write fails.
+  // This stays set unless the increment is confirmed.
   @must_reopen = true
+  if is_overtaken(edit @chip, @tail) { fail MustReopen {} }
   @totals.values[channel] = total
   spec either = Allowed { reported: old @totals, attempted: @totals }
   proof may_allow(@chip, @tail, old @totals, either)
@@ -231,6 +263,18 @@ pub fn Meter.add(edit self, channel: Size, amount: Total = 1)
   proof may_allow(@chip, @tail, @totals, Allowed.only(@totals))
   @chip.allow(proof_only(Allowed.only(@totals)))
   @must_reopen = false
+}
+
+// Whether a meter has been opened since the one that's at this frame. Every startup commits a later
+// frame or moves out of the sector, and a meter that comes round to it again changes its header.
+//
+// The `reserved` and `opened` rows won't do, since a cut startup from before this meter's time may
+// have left a shaky mark there. `committed` and `erasing` are only set once those are firm.
+fn is_overtaken(edit chip: Chip, tail: Tail) -> Bool fails Fault {
+  head = Head.read(edit chip, tail.place.sector)
+  head.last(:committed) != tail.index
+    or head.last(:erasing) > 0
+    or head.header() != tail.place.header
 }
 
 // Writes the totals as a fresh frame after `last`, which is in the next sector if need be.

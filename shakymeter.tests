@@ -34,6 +34,30 @@ test "adding nothing writes nothing" {
   expect Flash.counts == before and meter.total(0) == 0
 }
 
+test "an increment makes one small read, whether it's a tick, a fresh frame or a move" {
+  (frames, amount, programs, erases) = each((0, 1, 1, 0), (0, 400, 3, 0), (14, 400, 6, 1))
+  var meter = Meter.open(8)
+  for _ in 0..frames { meter.add(0, 400) }
+  Flash.counts = Counts {}
+  meter.add(0, amount)
+  expect Flash.counts == Counts { reads: 1, bytes_read: 64, programs, erases }
+}
+
+test "a total, nothing and too much don't touch the flash, even in an older meter" {
+  var older = Meter.open(1)
+  older.add(0, 10)
+  _ = Meter.open(1)
+  before = Flash.counts
+  older.add(0, 0)
+  expect older.add(0, Int.max_value()) fails TooLarge {}
+  expect older.total(0) == 10 and Flash.counts == before
+}
+
+test "the text of MustReopen gives both of its causes" {
+  expect MustReopen {}.text()
+    == "an increment failed or a newer meter was opened, so this one has to be opened again"
+}
+
 test "a shaky tick is read once, and that choice is final" {
   (today, tomorrow, expected) = each(
     (simulated.Reading.zeros, simulated.Reading.ones, 12),
@@ -132,6 +156,12 @@ test "a damaged header, mark or record is an error, and never a smaller total" {
   meter.add(0, 1000)
   Flash.program(0, offset, [0])
   expect Meter.open(2) fails Damaged { sector: 0 }
+}
+
+test "nothing more is confirmed once the header of the meter's sector is damaged" {
+  var meter = Meter.open(2)
+  Flash.program(0, 0, [0])
+  expect meter.add(0) fails MustReopen {}
 }
 
 // Fills sector `current` on the meter's second round, and cuts the move just after its erase.

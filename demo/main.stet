@@ -60,5 +60,6 @@ fn main() {
     "{tally.interrupted} were interrupted, and {total - tally.confirmed} of those counted"
   )
   Console.print("{counts.erases} erases, or one for every {total / counts.erases} increments")
-  Console.print("{counts.reads} reads in {days + 1} startups")
+  startup_reads = counts.reads - tally.confirmed - tally.interrupted
+  Console.print("{startup_reads} reads in {days + 1} startups, and one for each increment")
 }

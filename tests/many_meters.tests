@@ -107,7 +107,7 @@ fn cut_startups(state: Rig) -> List<Rig> {
 }
 
 // The shaky cells read one way as the meter opens, and then every other way as it counts.
-fn count_on_shaky_cells(state: Rig) {
+fn count_on_shaky_cells(state: Rig, has_slots_left: Bool) {
   var steps = List<Step>()
   for amount in [1, large] {
     for reading in state.readings() { steps += [:change_reading(reading), :add(0, 0, amount)] }
@@ -117,7 +117,10 @@ fn count_on_shaky_cells(state: Rig) {
     var rig = copy state
     rig.chip.reading = reading
     take_turns(edit rig, steps + [:open, :add(1, 0, 1)])
-    rig.expect_recovery()
+    rig.expect_totals()
+
+    // With no slot left, a half-erased sector may be used, as NOTES.md explains.
+    if has_slots_left { expect rig.chip.counts.unsafe_programs == 0 }
   }
 }
 
@@ -131,6 +134,6 @@ test "the newest meter is never refused, after cuts in any writes of two startup
   rig.use_frames(frames)
   rig.use_slots(slots)
   for once in cut_startups(rig) {
-    for twice in cut_startups(once) { count_on_shaky_cells(twice) }
+    for twice in cut_startups(once) { count_on_shaky_cells(twice, has_slots_left: slots < 64) }
   }
 }

@@ -62,11 +62,14 @@ pub fn Rig.use_slots(edit self, count: Size) {
 }
 
 // Starts the meter with steady power, once for each way that shaky cells may lean.
-pub fn Rig.expect_recovery(edit self) {
+pub fn Rig.expect_totals(edit self) {
   for reading in [Reading.random, :zeros, :ones] {
     expect not @live(Day { after: 40, tear: :mixed, reading, increments: [] })
   }
+}
 
+pub fn Rig.expect_recovery(edit self) {
+  @expect_totals()
   expect @chip.counts.unsafe_programs == 0
 }
 
