@@ -75,6 +75,11 @@ Increments that are spread over the channels go further. An increment of n takes
 - The newest meter is never refused with `MustReopen`, unless one of its own increments has failed.
 - A startup only fails if a flash operation does, or if the count of erases has reached 2^32 - 1. No cut leaves a chip that's refused as `Damaged` or `OtherLayout`.
 
+**With a second meter on the chip,** whatever cuts came before the first was opened (`overtake` in proved.stet):
+
+- Once a later `open` has succeeded, the older meter's check of its sector shows that it's been overtaken, after any number of further startups and increments, and any reading of each shaky cell.
+- An `add` of more than 0 only writes, and only succeeds, after that check has passed. If the check shows a newer meter, it fails with `MustReopen`. So an older meter changes no cell, and confirms no energy.
+
 **Of each call,** whatever the flash holds:
 
 - The meter can't panic, unless the caller passes a channel or a count of channels that's out of range, or a negative amount. Those are checked at run time.
@@ -90,15 +95,16 @@ Increments that are spread over the channels go further. An increment of n takes
 To follow the proof, begin with the invariant in promise.stet. view.stet sorts a sector's cells into the parts of its format, and proofs/ has the lemmas. None of that is built into a program.
 
 ### Where the proof of a whole life stops
-- It begins on an erased chip, which has one meter open at a time, always with the same channels and sectors.
+- It begins on an erased chip, always with the same channels and sectors. It follows only the newest meter, since an older one writes nothing.
+- The proof that an older meter is refused takes calls one at a time, and ends when one of the newer meters' calls fails with anything but `TooLarge`.
 - It ends once 64 calls have been interrupted with no startup finishing in between, since a move's log may then be out of slots (NOTES.md).
 - It takes the chip to behave as cells.stet says. A write that finishes is firm, and firm cells never decay. An interrupted program only shakes the cells that it was clearing. An interrupted erase may leave anything, except that no 1 in the sector's first 16 bytes becomes a 0.
 - It trusts that model, and the four methods in chip.stet that apply it to each operation. It's proved that the meter has no other way to the flash.
 - It's about calls that return. The meter's own loops are all bounded, but a driver could hang.
 
 ## What's only tested
-- That an older meter is refused.
-- The totals, and that the meter still starts, after 64 or more cuts in one move. The rule on erases can bend there, and the totals then only hold if that erase shook no blank cell.
+- That an `open` that's refused with `OtherLayout` disturbs no meter.
+- The totals, and that the meter still starts and counts, after 64 or more cuts in one move. The rule on erases can bend there, and the others then only hold if that erase shook no blank cell.
 - The rules after an erase that scrambles those first 16 bytes too.
 - That damage, foreign contents and other settings are refused, with the exceptions in NOTES.md.
 - The figures in the table, that the sectors are erased in turn, and the exact layout of the bytes.

@@ -69,6 +69,32 @@ pub spec fn Chip.carries_on_from(self, before: Chip) -> Bool {
     and (not @is_faithful() or (before.is_faithful() and @slots_used() <= before.slots_used() + 1))
 }
 
+// Whether every startup finds the same sector, and no move from it has begun for certain. That's so
+// from when a meter opens until a call fails.
+pub spec fn Chip.is_at_rest(self) -> Bool {
+  here = @view(@promise.place.sector)
+  promise.is_settled(here, @promise.place) and here.log.opened.firm() == 0
+}
+
+// The last frame of the current sector that's firmly committed.
+pub spec fn Chip.last_frame(self) -> Int { @frames(@promise.place.sector).committed.firm() }
+
+// What each step leaves if it succeeds: the meter never goes back, and each sector that it has left
+// says so until it's the current one again.
+pub spec fn Chip.goes_on_from(self, before: Chip) -> Bool {
+  (now, was) = (@promise.place, before.promise.place)
+  (if now == was {
+    @last_frame() >= before.last_frame()
+  } else {
+    now.header.generation > was.header.generation
+  })
+    and every sector in 0..max_sectors {
+      if sector == was.sector or before.view(sector).is_left() {
+        sector == now.sector or @view(sector).is_left()
+      }
+    }
+}
+
 // The proofs only accept this where the cells can give no other totals.
 pub fn Chip.allow(edit self, allowed: ProofOnly<Allowed>) {
   @promise = proof_only(Promise { ..@promise, allowed })

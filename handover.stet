@@ -16,7 +16,7 @@
 // shaky `kept` can't vouch for a sector that has been half erased since, and a shaky `erasing`
 // can't condemn one that's in use.
 
-import ./chip { Chip, has_faulted }
+import ./chip { Chip, has_faulted, max_sectors }
 import ./flash { Fault, Flash, Sector }
 import ./frame { Frame, Totals }
 import ./head { Head, Header, LastMark, Mark, Row, marks_in_row, set_mark }
@@ -94,6 +94,8 @@ pub fn start(edit chip: Chip, from: Place, log: Log, totals: Totals) -> Place
       and frame.is_fresh(chip.frames(result.sector), 0, totals)
   }
 
+  claim if succeeds and chip.is_faithful() { chip.goes_on_from(old chip) and result != from }
+
   // Nothing is written to the next sector until this very call has erased it completely.
   claim before Flash.program(sector, _, _) {
     sector == from.sector or Flash.erase(sector) returned _
@@ -126,7 +128,7 @@ pub fn finish(edit chip: Chip, from: Place, log: Log) -> Place? fails Fault | Da
   claim before Flash.program(_, _, _) { not has_faulted() }
   claim Flash.read.calls.size <= 1
   claim if succeeds and result is some(to) {
-    to.header.channels == from.header.channels and not to.is_new()
+    to.header.channels == from.header.channels and not to.is_new() and log.kept > 0
   }
 
   claim if chip.is_faithful() { never fails Damaged }
@@ -168,6 +170,10 @@ fn fill(edit chip: Chip, from: Place, to: Place, totals: Totals) fails Fault {
 
   claim chip.keeps_promise() and chip.is_faithful() == (old chip).is_faithful()
   claim if chip.is_faithful() { chip.view(from.sector) == (old chip).view(from.sector) }
+  claim every other in 0..max_sectors {
+    other == to.sector or chip.view(other) == (old chip).view(other)
+  }
+
   claim if succeeds and chip.is_faithful() {
     may_keep(chip.survey(), chip.promise, from, to)
       and frame.is_fresh(chip.frames(to.sector), 0, totals)
@@ -192,6 +198,9 @@ fn keep(edit chip: Chip, from: Place, slot: Mark, to: Place) fails Fault {
 
   claim chip.carries_on_from(old chip) and chip.frames(to.sector) == (old chip).frames(to.sector)
   claim if succeeds and chip.is_faithful() { has_arrived(chip.survey(), chip.promise, to) }
+  claim every sector in 0..max_sectors {
+    chip.view(sector).is_left() == (old chip).view(sector).is_left()
+  }
 
   proof choice_may_be_logged(chip, from, to, :filled, slot)
   set_mark(edit chip, from.sector, :filled, slot)

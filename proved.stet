@@ -1,4 +1,5 @@
-// The rules that span many startups, proved of the real meter for a whole life. Nothing runs this.
+// The rules that span many startups, proved of the real meter for a whole life, and of one that a
+// newer meter has overtaken. Nothing runs this.
 //
 // The flash is any provider of the port, so any operation may fail, and each read may give anything
 // that cells.stet allows. The rules are the `proved require` lines below. Each is stated as long as
@@ -8,9 +9,12 @@ import ./chip { Chip }
 import ./flash { Fault, Flash, SectorCount }
 import ./frame { Totals }
 import ./head { marks_in_row }
-import ./shakymeter { ChannelCount, Meter, MustReopen, TooLarge, Total, WornOut }
+import ./shakymeter {
+  ChannelCount, Meter, MustReopen, Tail, TooLarge, Total, WornOut, is_overtaken,
+}
 
 pub data Increment { channel: Size, amount: Total }
+pub type Call = open | add(Increment)
 
 // What the caller knows: the totals that it was last told, and what they'd be with an increment
 // that has failed since. With no such increment, the two are the same.
@@ -81,6 +85,45 @@ fn count(edit meter: Meter, increments: [Increment], edit ledger: ProofOnly<Ledg
   true
 }
 
+// A newer meter is opened beside any meter that's in use. Any calls follow, until one fails for a
+// reason other than TooLarge. Then the older meter makes the check that its `add` claims to make
+// before every write, on the cells as those calls have left them.
+pub fn overtake(older: Meter, calls: [Call]) uses Flash {
+  proved require is_in_use(older)
+
+  claim never uses Chip.unknown
+  claim never uses Chip.erased
+
+  var newest = open_beside(older)
+  for call in calls {
+    invariant is_in_use(newest) and has_passed(newest.chip, older.tail)
+
+    match call {
+      :open => newest = open_beside(newest)
+      :add(increment) => {
+        if increment.channel >= newest.channels() { continue }
+        newest.add(increment.channel, increment.amount) catch TooLarge(_) {}
+      }
+    }
+  }
+
+  var chip = newest.chip.duplicate()
+  is_refused = is_overtaken(edit chip, older.tail)
+  older_meter_is_refused(chip, is_refused)
+}
+
+fn open_beside(meter: Meter) -> Meter {
+  proved require is_in_use(meter)
+
+  claim if succeeds { is_in_use(result) and has_passed(result.chip, meter.tail) }
+  claim if succeeds and result.chip.is_faithful() {
+    meter.chip.is_faithful() and result.chip.goes_on_from(meter.chip)
+  }
+
+  var chip = meter.chip.duplicate()
+  Meter.recover(edit chip, meter.channels())
+}
+
 // An interrupted increment counts fully or not at all, and nothing else changes. Since `live` then
 // makes this answer the only one in the ledger, that choice is final.
 fn startup_reports_allowed_totals(meter: Meter, ledger: ProofOnly<Ledger>) {
@@ -105,6 +148,11 @@ fn newest_meter_is_not_refused(chip: Chip, is_refused: Bool) {
   proved require if chip.is_faithful() { not is_refused }
 }
 
+// However far the newest meter has gone, and however shaky cells read, an older one notices.
+fn older_meter_is_refused(chip: Chip, is_refused: Bool) {
+  proved require if chip.is_faithful() { is_refused }
+}
+
 // No cut leaves a chip that's refused as damaged, or as another meter's.
 fn only_fault_or_wear_stops_startup(chip: Chip, is_fault: Bool, is_wear: Bool) {
   proved require if chip.is_faithful() { is_fault or (is_wear and chip.is_worn_out()) }
@@ -113,6 +161,20 @@ fn only_fault_or_wear_stops_startup(chip: Chip, is_fault: Bool, is_wear: Bool) {
 // Nothing has ever been programmed in a sector whose last erase was interrupted.
 fn half_erased_sector_is_not_used(chip: Chip) {
   proved require if chip.is_faithful() { not chip.model.has_used_half_erased }
+}
+
+spec fn is_in_use(meter: Meter) -> Bool { meter.total(0) returns _ }
+
+// Whether the cells firmly show that this frame is no longer the last.
+spec fn has_passed(chip: Chip, tail: Tail) -> Bool {
+  place = chip.promise.place
+  not chip.is_faithful()
+    or if place == tail.place {
+      chip.last_frame() > tail.index
+    } else {
+      place.header.generation > tail.place.header.generation
+        and (place.sector == tail.place.sector or chip.view(tail.place.sector).is_left())
+    }
 }
 
 spec fn has_totals(meter: Meter, totals: [Int]) -> Bool {

@@ -60,7 +60,7 @@ TooLarge is Shown {
 // Calls on one flash mustn't overlap, and after a Fault from any of them, drop all of its meters.
 pub unique type Meter {
   internal readonly chip: Chip,
-  tail: Tail,
+  internal readonly tail: Tail,
   totals: Totals,
   positions: [Position; max_channels] = [0; max_channels],
   must_reopen: Bool = false,
@@ -72,7 +72,7 @@ pub unique type Meter {
   claim if @chip.is_faithful() and not @must_reopen { is_live(@chip, @tail, @totals, @positions) }
 
 // A frame of a sector.
-data Tail { place: Place, index: frame.Index }
+internal data Tail { place: Place, index: frame.Index }
 
 // Recovers the totals, or starts them at 0 on a new chip. It always writes to the flash, and may
 // erase a sector. If the power fails meanwhile, just call it again. Once it succeeds, no meter that
@@ -117,6 +117,13 @@ internal fn Meter.recover(edit chip: Chip, channels: ChannelCount) -> Meter {
 
   claim if succeeds and result.chip.is_faithful() {
     (old chip).is_faithful() and (old chip).promise.allowed.has(result.totals)
+  }
+
+  // It goes past the frame of a meter that's still open.
+  claim if succeeds and result.chip.is_faithful() and (old chip).is_at_rest() {
+    result.chip.goes_on_from(old chip)
+      and (result.tail.place != (old chip).promise.place
+        or result.chip.last_frame() > (old chip).last_frame())
   }
 
   claim if succeeds { result.channels() == channels and not result.must_reopen }
@@ -233,6 +240,7 @@ pub fn Meter.add(edit self, channel: Size, amount: Total = 1)
   }
 
   claim if fails WornOut and @chip.is_faithful() { @chip.is_worn_out() }
+  claim if succeeds and @chip.is_faithful() { @chip.goes_on_from(old @chip) }
 
   total = @total(channel).checked_add(amount) else fail TooLarge {}
   if amount == 0 { return }
@@ -270,7 +278,7 @@ pub fn Meter.add(edit self, channel: Size, amount: Total = 1)
 //
 // The `reserved` and `opened` rows won't do, since a cut startup from before this meter's time may
 // have left a shaky mark there. `committed` and `erasing` are only set once those are firm.
-fn is_overtaken(edit chip: Chip, tail: Tail) -> Bool fails Fault {
+internal fn is_overtaken(edit chip: Chip, tail: Tail) -> Bool fails Fault {
   head = Head.read(edit chip, tail.place.sector)
   head.last(:committed) != tail.index
     or head.last(:erasing) > 0
@@ -300,6 +308,11 @@ fn write_base(edit chip: Chip, last: Tail, log: Log, totals: Totals) -> Tail fai
       and frame.is_fresh(chip.frames(result.place.sector), result.index, totals)
   }
 
+  claim if succeeds and chip.is_faithful() {
+    chip.goes_on_from(old chip)
+      and (result.place != last.place or chip.last_frame() > (old chip).last_frame())
+  }
+
   proof if chip.is_faithful() { unfold is_kept(chip.survey(), chip.promise) }
   index = last.index + 1
   if last.place.is_new() or log.has_begun() or index >= frame.count(totals.channels) {
@@ -323,6 +336,10 @@ fn recover_sector(edit chip: Chip, channels: ChannelCount) -> (Place, Head) {
 
   claim if succeeds and chip.is_faithful() {
     is_current(chip, result.0, result.1) and chip.slots_used() <= (old chip).slots_used()
+  }
+
+  claim if succeeds and chip.is_faithful() and (old chip).is_at_rest() {
+    chip.survey() == (old chip).survey() and chip.promise.place == (old chip).promise.place
   }
 
   claim if succeeds { result.0.header.channels == channels }

@@ -151,6 +151,9 @@ pub spec fn View.is_after_erase(self, before: View, has_finished: Bool) -> Bool 
   }
 }
 
+// Whether every reading shows a move out of the sector.
+pub spec fn View.is_left(self) -> Bool { @log.erasing.firm() > 0 }
+
 pub spec fn View.is_unused(self) -> Bool {
   @header.is_blank() and @frames.reserved.traced() == 0 and @frames.committed.traced() == 0
 }
