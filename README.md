@@ -51,6 +51,10 @@ Only the newest meter on a chip can count. Once a later `Meter.open` has succeed
 
 For a real chip, provide the `Flash` port in flash.stet. It needs 2 to 255 sectors of 4 KiB that nothing else uses, and that start out erased. The driver has to block until each operation is done, since the port doesn't allow waits. The chip has to allow a byte to be programmed many times between erases, which rules out flash with ECC, and a program that finishes has to make a shaky cell a firm 0.
 
+Give it at least three sectors if you can. With two, a cut during a move leaves only one firm header. If that's then damaged, the meter can start from 0 or go back to older totals, where it should fail with `Damaged` (NOTES.md). With three, an older header is always left to show that the chip isn't new and that the meter has moved on.
+
+The package has no reset. To start again from 0, drop every meter and erase all of the sectors, and repeat that if it's interrupted.
+
 To test your own program on the simulated chip, `cut_power` interrupts a write, and `fail_write` and `fail_read` fail one operation while the power stays on.
 
 demo/main.stet runs a meter through ten years of nightly cuts, in about half a second: `stet build demo/main.stet -o tmp/demo && tmp/demo`.
@@ -64,7 +68,7 @@ A sector is a series of frames, each a base record followed by a lane of 192 tic
 | 3 | 40 | 7,720 |
 | 8 | 15 | 2,895 |
 
-Increments that are spread over the channels go further. An increment of n takes n cells of its lane, and one that doesn't fit begins a new frame. So does each startup, so a meter with three channels that restarts nightly erases at least every 40 days. With two sectors, a startup normally makes three reads, of under 400 bytes in all.
+Increments that are spread over the channels go further, and "thousands between erases" is only promised for increments of 1. An increment of n takes n cells of its lane, and one that doesn't fit begins a new frame. So does each startup, so a meter with three channels that restarts nightly erases at least every 40 days. With two sectors, a startup normally makes three reads, of under 400 bytes in all.
 
 ## What's proved
 **Over a meter's whole life,** for any number of channels and sectors, any increments, a cut or an error in any flash operation, and any reading of each shaky cell (proved.stet):
