@@ -51,7 +51,7 @@ Only the newest meter on a chip can count. Once a later `Meter.open` has succeed
 
 For a real chip, provide the `Flash` port in flash.stet. It needs 2 to 255 sectors of 4 KiB that nothing else uses, and that start out erased. The driver has to block until each operation is done, since the port doesn't allow waits. The chip has to allow a byte to be programmed many times between erases, which rules out flash with ECC, and a program that finishes has to make a shaky cell a firm 0.
 
-Give it at least three sectors if you can. With two, a cut during a move leaves only one firm header. If that's then damaged, the meter can start from 0 or go back to older totals, where it should fail with `Damaged` (NOTES.md). With three, an older header is always left to show that the chip isn't new and that the meter has moved on.
+Give it at least three sectors if you can. With two, a move erases the sector that the meter came from, whose log is the only other sign of where the totals are. If the power fails then, and the one firm header is damaged afterward, the meter can start from 0 or go back to older totals, with no `Damaged` (NOTES.md). With three, that log is never in the sector that's being erased.
 
 The package has no reset. To start again from 0, drop every meter and erase all of the sectors, and repeat that if it's interrupted.
 
@@ -122,7 +122,7 @@ The tests also check the proved rules on the simulated chip, against a model of 
 | chip_errors.tests | An error in each read and each write while the power stays on, after a cut at each write of the day before |
 | older_meter.tests | Examples of a second meter that's opened while the first is counting |
 | many_meters.tests | Meters that take turns on one chip: at random, with the older in each frame and the newest anywhere in the next two rounds, and on the shaky cells of any two cut startups |
-| damage.tests | A damaged header in each sector, after a cut in any write of a move |
+| damage.tests | A damaged header in each sector, and on three sectors a blank one, after a cut in any write of a move |
 | other_settings.tests | Other channels and sectors, after a cut in any write of a move |
 | old_age.tests | The count of erases passing each power of two, up to the last that it can hold |
 | nights.tests | Years of random cuts, in which each shaky cell is read at random |

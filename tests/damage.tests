@@ -15,10 +15,14 @@ fn try_damage(state: Rig, reading: Reading, word: Size, flips: u64) {
   for start in 0..image.size by sector_size {
     var damaged = copy image
     damaged.store_le64(start + 8 * word, image.load_le64(start + 8 * word) ^ flips)
-    with Flash = chip_holding(damaged) {
-      meter = Meter.open(state.channels) catch Damaged(_) { continue }
-      expect state.allowed.has(report(meter))
-    }
+    expect_allowed_or_damaged(state, damaged)
+  }
+}
+
+fn expect_allowed_or_damaged(state: Rig, image: [u8]) {
+  with Flash = chip_holding(image) {
+    meter = Meter.open(state.channels) catch Damaged(_) { return }
+    expect state.allowed.has(report(meter))
   }
 }
 
@@ -33,6 +37,26 @@ test "a damaged header never changes the totals, after a cut in any write of a m
       _ = state.live(Day { after, tear, reading: :random, increments: [] })
       for reading in [Reading.random, :zeros, :ones] {
         try_damage(state, reading, seed % 2, u64(1) << (9 * seed))
+      }
+    }
+  }
+}
+
+// On two sectors it can, which is why README.md advises three.
+test "a blank header never changes the totals on three sectors, after a cut in any write of a move" {
+  set_time_limit(120s)
+  var full = Rig.new(8, 3, each(0..4))
+  full.use_frames(15 * each(1..=4))
+  for tear in Tear.all {
+    for after in 0..=8 {
+      var state = copy full
+      _ = state.live(Day { after, tear, reading: :random, increments: [] })
+      for reading in [Reading.random, :zeros, :ones] {
+        for start in 0..3 * sector_size by sector_size {
+          var image = state.image(reading)
+          image[start..start + 16].fill(0xff)
+          expect_allowed_or_damaged(state, image)
+        }
       }
     }
   }
