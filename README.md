@@ -39,8 +39,8 @@ fn main() {
 | Call | What it does | It fails with |
 |-|-|-|
 | `Meter.open(channels)` | Recovers the totals, or starts them at 0 on a new chip | `Fault` if the flash does, `OtherLayout` if the channels or sectors have changed, `Damaged` |
-| `meter.add(channel, amount = 1)` | Adds to a total, and returns once that's durable | `Fault`, `MustReopen` after a failed increment or a later `open`, `TooLarge` past 2^63 - 1 |
-| `meter.total(channel)` | Returns a total, without touching the flash | `MustReopen` after a failed increment |
+| `meter.add(channel, amount = 1)` | Adds to a total, and returns once that's durable | `Fault`, `MustReopen` after a `Fault` or a later `open`, `TooLarge` past 2^63 - 1 |
+| `meter.total(channel)` | Returns a total, without touching the flash | `MustReopen` once an `add` has failed with anything but `TooLarge` |
 
 The first two calls also fail with `WornOut` after 2^32 - 1 erases.
 
