@@ -4,8 +4,8 @@
 None.
 
 ## Rules that must always hold
-1. Once a total has been reported, no later startup reports a smaller one.
-2. An interrupted increment counts fully or not at all, and that choice never changes afterward.
+1. Once a total has been reported, no later startup reports a smaller one, however readings and increments are mixed.
+2. An interrupted increment or reading counts fully or not at all, and that choice never changes afterward.
 3. No energy is made up: a total only grows by what was added to it.
 4. A sector whose erase was interrupted is erased again before use.
 5. However often the power fails, the meter starts once the power stays on.
@@ -14,6 +14,11 @@ None.
 8. Energy that any meter confirmed is there at every later startup, and energy that was refused with `MustReopen` never is.
 9. An older meter never changes a cell once a newer one has opened.
 10. The newest meter is never refused unless one of its own calls has failed.
+11. No startup ever reports part of a reading: it counts on all of its channels or on none, for good.
+12. With no restart, and amounts of up to 65,535, at least 600 readings fit between erases with one channel, 400 with three and 150 with eight. With three channels, at least 200 calls fit in any mix of such readings and increments of 1.
+13. A reading with a larger amount uses no more flash than a large increment.
+14. A chip from before readings opens with its totals, and a program that stores no reading reads, programs and erases just as that version did.
+15. On a chip that has taken readings, the version from before them reports the right totals or refuses to open.
 
 ### Their limits
 - **Calls on one chip mustn't overlap, and after a `Fault` from any call, the caller drops every meter on that chip.** A call that was cut may have left only shaky signs of itself, which a meter that's still open could miss.
@@ -25,12 +30,12 @@ None.
 - **A driver has to block.** The `Flash` port's operations can't wait, so a driver can't sleep or call `io.read`.
 
 ## Other rules
-- An interrupted increment is decided by the first startup that finishes. One that's itself interrupted reports nothing, and decides nothing.
+- An interrupted increment or reading is decided by the first startup that finishes. One that's itself interrupted reports nothing, and decides nothing.
 - If the current header or record is damaged, `open` fails with `Damaged`. It doesn't fall back on older totals or start from 0, apart from the two cases in the limits above. A header whose zeros have only faded may be programmed again instead.
 - A chip counts as new if no sector has a header, and the first 16 bytes of sector 0 and the first 32 of the last sector are blank. Once the first move has begun, those of sector 0 may be anything, as long as it holds no total above 0. Whatever else a new chip holds is erased in its turn.
 - Other channels or sectors get `OtherLayout` once any startup has finished. Before that nothing has been counted, and the chip may count as new or as `Damaged` instead.
 - An `open` that's refused with `OtherLayout` doesn't disturb the meter in use.
-- An `add` whose read fails writes nothing, so its amount never counts. It fails with `Fault`, and the meter has to be opened again.
-- If the header of a meter's sector is damaged while it's open, its next `add` fails with `MustReopen`, as if a newer meter had been there.
-- Adding 0 writes nothing.
+- An increment or a reading whose read fails writes nothing, so it never counts. It fails with `Fault`, and the meter has to be opened again.
+- If the header of a meter's sector is damaged while it's open, its next increment or reading fails with `MustReopen`, as if a newer meter had been there.
+- Adding 0, or a reading of all zeros, doesn't touch the flash. In a meter that has already failed, it still fails with `MustReopen`.
 - The sectors are erased in turn, so more of them spread the wear.
