@@ -7,6 +7,9 @@
 // A channel's total is its base plus the position of the highest tick in its lane. So an increment
 // of any size that fits in the lane clears just one cell, and can't be counted in part.
 //
+// A frame of the other kind has entries in place of its lanes (entries.stet). Its checksum is the
+// complement, so the version from before entries refuses it, and doesn't take them for ticks.
+//
 // Frame 0 is written as the meter moves into the sector. Any other is written between two marks:
 // `reserved`, so that no startup takes its cells for blank, and `committed`, so that no startup
 // believes a record that was torn.
@@ -19,7 +22,7 @@ import ./head { ChannelCount, Mark, head_size, marks_in_row, max_channels }
 import ./promise { Allowed }
 import ./view { Body, FrameCells, Span, Survey, View }
 
-part proofs/frame
+part entries, proofs/frame
 
 const lane_size = 24
 pub const lane_cells = lane_size * 8
@@ -32,6 +35,9 @@ pub type Index = Int where 0 <= it <= marks_in_row
 
 // How far the ticks of a lane have got.
 pub type Position = Int where 0 <= it <= lane_cells
+
+// What follows a frame's record.
+pub type Kind = ticks | entries
 
 // Only the first `channels` values are used.
 pub data Totals { channels: ChannelCount, values: [Total; max_channels] = [0; max_channels] }
@@ -48,6 +54,13 @@ fn lane_offset(channels: ChannelCount, channel: Size) -> Size {
   require channel < channels
 
   record_size(channels) + channel * lane_size
+}
+
+fn checksum(values: [u8], kind: Kind) -> u32 {
+  match kind {
+    :ticks => crc.crc32c(0, values)
+    :entries => ~crc.crc32c(0, values)
+  }
 }
 
 // How many frames a sector has: as many as fit, and as the rows have marks for.
@@ -75,15 +88,15 @@ pub fn Frame.read(edit chip: Chip, sector: Sector, index: Index, channels: Chann
   Frame { channels, bytes }
 }
 
-// Returns the totals in the record, or none if it isn't whole.
-pub fn Frame.base(self) -> Totals? {
+// Returns the totals in the record, or none if it isn't a whole one of this kind.
+pub fn Frame.base(self, kind: Kind = :ticks) -> Totals? {
   claim (result is not none) == is_whole(@content(), @channels)
   claim if result is some(base) {
     base.channels == @channels and base.is_tidy() and has_base(@content(), base)
   }
 
   end = 8 * @channels
-  if @bytes.load_le32(end) != crc.crc32c(0, @bytes[..end]) { return none }
+  if @bytes.load_le32(end) != checksum(@bytes[..end], kind) { return none }
 
   var totals = Totals { channels: @channels }
   for channel in 0..@channels {
@@ -93,14 +106,15 @@ pub fn Frame.base(self) -> Totals? {
   totals
 }
 
-// Returns the totals with their ticks, or none if the meter can't have written this frame.
+// Returns the totals with their ticks or entries, or none if the meter can't have written this
+// frame.
 pub fn Frame.totals(self) -> Totals? {
   claim if result is some(totals) { totals.channels == @channels }
   claim every totals: Totals {
     if totals.channels == @channels and shows(@content(), totals) { result == totals }
   }
 
-  var totals = try @base()
+  var totals = @base(:ticks) else return @with_entries(try @base(:entries))
   for channel in 0..@channels {
     totals.values[channel] = try totals.values[channel].checked_add(@position(channel))
   }
@@ -124,7 +138,8 @@ fn Frame.position(self, channel: Size) -> Position {
 
 // Begins a frame that no startup has reserved yet. Once this returns, no earlier frame of the
 // sector is ever read again.
-pub fn append(edit chip: Chip, sector: Sector, index: Mark, totals: Totals) fails Fault {
+pub fn append(edit chip: Chip, sector: Sector, index: Mark, totals: Totals, kind: Kind = :ticks)
+    fails Fault {
   require index < count(totals.channels)
 
   spec before = (old chip).frames(sector)
@@ -143,7 +158,7 @@ pub fn append(edit chip: Chip, sector: Sector, index: Mark, totals: Totals) fail
   claim if is_next and succeeds { is_fresh(chip.frames(sector), index, totals) }
 
   head.set_mark(edit chip, sector, :reserved, index)
-  write_record(edit chip, sector, index, totals)
+  write_record(edit chip, sector, index, totals, kind)
   proof if is_next {
     firm_frame_shows(span(chip.frames(sector).body, channels, index), totals, allowed)
   }
@@ -151,7 +166,13 @@ pub fn append(edit chip: Chip, sector: Sector, index: Mark, totals: Totals) fail
   head.set_mark(edit chip, sector, :committed, index)
 }
 
-pub fn write_record(edit chip: Chip, sector: Sector, index: Index, totals: Totals) fails Fault {
+pub fn write_record(
+  edit chip: Chip,
+  sector: Sector,
+  index: Index,
+  totals: Totals,
+  kind: Kind = :ticks,
+) fails Fault {
   require index < count(totals.channels)
 
   spec before = (old chip).frames(sector)
@@ -163,8 +184,8 @@ pub fn write_record(edit chip: Chip, sector: Sector, index: Index, totals: Total
   var bytes = [u8(0); max_record_size]
   for channel in 0..totals.channels { bytes.store_le64(8 * channel, u64(totals.values[channel])) }
   end = 8 * totals.channels
-  checksum = crc.crc32c(0, bytes[..end])
-  bytes.store_le32(end, checksum)
+  sum = checksum(bytes[..end], kind)
+  bytes.store_le32(end, sum)
   proof {
     record_is_seen(chip.model, sector, index, totals, bytes[..record_size(totals.channels)], false)
     record_is_seen(chip.model, sector, index, totals, bytes[..record_size(totals.channels)], true)

@@ -82,3 +82,66 @@ test "ticks can't take a total past the largest Int" {
   write_tick(edit chip, 0, 0, 1, 0, 1)
   expect Frame.read(edit chip, 0, 0, 1).totals() is none
 }
+
+test "the format of entries, worked by hand" {
+  var chip = Chip.unknown()
+  append(edit chip, 0, 1, totals_of([0x0102, 3]), :entries)
+  write_entry(edit chip, 0, 1, 2, 0, [0x0201, 0, 0, 0, 0, 0, 0, 0])
+  write_entry(edit chip, 0, 1, 2, 1, [1, 0xffff, 0, 0, 0, 0, 0, 0])
+
+  // The bytes of the two entries add up to 1017 and 509, which pick cells 0 and 3 + 2.
+  bytes = Flash.cells.bytes[132..200]
+  expect bytes[..16] == [2, 1, 0, 0, 0, 0, 0, 0, 3, 0, 0, 0, 0, 0, 0, 0]
+  expect bytes.load_le32(16) == ~crc.crc32c(0, bytes[..16])
+  expect bytes[20..32] == [0b1101_1110, 0xff, 0xff, 0xff, 0xfe, 0xfd, 0xff, 0xff, 0xfe, 0xff, 0, 0]
+  expect bytes[32..].all(byte => byte == 0xff)
+  expect Frame.read(edit chip, 0, 1, 2).totals() == totals_of([0x0304, 0x1_0002])
+}
+
+test "every entry reads back, and stays inside its frame" (
+  channels: ChannelCount,
+  readings: [Amounts; max_entries],
+) {
+  var chip = Chip.unknown(), expected = totals_of(List.filled(channels, Total(5)))
+  write_record(edit chip, 0, 1, expected, :entries)
+  for entry, amounts in readings {
+    write_entry(edit chip, 0, 1, channels, entry, amounts)
+    for channel in 0..channels { expected.values[channel] += amounts[channel] }
+    expect Frame.read(edit chip, 0, 1, channels).totals() == expected
+  }
+
+  expect Flash.cells.bytes[..frame_offset(channels, 1)].all(byte => byte == 0xff)
+  expect Flash.cells.bytes[frame_offset(channels, 2)..].all(byte => byte == 0xff)
+}
+
+test "a frame of entries is refused with any cell of its record or its amounts flipped" (
+  channels: ChannelCount,
+  readings: [Amounts; max_entries],
+) {
+  var chip = Chip.unknown()
+  expect Frame.read(edit chip, 0, 0, channels).totals() is none
+  write_record(edit chip, 0, 0, totals_of(List.filled(channels, Total(77))), :entries)
+  for entry, amounts in readings { write_entry(edit chip, 0, 0, channels, entry, amounts) }
+  whole = Frame.read(edit chip, 0, 0, channels)
+  for cell in 0..entry_offset(channels, max_entries) * 8 {
+    if record_size(channels) <= cell / 8 < entry_offset(channels, 0) { continue }
+    var flipped = copy whole
+    flipped.bytes[cell / 8] ^= u8(1) << (cell % 8)
+    expect flipped.totals() is none
+  }
+}
+
+test "a mark for an entry that doesn't exist is refused" {
+  var chip = Chip.unknown()
+  write_record(edit chip, 0, 0, totals_of([77]), :entries)
+  for entry in 0..max_entries { write_entry(edit chip, 0, 0, 1, entry, [1; max_channels]) }
+  head.clear_cell(edit chip, 0, (head_size + record_size(1)) * 8 + each(30, 31))
+  expect Frame.read(edit chip, 0, 0, 1).totals() is none
+}
+
+test "entries can't take a total past the largest Int" {
+  var chip = Chip.unknown()
+  write_record(edit chip, 0, 0, totals_of([Int.max_value()]), :entries)
+  write_entry(edit chip, 0, 0, 1, 0, [1; max_channels])
+  expect Frame.read(edit chip, 0, 0, 1).totals() is none
+}

@@ -11,25 +11,20 @@ const signature: u64 = 0x4d53
 
 pub type Refusal = damaged | other_layout | worn_out | must_reopen | too_large
 
-table Row | offset: Size {
-  reserved    | 16
-  committed   | 24
-  opened      | 32
-  erasing     | 40
-  filled      | 48
-  kept        | 56
+table Row   | offset: Size {
+  reserved  | 16
+  committed | 24
+  opened    | 32
+  erasing   | 40
+  filled    | 48
+  kept      | 56
 }
 
 data Header { generation: u32, channels: Int, sectors: Int }
 data Head { bytes: [u8; head_size] }
 data Place { sector: Sector, header: Header }
 
-pub type OldMeter {
-  place: Place,
-  index: Int,
-  pub totals: List<Int>,
-  positions: [Int; 8] = [0; 8],
-}
+pub type OldMeter { place: Place, index: Int, pub totals: List<Int>, positions: [Int; 8] = [0; 8] }
 
 pub fn OldMeter.open(channels: Int) -> OldMeter {
   (place, head) = recover_sector(channels)
