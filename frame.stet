@@ -39,6 +39,13 @@ pub type Position = Int where 0 <= it <= lane_cells
 // What follows a frame's record.
 pub type Kind = ticks | entries
 
+// How much of a frame has been used: the lanes of one kind, or the entries of the other.
+pub data Usage {
+  kind: Kind = :ticks,
+  positions: [Position; max_channels] = [0; max_channels],
+  entries: EntryCount = 0,
+}
+
 // Only the first `channels` values are used.
 pub data Totals { channels: ChannelCount, values: [Total; max_channels] = [0; max_channels] }
 
@@ -66,6 +73,22 @@ fn checksum(values: [u8], kind: Kind) -> u32 {
 // How many frames a sector has: as many as fit, and as the rows have marks for.
 pub fn count(channels: ChannelCount) -> Size {
   min((sector_size - head_size) / frame_size(channels), marks_in_row + 1)
+}
+
+// Frame 0 always has ticks, since the version from before entries has to be able to finish a move.
+pub fn kind_at(index: Index, wanted: Kind) -> Kind {
+  if index == 0 { :ticks } else { wanted }
+}
+
+// Whether a tick can add this amount.
+pub fn Usage.has_room(self, channel: Size, amount: Total) -> Bool {
+  require channel < max_channels
+
+  @kind == :ticks and amount <= lane_cells - @positions[channel]
+}
+
+pub fn Usage.next_entry(self) -> Entry? {
+  if @kind == :entries { Entry.of(@entries) } else { none }
 }
 
 // One reading of a frame.

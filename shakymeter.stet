@@ -1,13 +1,14 @@
 // Keeps a few energy totals in NOR flash, through power cuts that leave half-written cells reading
 // differently each time.
 //
-// An increment clears one cell. A startup can't tell a shaky cell from a firm one, but it knows
-// where they may be: in the lanes of the last committed frame, and in any frame that was reserved
-// after it. So it reads that frame once, and seals off all of those with a fresh frame beyond them.
-// Only then does it report a total, which no shaky cell can change any more.
+// One cell decides whether an increment or a reading counts. A startup can't tell a shaky cell from
+// a firm one, but it knows where they may be: after the record of the last committed frame, and in
+// any frame that was reserved after it. So it reads that frame once, and seals off all of those
+// with a fresh frame beyond them. Only then does it report a total, which no shaky cell can change
+// any more.
 //
-// That also seals off the frame of any meter that's still open. So before an increment writes, it
-// reads its sector's head to see that its frame is still the last.
+// That also seals off the frame of any meter that's still open. So before a meter writes, it reads
+// its sector's head to see that its frame is still the last.
 
 pub module
 
@@ -17,7 +18,7 @@ must only panic explicitly
 
 import ./chip { Chip, has_faulted, max_sectors }
 import ./flash { Fault, Flash, Sector }
-import ./frame { Frame, Position, Totals, lane_cells }
+import ./frame { Amounts, Entry, Frame, Kind, Position, Totals, Usage, lane_cells }
 import ./handover { Log, Place }
 import ./head { Head, Header, Mark, marks_in_row, max_channels, write_header }
 import ./promise { Allowed, Promise, is_kept, is_settled, may_be_found, preceding }
@@ -33,11 +34,11 @@ pub type WornOut = handover.WornOut
 // The flash has totals that were kept with these other settings.
 pub data OtherLayout { channels: Int, sectors: Int }
 
-// This meter's totals may be out of date, because one of its increments failed or a newer meter has
-// been opened on the chip. Only `Meter.open` can settle what they are.
+// This meter's totals may be out of date, because one of its increments or readings failed or a
+// newer meter has been opened on the chip. Only `Meter.open` can settle what they are.
 pub data MustReopen {}
 
-// The increment would take a total past the largest Int.
+// The increment or the reading would take a total past the largest Int.
 pub data TooLarge {}
 
 OtherLayout is Shown {
@@ -62,17 +63,22 @@ pub unique type Meter {
   internal readonly chip: Chip,
   internal readonly tail: Tail,
   totals: Totals,
-  positions: [Position; max_channels] = [0; max_channels],
+  usage: Usage = Usage {},
   must_reopen: Bool = false,
 }
   claim @tail.index < frame.count(@totals.channels)
 
-  // Unless an increment has failed, the flash can only give back the totals that the meter has.
+  // Unless a call has failed, the flash can only give back the totals that the meter has.
   claim @chip.keeps_promise()
-  claim if @chip.is_faithful() and not @must_reopen { is_live(@chip, @tail, @totals, @positions) }
+  claim if @chip.is_faithful() and not @must_reopen {
+    is_live(@chip, @tail, @totals, @usage.positions)
+  }
 
 // A frame of a sector.
 internal data Tail { place: Place, index: frame.Index }
+
+// The ways to store higher totals: a tick in a channel's lane, an entry or a fresh frame.
+type Step = tick(Size, Position) | entry(Entry, Amounts) | base(Kind)
 
 // Recovers the totals, or starts them at 0 on a new chip. It always writes to the flash, and may
 // erase a sector. If the power fails meanwhile, just call it again. Once it succeeds, no meter that
@@ -144,7 +150,8 @@ internal fn Meter.recover(edit chip: Chip, channels: ChannelCount) -> Meter {
 
   (place, head) = recover_sector(edit chip, channels)
   totals = read_totals(edit chip, place, head)
-  tail = write_base(edit chip, Tail { place, index: head.last(:reserved) }, Log.of(head), totals)
+  last = Tail { place, index: head.last(:reserved) }
+  tail = write_base(edit chip, last, Log.of(head), totals, :ticks)
   proof may_allow(chip, tail, totals, Allowed.only(totals))
   chip.allow(proof_only(Allowed.only(totals)))
   Meter { chip: chip.duplicate(), tail, totals }
@@ -205,7 +212,7 @@ pub fn Meter.add(edit self, channel: Size, amount: Total = 1)
   claim if @chip.is_faithful() { (fails MustReopen) == old @must_reopen }
 
   // An increment that fits in its lane is one write, which clears a single cell.
-  spec is_tick = not is_refused and 0 < amount <= lane_cells - old @positions[channel]
+  spec is_tick = not is_refused and (old @usage).has_room(channel, amount) and amount > 0
 
   claim if is_tick {
     Flash.program.calls.size == if is_overtaken returned false { 1 } else { 0 }
@@ -245,31 +252,74 @@ pub fn Meter.add(edit self, channel: Size, amount: Total = 1)
   total = @total(channel).checked_add(amount) else fail TooLarge {}
   if amount == 0 { return }
 
-  // This stays set unless the increment is confirmed.
-  @must_reopen = true
-  if is_overtaken(edit @chip, @tail) { fail MustReopen {} }
-  @totals.values[channel] = total
-  spec either = Allowed { reported: old @totals, attempted: @totals }
-  proof may_allow(@chip, @tail, old @totals, either)
-  @chip.allow(proof_only(either))
-  if amount <= lane_cells - @positions[channel] {
-    @positions[channel] += amount
-    proof frames_may_change(@chip)
-    frame.write_tick(
-      edit @chip,
-      @tail.place.sector,
-      @tail.index,
-      @totals.channels,
-      channel,
-      @positions[channel],
-    )
+  var totals = copy @totals
+  totals.values[channel] = total
+  if @usage.has_room(channel, amount) {
+    @store(totals, :tick(channel, @usage.positions[channel] + amount))
   } else {
-    @tail = write_base(edit @chip, @tail, Log {}, @totals)
-    @positions = [0; max_channels]
+    @store(totals, step_without_tick(@usage, @totals, totals, :ticks))
+  }
+}
+
+// Adds one amount to each channel's total, in order, and returns once that will outlast any power
+// cut. After a Fault it has been counted on every channel or on none, and the next `open` decides
+// which, for good. It fails as `add` does, and with TooLarge if any of the totals would be.
+pub fn Meter.add_reading(edit self, amounts: [Int]) fails Fault | MustReopen | TooLarge | WornOut
+    uses Flash {
+  require amounts.size == @channels(), amounts.all(amount => amount >= 0)
+
+  var totals = copy @totals
+  for channel, amount in amounts {
+    totals.values[channel] = @total(channel).checked_add(amount) else fail TooLarge {}
   }
 
-  proof may_allow(@chip, @tail, @totals, Allowed.only(@totals))
-  @chip.allow(proof_only(Allowed.only(@totals)))
+  if totals != @totals {
+    @store(totals, step_without_tick(@usage, @totals, totals, :entries))
+  }
+}
+
+// Chooses the frame's next entry if it has one, and otherwise a fresh frame of the `wanted` kind.
+//
+// Amounts that no entry can hold keep to the kind that's in use. Otherwise the next call might have
+// to take a second frame to change it back.
+fn step_without_tick(usage: Usage, before: Totals, after: Totals, wanted: Kind) -> Step {
+  var amounts: Amounts = [0; max_channels]
+  for channel in 0..max_channels {
+    amounts[channel] =
+      u16.of(after.values[channel] - before.values[channel]) else return :base(usage.kind)
+  }
+
+  if usage.next_entry() is some(entry) { :entry(entry, amounts) } else { :base(wanted) }
+}
+
+// Takes the flash and the meter to these totals, unless a newer meter has been opened.
+fn Meter.store(edit self, totals: Totals, step: Step) fails Fault | MustReopen | WornOut {
+  // This stays set unless the totals are confirmed.
+  @must_reopen = true
+  if is_overtaken(edit @chip, @tail) { fail MustReopen {} }
+  @totals = totals
+  spec either = Allowed { reported: old @totals, attempted: totals }
+  proof may_allow(@chip, @tail, old @totals, either)
+  @chip.allow(proof_only(either))
+  proof frames_may_change(@chip)
+  (sector, index) = (@tail.place.sector, @tail.index)
+  match step {
+    :tick(channel, position) => {
+      frame.write_tick(edit @chip, sector, index, totals.channels, channel, position)
+      @usage.positions[channel] = position
+    }
+    :entry(entry, amounts) => {
+      frame.write_entry(edit @chip, sector, index, totals.channels, entry, amounts)
+      @usage.entries = entry + 1
+    }
+    :base(kind) => {
+      @tail = write_base(edit @chip, @tail, Log {}, totals, kind)
+      @usage = Usage { kind: frame.kind_at(@tail.index, kind) }
+    }
+  }
+
+  proof may_allow(@chip, @tail, totals, Allowed.only(totals))
+  @chip.allow(proof_only(Allowed.only(totals)))
   @must_reopen = false
 }
 
@@ -285,8 +335,10 @@ internal fn is_overtaken(edit chip: Chip, tail: Tail) -> Bool fails Fault {
     or head.header() != tail.place.header
 }
 
-// Writes the totals as a fresh frame after `last`, which is in the next sector if need be.
-fn write_base(edit chip: Chip, last: Tail, log: Log, totals: Totals) -> Tail fails Fault | WornOut {
+// Writes the totals as a fresh frame after `last`, which is in the next sector if need be. There
+// it's a frame of ticks, whatever the kind.
+fn write_base(edit chip: Chip, last: Tail, log: Log, totals: Totals, kind: Kind) -> Tail
+    fails Fault | WornOut {
   proved require handover.may_start(chip, last.place, log, totals)
   proved require if chip.is_faithful() {
     last.index >= chip.frames(last.place.sector).reserved.firm()
@@ -320,7 +372,7 @@ fn write_base(edit chip: Chip, last: Tail, log: Log, totals: Totals) -> Tail fai
   }
 
   proof frames_may_change(chip)
-  frame.append(edit chip, last.place.sector, index, totals)
+  frame.append(edit chip, last.place.sector, index, totals, kind)
   Tail { place: last.place, index }
 }
 
