@@ -1,0 +1,94 @@
+// How many calls fit between erases, in a meter that isn't restarted.
+
+import shakymeter { ChannelCount, Meter }
+import ../flash { Flash }
+import ../simulated { SimulatedFlash }
+import ./rig { report }
+
+with Flash = SimulatedFlash.new()
+
+type Call = small_reading | large_reading | one | large_increment
+
+fn make(edit meter: Meter, call: Call) {
+  match call {
+    :small_reading => meter.add_reading(List.filled(meter.channels(), 65_535))
+    :large_reading => meter.add_reading(List.filled(meter.channels(), 65_536))
+    :one => meter.add(0, 1)
+    :large_increment => meter.add(0, 65_536)
+  }
+}
+
+// Repeats the calls on a new chip until they've filled three sectors. Returns the fewest that came
+// between two erases, without counting the call that erased.
+fn fewest_between_erases(channels: ChannelCount, calls: [Call]) -> Int {
+  with Flash = SimulatedFlash.new() {
+    var meter = Meter.open(channels), between = [0, 0, 0]
+    loop {
+      for call in calls {
+        make(edit meter, call)
+        if Flash.counts.erases > between.size { return between.sorted()[0] }
+        between[Flash.counts.erases - 1] += 1
+      }
+    }
+  }
+}
+
+test "hundreds of readings fit between erases" {
+  (channels, expected) = each((1, 704), (3, 429), (8, 154))
+  expect fewest_between_erases(channels, [:small_reading]) == expected
+}
+
+test "at least 200 calls fit between erases, in any mix of readings and increments of 1" (
+  is_reading: List<Bool>,
+) {
+  calls = is_reading.map(it_is => if it_is { Call.small_reading } else { Call.one })
+  expect fewest_between_erases(3, calls + [:small_reading]) >= 200
+}
+
+// Every other frame then holds nothing but its record.
+test "the worst mix has an increment just as each frame's entries run out" {
+  calls = List.filled(11, Call.small_reading) + [:one]
+  expect fewest_between_erases(3, calls) == 239
+}
+
+test "thousands of increments of 1 still fit after a reading" {
+  var meter = Meter.open(each(1, 3, 8))
+  make(edit meter, :small_reading)
+  for _ in 0..2000 { meter.add(0) }
+  expect Flash.counts.erases == 1
+}
+
+test "a large reading uses just as much flash as a large increment, among any other calls" (
+  channels: ChannelCount,
+  others: List<Call>,
+) {
+  expect fewest_between_erases(channels, others + [:large_reading])
+    == fewest_between_erases(channels, others + [:large_increment])
+}
+
+test "a large reading takes one frame, and leaves room in it for the calls that follow" {
+  expect fewest_between_erases(3, [:large_reading]) == 39
+  expect fewest_between_erases(3, List.filled(192, Call.one) + [:large_reading]) == 192 + 39 * 193
+
+  // Frame 0 has no entries, so the first of these ten begins frame 1.
+  calls = List.filled(10, Call.small_reading) + [:large_reading]
+  expect fewest_between_erases(3, calls) == 10 + 38 * 11
+}
+
+test "4,000 readings take ten erases" {
+  var meter = Meter.open(3)
+  for _ in 0..4000 { meter.add_reading([65_535, 1100, 0]) }
+  expect Flash.counts.erases == 10
+  expect report(Meter.open(3)) == [262_140_000, 4_400_000, 0]
+}
+
+test "1,000 readings, each followed by an increment, take nine erases" {
+  var meter = Meter.open(3)
+  for _ in 0..1000 {
+    meter.add_reading([300, 200, 100])
+    meter.add(2, 1)
+  }
+
+  expect Flash.counts.erases == 9
+  expect report(Meter.open(3)) == [300_000, 200_000, 101_000]
+}
