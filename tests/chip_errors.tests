@@ -3,10 +3,13 @@
 
 import shakymeter { ChannelCount }
 import ../simulated { Tear }
-import ./rig { Amount, Day, Rig, Trouble }
+import ./rig { Call, Day, Rig, Trouble, large_reading, small_reading }
 
 // A tick, and then an increment that needs a fresh frame.
-const work: List<(u8, Amount)> = [(0, 1), (1, 400)]
+const work: List<Call> = [:add(0, 1), :add(1, 400)]
+
+// A fresh frame, two entries and another fresh frame.
+const readings: List<Call> = [small_reading, small_reading, :add(0, 1), large_reading]
 
 const errors: List<(Trouble, Tear)> = [
   (:read_error, :untouched),
@@ -17,12 +20,12 @@ const errors: List<(Trouble, Tear)> = [
 ]
 
 // Fails each read and each write of a day in turn, and then checks what later startups report.
-fn try_each_error(state: Rig) {
+fn try_each_error(state: Rig, calls: [Call]) {
   for reading in state.readings() {
     for (trouble, tear) in errors {
       for after in 0..=40 {
         var next = copy state
-        has_failed = next.live(Day { after, tear, reading, increments: work }, trouble)
+        has_failed = next.live(Day { after, tear, reading, calls }, trouble)
         next.expect_recovery()
         if not has_failed { break }
       }
@@ -31,11 +34,11 @@ fn try_each_error(state: Rig) {
 }
 
 // The day before is cut at each write, so that the errors also fall in every kind of recovery.
-fn try_each_error_after_each_cut(start: Rig) {
+fn try_each_error_after_each_cut(start: Rig, calls: [Call]) {
   for after in 0..=40 {
     var state = copy start
-    was_cut = state.live(Day { after, tear: :shaky, reading: :ones, increments: work })
-    try_each_error(state)
+    was_cut = state.live(Day { after, tear: :shaky, reading: :ones, calls })
+    try_each_error(state, calls)
     if not was_cut { break }
   }
 }
@@ -47,7 +50,14 @@ test "an error in any read or write is reported, and the rules still hold" {
   (sectors, frames) = each((2, 0), (2, 1), (2, 13), (2, 15), (2, 30), (3, 0), (3, 45))
   var rig = Rig.new(8, sectors)
   rig.use_frames(frames)
-  try_each_error_after_each_cut(rig)
+  try_each_error_after_each_cut(rig, work)
+}
+
+test "an error in any read or write of a reading is reported, and the rules still hold" {
+  set_time_limit(120s)
+  var rig = Rig.new(8)
+  rig.use_frames(each(0, 10, 13, 29))
+  try_each_error_after_each_cut(rig, readings)
 }
 
 // Only there does a startup program the next sector's record again.
@@ -55,8 +65,8 @@ test "an error is reported while a move is finished from the log's last slot" {
   var rig = Rig.new(8)
   rig.use_frames(30)
   rig.use_slots(63)
-  expect rig.live(Day { after: 6, tear: :finished, reading: :ones, increments: [] })
-  try_each_error(rig)
+  expect rig.live(Day { after: 6, tear: :finished, reading: :ones, calls: [] })
+  try_each_error(rig, work)
 }
 
 test "totals follow the model through any mix of cuts and errors" (

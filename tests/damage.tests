@@ -34,7 +34,7 @@ test "a damaged header never changes the totals, after a cut in any write of a m
   for tear in Tear.all {
     for after in 0..=8 {
       var state = copy full
-      _ = state.live(Day { after, tear, reading: :random, increments: [] })
+      _ = state.live(Day { after, tear, reading: :random, calls: [] })
       for reading in [Reading.random, :zeros, :ones] {
         try_damage(state, reading, seed % 2, u64(1) << (9 * seed))
       }
@@ -50,7 +50,7 @@ test "a blank header never changes the totals on three sectors, after a cut in a
   for tear in Tear.all {
     for after in 0..=8 {
       var state = copy full
-      _ = state.live(Day { after, tear, reading: :random, increments: [] })
+      _ = state.live(Day { after, tear, reading: :random, calls: [] })
       for reading in [Reading.random, :zeros, :ones] {
         for start in 0..3 * sector_size by sector_size {
           var image = state.image(reading)

@@ -5,18 +5,24 @@
 import crc
 import ../flash { Fault, Flash, sector_size }
 import ../simulated { Tear }
-import ./rig { Amount, Day, Rig, chip_holding }
+import ./rig { Call, Day, Rig, chip_holding, large_reading, small_reading }
 
 // A tick, and then an increment that needs a fresh frame.
-const work: List<(u8, Amount)> = [(0, 1), (1, 400)]
+const work: List<Call> = [:add(0, 1), :add(1, 400)]
+
+// A reading that needs a fresh frame, and then one that's an entry.
+const readings: List<Call> = [small_reading, small_reading]
+
+// Then an increment that's an entry, a reading that's too large for one, and an entry after that.
+const mixed_work: List<Call> = readings + [:add(0, 1), large_reading, small_reading]
 
 // Each day begins with a startup whose totals are checked, and so does a last one with no cut.
-fn search(start: Rig, days: Size, increments: [(u8, Amount)], check: fn(Rig)) {
+fn search(start: Rig, days: Size, calls: [Call], check: fn(Rig)) {
   var seen = Set<u64>(), states: List<Rig> = [copy start]
   for _ in 0..days {
     var next_states = List<Rig>()
     for state in states {
-      each_next_day(state, increments, next => {
+      each_next_day(state, calls, next => {
         check(next)
         if not seen.has(fingerprint(next)) {
           seen.add(fingerprint(next))
@@ -31,18 +37,18 @@ fn search(start: Rig, days: Size, increments: [(u8, Amount)], check: fn(Rig)) {
   for state in states {
     for reading in state.readings() {
       var last = copy state
-      expect not last.live(Day { after: 40, tear: :mixed, reading, increments: [] })
+      expect not last.live(Day { after: 40, tear: :mixed, reading, calls: [] })
       check(last)
     }
   }
 }
 
-fn each_next_day(state: Rig, increments: [(u8, Amount)], visit: fn(Rig)) {
+fn each_next_day(state: Rig, calls: [Call], visit: fn(Rig)) {
   for reading in state.readings() {
     for tear in [Tear.untouched, :finished, :shaky, :scrambled] {
       for after in 0..=40 {
         var next = copy state
-        was_cut = next.live(Day { after, tear, reading, increments })
+        was_cut = next.live(Day { after, tear, reading, calls })
         visit(next)
         if not was_cut { break }
       }
@@ -70,6 +76,33 @@ test "the rules hold through every three days of cuts" {
   var rig = Rig.new(8)
   rig.use_frames(each(0, 1, 13, 14, 29, 30))
   search(rig, 3, work, expect_safe)
+}
+
+test "the rules hold through every three days of cuts in readings" {
+  set_time_limit(240s)
+
+  // The move is far off, in the second day's startup or in the first day's first reading.
+  var rig = Rig.new(8)
+  rig.use_frames(each(1, 28, 29))
+  search(rig, 3, readings, expect_safe)
+}
+
+test "the rules hold through every two days of cuts in a mix of readings and increments" {
+  set_time_limit(120s)
+
+  // Here the move also comes in the large reading.
+  (channels, frames) = each((8, 0), (8, 13), (8, 14), (8, 28), (3, 38), (1, 63))
+  var rig = Rig.new(channels)
+  rig.use_frames(frames)
+  search(rig, 2, mixed_work, expect_safe)
+}
+
+test "the rules hold through a cut in any entry of a frame, or as its entries run out" {
+  set_time_limit(120s)
+  (channels, frames) = each((1, 0), (3, 0), (3, 38), (8, 13))
+  var rig = Rig.new(channels)
+  rig.use_frames(frames)
+  search(rig, 1, List.filled(11, small_reading) + [each(small_reading, :add(0, 1))], expect_safe)
 }
 
 // It takes four cuts to leave a shaky mark in one slot of the log and then act on it from another.

@@ -4,7 +4,7 @@
 import shakymeter { ChannelCount, Meter, MustReopen, OtherLayout }
 import ../flash { Flash }
 import ../simulated { Reading, Tear }
-import ./rig { Amount, Day, Rig, report }
+import ./rig { Amount, Call, Day, Rig, report, small_reading }
 
 // With eight channels, a sector has this many.
 const frames_in_sector = 15
@@ -16,7 +16,7 @@ const large = 400
 type Step =
   | open
   | open_with_other_channels
-  | add(age: u8, channel: u8, amount: Amount)
+  | call(age: u8, call: Call)
   | use_frames(Amount)
   | change_reading(Reading)
 
@@ -33,15 +33,15 @@ fn take_turns(edit rig: Rig, steps: [Step]) {
       match step {
         :open => meters.push(Meter.open(channels))
         :open_with_other_channels => expect Meter.open(channels % 8 + 1) fails OtherLayout(_)
-        :add(age, pick, amount) => {
-          (index, channel) = (newest - Int(age) % meters.size, Int(pick) % channels)
+        :call(age, call) => {
+          index = newest - Int(age) % meters.size
           if index == newest {
-            meters[index].add(channel, amount)
-            confirmed[channel] += amount
-          } else if amount > 0 {
+            call.make(edit meters[index])
+            confirmed = call.applied_to(confirmed)
+          } else if call.applied_to(confirmed) != confirmed {
             before = Flash.counts
-            expect meters[index].add(channel, amount) fails MustReopen {}
-            expect meters[index].total(channel) fails MustReopen {}
+            expect call.make(edit meters[index]) fails MustReopen {}
+            for channel in 0..channels { expect meters[index].total(channel) fails MustReopen {} }
             expect (Flash.counts.programs, Flash.counts.erases) == (before.programs, before.erases)
           }
         }
@@ -82,11 +82,32 @@ test "an older meter in any frame is refused, wherever the newest has got to in 
   for _ in 0..frames_in_sector {
     for distance in 0..=2 * sectors * frames_in_sector {
       var rig = copy start
-      take_turns(edit rig, [:open, :use_frames(distance), :add(1, 0, amount), :add(0, 1, 1)])
+      take_turns(edit rig, [
+        :open,
+        :use_frames(distance),
+        :call(1, :add(0, amount)),
+        :call(0, :add(1, 1)),
+      ])
       rig.expect_recovery()
     }
 
     start.use_frames(1)
+  }
+}
+
+test "an older meter among its entries is refused, however many readings the newest has stored" {
+  set_time_limit(120s)
+  call = each(small_reading, :add(0, 1))
+  reading = Step.call(0, small_reading)
+
+  // Two sectors hold 310 readings.
+  for stored in 0..=320 {
+    var rig = Rig.new(8)
+    take_turns(
+      edit rig,
+      [reading, :open] + List.filled(stored, reading) + [:call(1, call), reading],
+    )
+    rig.expect_recovery()
   }
 }
 
@@ -97,7 +118,7 @@ fn cut_startups(state: Rig) -> List<Rig> {
     for tear in [Tear.shaky, :scrambled] {
       for after in 0..=40 {
         var next = copy state
-        if not next.live(Day { after, tear, reading, increments: [] }) { break }
+        if not next.live(Day { after, tear, reading, calls: [] }) { break }
         states.push(next)
       }
     }
@@ -110,13 +131,15 @@ fn cut_startups(state: Rig) -> List<Rig> {
 fn count_on_shaky_cells(state: Rig, has_slots_left: Bool) {
   var steps = List<Step>()
   for amount in [1, large] {
-    for reading in state.readings() { steps += [:change_reading(reading), :add(0, 0, amount)] }
+    for reading in state.readings() {
+      steps += [:change_reading(reading), :call(0, :add(0, amount))]
+    }
   }
 
   for reading in state.readings() {
     var rig = copy state
     rig.chip.reading = reading
-    take_turns(edit rig, steps + [:open, :add(1, 0, 1)])
+    take_turns(edit rig, steps + [:open, :call(1, :add(0, 1))])
     rig.expect_totals()
 
     // With no slot left, a half-erased sector may be used, as NOTES.md explains.

@@ -3,7 +3,7 @@
 import random
 import shakymeter { ChannelCount }
 import ../simulated { Tear }
-import ./rig { Amount, Day, Rig }
+import ./rig { Amount, Call, Day, Rig, random_call }
 
 test "totals follow the model through any days" (
   channels: ChannelCount,
@@ -25,7 +25,25 @@ test "totals follow the model through years of brownouts" {
       after: rng.below(12),
       tear: Tear.all[rng.below(Tear.all.size)],
       reading: if rng.chance(0.5) { :random } else { :by_patch(rng.next()) },
-      increments: List.filled_by(12, _ => (u8.wrap(rng.next()), Amount(rng.below(300)))),
+      calls: List.filled_by(12, _ => Call.add(u8.wrap(rng.next()), Amount(rng.below(300)))),
+    }
+
+    _ = rig.live(day)
+  }
+
+  rig.expect_recovery()
+  expect rig.chip.counts.erases > 30
+}
+
+test "totals follow the model through years of brownouts, with readings" {
+  (channels, sectors) = each((8, 2), (3, 2), (1, 2), (8, 3))
+  var rig = Rig.new(channels, sectors), rng = random.new(channels * sectors)
+  for _ in 0..1000 {
+    day = Day {
+      after: rng.below(41),
+      tear: Tear.all[rng.below(Tear.all.size)],
+      reading: if rng.chance(0.5) { :random } else { :by_patch(rng.next()) },
+      calls: List.filled_by(20, _ => random_call(edit rng)),
     }
 
     _ = rig.live(day)
@@ -43,7 +61,7 @@ test "the meter still starts after the same cut 100 times in a row" {
   // The sector is full, so each startup tries to move to the next.
   after = each(0..=8)
   for _ in 0..100 {
-    _ = rig.live(Day { after, tear: :shaky, reading: :ones, increments: [] })
+    _ = rig.live(Day { after, tear: :shaky, reading: :ones, calls: [] })
   }
 
   rig.expect_recovery()

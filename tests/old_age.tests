@@ -2,7 +2,7 @@
 // hand a sector that the meter has just moved to.
 
 import crc
-import shakymeter { Meter, WornOut }
+import shakymeter { Meter, MustReopen, WornOut }
 import ../flash { Flash, Sector, SectorCount }
 import ./rig { Day, Rig }
 
@@ -35,7 +35,7 @@ test "the newest sector is found as the count of erases passes each power of two
 test "the rules hold through a cut in any write of the 65,536th move" {
   var rig = aged(0xffff, each(0..2), 2)
   rig.use_frames(frames_in_sector - 1)
-  expect rig.live(Day { after: each(0..8), tear: :shaky, reading: :ones, increments: [] })
+  expect rig.live(Day { after: each(0..8), tear: :shaky, reading: :ones, calls: [] })
   rig.expect_recovery()
 }
 
@@ -51,4 +51,16 @@ test "a chip that can't count another erase is refused, and keeps its cells" {
   before = rig.chip.cells
   with Flash = edit rig.chip { expect Meter.open(channels) fails WornOut {} }
   expect rig.chip.cells == before
+}
+
+test "a reading that needs one erase too many fails, and the meter has to be opened again" {
+  var rig = aged(u32.max_value(), 0, 2)
+  rig.use_frames(frames_in_sector - 2)
+  with Flash = edit rig.chip {
+    var meter = Meter.open(channels)
+    before = Flash.cells
+    expect meter.add_reading([each(1, 65_536); channels]) fails WornOut {}
+    expect meter.total(0) fails MustReopen {}
+    expect Flash.cells == before
+  }
 }

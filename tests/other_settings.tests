@@ -36,11 +36,11 @@ test "other settings are refused, after a cut in any write of any move" {
   for tear in Tear.all {
     for after in 0..=8 {
       var cut = copy full
-      _ = cut.live(Day { after, tear, reading: :random, increments: [] })
+      _ = cut.live(Day { after, tear, reading: :random, calls: [] })
       if moves > 0 { try_other_settings(cut, own) }
       for reading in cut.readings() {
         var restarted = copy cut
-        expect not restarted.live(Day { after: 40, tear, reading, increments: [(0, 1)] })
+        expect not restarted.live(Day { after: 40, tear, reading, calls: [:add(0, 1)] })
         try_other_settings(restarted, own)
       }
     }

@@ -1,6 +1,8 @@
 // A meter on a simulated chip, beside a model that knows only what the meter was asked and what it
 // answered. It uses the package as any other program would.
 
+import arrays
+import random
 import shakymeter { ChannelCount, Meter }
 import ../flash { Fault, Flash, sector_size }
 import ../simulated { Reading, SimulatedFlash, Tear }
@@ -9,14 +11,20 @@ import ../simulated { Reading, SimulatedFlash, Tear }
 pub type Amount = Int where 0 <= it <= 400
 pub type Operations = Int where 0 <= it <= 40
 
+// A reading uses as many of its amounts as there are channels.
+pub type Call = add(u8, Amount) | reading([u16; 8]) | large_reading([u32; 8])
+
+pub const small_reading = Call.reading([1100, 700, 400, 0, 1, 65_535, 256, 3])
+pub const large_reading = Call.large_reading([5, 65_536, 0, 0, 1, 2, 3, 4_000_000_000])
+
 // What ends a day. After an error the chip still works, so a meter could carry on by mistake.
 pub type Trouble = cut | write_error | read_error
 
 // The power comes on, and the trouble comes `after` this many writes, or reads for a read error.
 // That may be before the meter has started.
-pub data Day { after: Operations, tear: Tear, reading: Reading, increments: List<(u8, Amount)> }
+pub data Day { after: Operations, tear: Tear, reading: Reading, calls: List<Call> }
 
-// `allowed` has the totals that the next startup may report. After an interrupted increment, those
+// `allowed` has the totals that the next startup may report. After an interrupted call, those
 // are the totals before it and the totals after it.
 pub data Rig { chip: SimulatedFlash, channels: ChannelCount, allowed: List<List<Int>> }
 
@@ -34,7 +42,7 @@ pub fn Rig.live(edit self, day: Day, trouble: Trouble = :cut) -> Bool {
   }
 
   faults = @chip.counts.faults
-  has_failed = with Flash = edit @chip { work(@channels, day.increments, edit @allowed) }
+  has_failed = with Flash = edit @chip { work(@channels, day.calls, edit @allowed) }
   @chip.restore_power()
 
   // The caller hears of every fault, and of none that didn't happen.
@@ -50,21 +58,21 @@ pub fn Rig.readings(self) -> List<Reading> {
 // Each startup takes one frame.
 pub fn Rig.use_frames(edit self, count: Size) {
   for _ in 0..count {
-    expect not @live(Day { after: 40, tear: :mixed, reading: :random, increments: [(0, 1)] })
+    expect not @live(Day { after: 40, tear: :mixed, reading: :random, calls: [:add(0, 1)] })
   }
 }
 
 // Cuts a full sector's move so often, just before `kept`, that it uses this many of its 64 slots.
 pub fn Rig.use_slots(edit self, count: Size) {
   for _ in 0..count {
-    expect @live(Day { after: 6, tear: :untouched, reading: :random, increments: [] })
+    expect @live(Day { after: 6, tear: :untouched, reading: :random, calls: [] })
   }
 }
 
 // Starts the meter with steady power, once for each way that shaky cells may lean.
 pub fn Rig.expect_totals(edit self) {
   for reading in [Reading.random, :zeros, :ones] {
-    expect not @live(Day { after: 40, tear: :mixed, reading, increments: [] })
+    expect not @live(Day { after: 40, tear: :mixed, reading, calls: [] })
   }
 }
 
@@ -98,24 +106,52 @@ pub fn chip_holding(image: [u8]) -> SimulatedFlash {
   chip
 }
 
-fn work(channels: ChannelCount, increments: [(u8, Amount)], edit allowed: List<List<Int>>) -> Bool {
+fn work(channels: ChannelCount, calls: [Call], edit allowed: List<List<Int>>) -> Bool {
   var meter = Meter.open(channels) catch Fault(_) { return true }
 
   // Whatever a startup reports is the only answer from then on.
   expect allowed.has(report(meter))
   allowed = [report(meter)]
 
-  for (pick, amount) in increments {
-    channel = Int(pick) % channels
-    var after = copy allowed[0]
-    after[channel] += amount
+  for call in calls {
+    after = call.applied_to(allowed[0])
     allowed.push(after)
-    meter.add(channel, amount) catch Fault(_) { return true }
+    call.make(edit meter) catch Fault(_) { return true }
     expect report(meter) == after
     allowed = [after]
   }
 
   false
+}
+
+fn Call.amount(self, channel: Int, channels: Int) -> Int {
+  match self {
+    :add(pick, amount) => if channel == Int(pick) % channels { amount } else { 0 }
+    :reading(amounts) => Int(amounts[channel])
+    :large_reading(amounts) => Int(amounts[channel])
+  }
+}
+
+pub fn Call.applied_to(self, totals: [Int]) -> List<Int> {
+  List.filled_by(totals.size, channel => totals[channel] + @amount(channel, totals.size))
+}
+
+pub fn Call.make(self, edit meter: Meter) {
+  channels = meter.channels()
+  if self is :add(pick, amount) {
+    meter.add(Int(pick) % channels, amount)
+  } else {
+    meter.add_reading(List.filled_by(channels, channel => @amount(channel, channels)))
+  }
+}
+
+// Any kind of call, with small readings often enough to fill frames.
+pub fn random_call(edit rng: random.Rng) -> Call {
+  match rng.below(10) {
+    0 => :large_reading(arrays.map([0; 8], _ => u32.wrap(rng.next())))
+    1..=3 => :add(u8.wrap(rng.next()), Amount(rng.below(300)))
+    else => :reading(arrays.map([0; 8], _ => u16.wrap(rng.next())))
+  }
 }
 
 pub fn report(meter: Meter) -> List<Int> {
