@@ -5,7 +5,7 @@
 import crc
 import ../flash { Fault, Flash, sector_size }
 import ../simulated { Tear }
-import ./rig { Call, Day, Rig, chip_holding, large_reading, small_reading }
+import ./rig { Call, Day, Firmware, Rig, chip_holding, large_reading, small_reading }
 
 // A tick, and then an increment that needs a fresh frame.
 const work: List<Call> = [:add(0, 1), :add(1, 400)]
@@ -18,11 +18,15 @@ const mixed_work: List<Call> = readings + [:add(0, 1), large_reading, small_read
 
 // Each day begins with a startup whose totals are checked, and so does a last one with no cut.
 fn search(start: Rig, days: Size, calls: [Call], check: fn(Rig)) {
+  search_with(start, List.filled(days, Firmware.current), calls, check)
+}
+
+fn search_with(start: Rig, firmwares: [Firmware], calls: [Call], check: fn(Rig)) {
   var seen = Set<u64>(), states: List<Rig> = [copy start]
-  for _ in 0..days {
+  for firmware in firmwares {
     var next_states = List<Rig>()
     for state in states {
-      each_next_day(state, calls, next => {
+      each_next_day(state, firmware, calls, next => {
         check(next)
         if not seen.has(fingerprint(next)) {
           seen.add(fingerprint(next))
@@ -43,12 +47,12 @@ fn search(start: Rig, days: Size, calls: [Call], check: fn(Rig)) {
   }
 }
 
-fn each_next_day(state: Rig, calls: [Call], visit: fn(Rig)) {
+fn each_next_day(state: Rig, firmware: Firmware, calls: [Call], visit: fn(Rig)) {
   for reading in state.readings() {
     for tear in [Tear.untouched, :finished, :shaky, :scrambled] {
       for after in 0..=40 {
         var next = copy state
-        was_cut = next.live(Day { after, tear, reading, calls })
+        was_cut = next.live(Day { after, tear, reading, calls }, firmware: firmware)
         visit(next)
         if not was_cut { break }
       }
@@ -103,6 +107,21 @@ test "the rules hold through a cut in any entry of a frame, or as its entries ru
   var rig = Rig.new(channels)
   rig.use_frames(frames)
   search(rig, 1, List.filled(11, small_reading) + [each(small_reading, :add(0, 1))], expect_safe)
+}
+
+test "the rules hold through every three days of cuts, with the old firmware on some of them" {
+  set_time_limit(240s)
+  firmwares: [Firmware; 3] = each(
+    [:rolled_back, :rolled_back, :current],
+    [:rolled_back, :current, :rolled_back],
+    [:current, :rolled_back, :rolled_back],
+    [:current, :rolled_back, :current],
+    [:current, :current, :rolled_back],
+  )
+
+  var rig = Rig.new(8)
+  rig.use_frames(each(0, 28, 29))
+  search_with(rig, firmwares, [:add(0, 1)] + readings, expect_safe)
 }
 
 // It takes four cuts to leave a shaky mark in one slot of the log and then act on it from another.

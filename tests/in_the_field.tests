@@ -4,8 +4,8 @@ import random
 import shakymeter { ChannelCount, Meter }
 import ../flash { Fault, Flash, Sector, SectorCount }
 import ../simulated { SimulatedFlash, Tear }
-import ./old_firmware { OldMeter }
-import ./rig { report }
+import ./old_firmware { OldMeter, Refusal }
+import ./rig { Day, Firmware, Rig, random_call, report }
 
 type Operation = read(Sector, Size, Size) | program(Sector, Size, List<u8>) | erase(Sector)
 
@@ -69,4 +69,53 @@ test "a program that stores no reading reads, programs and erases just as it use
   }
 
   expect chip.counts.erases > 2 * sectors
+}
+
+test "a chip that the old version left shaky opens, and takes readings"
+    with Flash = SimulatedFlash.new() {
+  var earlier = OldMeter.open(3)
+  earlier.add(0, 10)
+  earlier.add(1, 700)
+  Flash.cut_power(after: 0, tear: :shaky)
+  expect earlier.add(2, 3) fails Fault(_)
+  Flash.restore_power()
+
+  Flash.reading = :ones
+  var meter = Meter.open(3)
+  expect report(meter) == [10, 700, 0]
+  meter.add_reading([5, 5, 5])
+  Flash.reading = :zeros
+  expect report(Meter.open(3)) == [15, 705, 5]
+}
+
+test "the old version refuses a chip with readings, until the new one has opened it again"
+    with Flash = SimulatedFlash.new() {
+  var meter = Meter.open(3)
+  meter.add_reading([1100, 700, 400])
+  meter.add(1, 5)
+  meter.add_reading([0, 65_535, 1])
+
+  before = Flash.cells
+  expect OldMeter.open(3) fails Refusal(:damaged)
+  expect Flash.cells == before
+  expect report(Meter.open(3)) == [1100, 66_240, 401]
+  expect OldMeter.open(3).totals == [1100, 66_240, 401]
+}
+
+test "totals follow the model through years of brownouts and changes of firmware" {
+  (channels, sectors) = each((8, 2), (3, 2), (1, 2), (8, 3))
+  var rig = Rig.new(channels, sectors), rng = random.new(channels * sectors)
+  for _ in 0..2000 {
+    day = Day {
+      after: rng.below(24),
+      tear: Tear.all[rng.below(Tear.all.size)],
+      reading: if rng.chance(0.5) { :random } else { :by_patch(rng.next()) },
+      calls: List.filled_by(8, _ => random_call(edit rng)),
+    }
+
+    _ = rig.live(day, firmware: Firmware.all[rng.below(2)])
+  }
+
+  rig.expect_recovery()
+  expect rig.chip.counts.erases > 30
 }

@@ -6,6 +6,7 @@ import random
 import shakymeter { ChannelCount, Meter }
 import ../flash { Fault, Flash, sector_size }
 import ../simulated { Reading, SimulatedFlash, Tear }
+import ./old_firmware { OldMeter, Refusal }
 
 // An amount over 192 never fits in a lane, so a few of them fill a sector.
 pub type Amount = Int where 0 <= it <= 400
@@ -20,20 +21,34 @@ pub const large_reading = Call.large_reading([5, 65_536, 0, 0, 1, 2, 3, 4_000_00
 // What ends a day. After an error the chip still works, so a meter could carry on by mistake.
 pub type Trouble = cut | write_error | read_error
 
+// The old firmware is from before readings, so it skips those calls.
+pub type Firmware = current | rolled_back
+
 // The power comes on, and the trouble comes `after` this many writes, or reads for a read error.
 // That may be before the meter has started.
 pub data Day { after: Operations, tear: Tear, reading: Reading, calls: List<Call> }
 
 // `allowed` has the totals that the next startup may report. After an interrupted call, those
 // are the totals before it and the totals after it.
-pub data Rig { chip: SimulatedFlash, channels: ChannelCount, allowed: List<List<Int>> }
+pub data Rig {
+  chip: SimulatedFlash,
+  channels: ChannelCount,
+  allowed: List<List<Int>>,
+  // Whether a reading has been tried since the last startup that finished.
+  may_refuse_rollback: Bool = false,
+}
 
 pub fn Rig.new(channels: ChannelCount, sectors: flash.SectorCount = 2, seed: Int = 0) -> Rig {
   Rig { chip: SimulatedFlash.new(sectors, seed), channels, allowed: [List.filled(channels, 0)] }
 }
 
 // Returns whether the trouble came before the day's work was done.
-pub fn Rig.live(edit self, day: Day, trouble: Trouble = :cut) -> Bool {
+pub fn Rig.live(
+  edit self,
+  day: Day,
+  trouble: Trouble = :cut,
+  firmware: Firmware = :current,
+) -> Bool {
   @chip.reading = day.reading
   match trouble {
     :cut => @chip.cut_power(day.after, day.tear)
@@ -42,7 +57,13 @@ pub fn Rig.live(edit self, day: Day, trouble: Trouble = :cut) -> Bool {
   }
 
   faults = @chip.counts.faults
-  has_failed = with Flash = edit @chip { work(@channels, day.calls, edit @allowed) }
+  has_failed = with Flash = edit @chip {
+    match firmware {
+      :current => work(@channels, day.calls, edit @allowed, edit @may_refuse_rollback)
+      :rolled_back => old_work(@channels, day.calls, edit @allowed, edit @may_refuse_rollback)
+    }
+  }
+
   @chip.restore_power()
 
   // The caller hears of every fault, and of none that didn't happen.
@@ -106,19 +127,52 @@ pub fn chip_holding(image: [u8]) -> SimulatedFlash {
   chip
 }
 
-fn work(channels: ChannelCount, calls: [Call], edit allowed: List<List<Int>>) -> Bool {
+fn work(
+  channels: ChannelCount,
+  calls: [Call],
+  edit allowed: List<List<Int>>,
+  edit has_reading: Bool,
+) -> Bool {
   var meter = Meter.open(channels) catch Fault(_) { return true }
 
   // Whatever a startup reports is the only answer from then on.
   expect allowed.has(report(meter))
   allowed = [report(meter)]
+  has_reading = false
 
   for call in calls {
     after = call.applied_to(allowed[0])
     allowed.push(after)
+    if call is not :add(_, _) { has_reading = true }
     call.make(edit meter) catch Fault(_) { return true }
     expect report(meter) == after
     allowed = [after]
+  }
+
+  false
+}
+
+fn old_work(
+  channels: ChannelCount,
+  calls: [Call],
+  edit allowed: List<List<Int>>,
+  edit has_reading: Bool,
+) -> Bool {
+  var meter = OldMeter.open(channels) catch problem {
+    if problem is Fault(_) { return true }
+    expect problem is Refusal(:damaged) and has_reading
+    return false
+  }
+
+  expect allowed.has(meter.totals)
+  allowed = [meter.totals]
+  has_reading = false
+
+  for call in calls {
+    :add(pick, amount) = call else continue
+    allowed.push(call.applied_to(allowed[0]))
+    meter.add(Int(pick) % channels, amount) catch Fault(_) { return true }
+    allowed = [allowed[1]]
   }
 
   false
