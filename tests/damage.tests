@@ -2,9 +2,10 @@
 // The meter may refuse such a chip, but it mustn't report any totals other than the right ones.
 
 import shakymeter { ChannelCount, Damaged, Meter }
-import ../flash { Flash, sector_size }
+import ../flash { Flash, SectorCount, sector_size }
 import ../simulated { Reading, SimulatedFlash, Tear }
-import ./rig { Day, Rig, chip_holding, report }
+import ./old_firmware { OldMeter, Refusal }
+import ./rig { Day, Rig, chip_holding, report, small_reading }
 
 // With one channel, that is a little more than a sector holds.
 type FrameCount = Int where 0 <= it <= 70
@@ -56,6 +57,53 @@ test "a blank header never changes the totals on three sectors, after a cut in a
           var image = state.image(reading)
           image[start..start + 16].fill(0xff)
           expect_allowed_or_damaged(state, image)
+        }
+      }
+    }
+  }
+}
+
+// Fills sectors with readings, and returns what a cut in each write of the next move may leave.
+fn cut_moves_after_readings(sectors: SectorCount, moves: Size, seed: Int) -> List<Rig> {
+  var full = Rig.new(8, sectors, seed), states = List<Rig>()
+  with Flash = edit full.chip {
+    var meter = Meter.open(8)
+    for _ in 0..155 * moves - 1 { small_reading.make(edit meter) }
+    full.allowed = [report(meter)]
+  }
+
+  for tear in Tear.all {
+    for after in 0..=8 {
+      var state = copy full
+      _ = state.live(Day { after, tear, reading: :random, calls: [] })
+      states.push(state)
+    }
+  }
+
+  states
+}
+
+test "a damaged header never changes the totals, after a cut in a move from a frame of entries" {
+  set_time_limit(120s)
+  seed = each(0..8)
+  for state in cut_moves_after_readings(each(2, 3), each(1..=4), seed) {
+    for reading in [Reading.random, :zeros, :ones] {
+      try_damage(state, reading, seed % 2, u64(1) << (9 * seed))
+    }
+  }
+}
+
+// On two sectors it can start from 0, as NOTES.md explains.
+test "nor does it in the old firmware, on three sectors" {
+  set_time_limit(120s)
+  for state in cut_moves_after_readings(3, each(1..=4), each(0..8)) {
+    for reading in [Reading.random, :zeros, :ones] {
+      for start in 0..3 * sector_size by sector_size {
+        var image = state.image(reading)
+        image[start] ^= 1
+        with Flash = chip_holding(image) {
+          meter = OldMeter.open(8) catch Refusal(:damaged) { continue }
+          expect state.allowed.has(meter.totals)
         }
       }
     }
