@@ -34,14 +34,37 @@ fn mark_for(entry: Entry, bytes: [u8]) -> Size {
 // Adds every entry up to the last that's marked. Those are all firm, so one whose bytes don't agree
 // with its mark is damage.
 fn Frame.with_entries(self, base: Totals) -> Totals? {
+  proved require base.channels == @channels, base.is_tidy(), has_base(@content(), base, :entries)
+
+  claim if result is some(totals) { totals.channels == @channels }
+  claim every totals: Totals {
+    if totals.channels == @channels and shows_entries(@content(), totals) { result == totals }
+  }
+
   marks = ~@bytes.load_le32(record_size(@channels))
+  prove marks == marks_in(@content(), @channels)
   used = try EntryCount.of(marks.bit_width().ceil_div(marks_for_entry))
   var totals = base
   for entry in 0..used {
+    invariant totals.channels == @channels and totals.is_tidy()
+    invariant every channel in 0..@channels {
+      totals.values[channel] == base.values[channel] + added(@content(), @channels, channel, entry)
+    }
+
     bytes = @bytes[entry_offset(@channels, entry)..entry_offset(@channels, entry + 1)]
+    prove bytes == entry_in(@content(), @channels, entry)
+    proof added_grows(@content(), @channels, entry + 1, used)
     if (marks >> mark_for(entry, bytes)) & 1 == 0 { return none }
     for channel in 0..@channels {
+      invariant totals.channels == @channels and totals.is_tidy()
+      invariant every other in 0..@channels {
+        totals.values[other]
+          == base.values[other] + added(@content(), @channels, other, entry + Int(other < channel))
+      }
+
       amount = Int(~bytes.load_le16(2 * channel))
+      prove added(@content(), @channels, channel, entry + 1)
+        == added(@content(), @channels, channel, entry) + amount
       totals.values[channel] = try totals.values[channel].checked_add(amount)
     }
   }
@@ -60,10 +83,36 @@ pub fn write_entry(
 ) fails Fault {
   require index < count(channels)
 
+  spec before = (old chip).frames(sector)
+  spec allowed = old chip.promise.allowed
+  spec is_next = is_next_entry(before, index, channels, entry, amounts, allowed)
+
+  claim chip.survey() == (old chip).survey().with_frames(sector, chip.frames(sector))
+  claim is_only_change(chip.frames(sector).body, before.body, channels, index)
+
+  // If it's interrupted, the frame reads with all of the amounts or with none.
+  claim if is_next { gives(chip.frames(sector), channels, allowed) }
+  claim if is_next and succeeds {
+    now = span(chip.frames(sector).body, channels, index)
+    is_sealed(chip.frames(sector), index, allowed.attempted)
+      and has_usage(now, channels, Usage { kind: :entries, entries: entry + 1 })
+  }
+
   var buffer = [u8(0); 2 * max_channels]
   for channel in 0..channels { buffer.store_le16(2 * channel, ~amounts[channel]) }
   bytes = buffer[..entry_size(channels)]
   start = frame_offset(channels, index)
+  prove holds_amounts(bytes, channels, amounts)
+  proof {
+    amounts_are_seen(chip.model, sector, index, channels, entry, amounts, bytes, allowed, false)
+    amounts_are_seen(chip.model, sector, index, channels, entry, amounts, bytes, allowed, true)
+  }
+
   chip.program(sector, start + entry_offset(channels, entry), bytes)
+  proof {
+    mark_is_seen(chip.model, sector, index, channels, entry, amounts, bytes, allowed, false)
+    mark_is_seen(chip.model, sector, index, channels, entry, amounts, bytes, allowed, true)
+  }
+
   head.clear_cell(edit chip, sector, (start + record_size(channels)) * 8 + mark_for(entry, bytes))
 }

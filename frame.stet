@@ -22,7 +22,7 @@ import ./head { ChannelCount, Mark, head_size, marks_in_row, max_channels }
 import ./promise { Allowed }
 import ./view { Body, FrameCells, Span, Survey, View }
 
-part entries, proofs/frame
+part entries, proofs/entries, proofs/frame
 
 const lane_size = 24
 pub const lane_cells = lane_size * 8
@@ -113,9 +113,9 @@ pub fn Frame.read(edit chip: Chip, sector: Sector, index: Index, channels: Chann
 
 // Returns the totals in the record, or none if it isn't a whole one of this kind.
 pub fn Frame.base(self, kind: Kind = :ticks) -> Totals? {
-  claim (result is not none) == is_whole(@content(), @channels)
+  claim (result is not none) == is_whole(@content(), @channels, kind)
   claim if result is some(base) {
-    base.channels == @channels and base.is_tidy() and has_base(@content(), base)
+    base.channels == @channels and base.is_tidy() and has_base(@content(), base, kind)
   }
 
   end = 8 * @channels
@@ -178,7 +178,7 @@ pub fn append(edit chip: Chip, sector: Sector, index: Mark, totals: Totals, kind
 
   // Wherever it's interrupted, a startup still finds allowed totals.
   claim if is_next { gives(chip.frames(sector), channels, allowed) }
-  claim if is_next and succeeds { is_fresh(chip.frames(sector), index, totals) }
+  claim if is_next and succeeds { is_fresh(chip.frames(sector), index, totals, kind) }
 
   head.set_mark(edit chip, sector, :reserved, index)
   write_record(edit chip, sector, index, totals, kind)
@@ -202,7 +202,7 @@ pub fn write_record(
 
   claim chip.survey() == (old chip).survey()
     .with_frames(sector, FrameCells { ..before, body: chip.frames(sector).body })
-  claim is_record_written(chip.frames(sector).body, before.body, index, totals, succeeds)
+  claim is_record_written(chip.frames(sector).body, before.body, index, totals, kind, succeeds)
 
   var bytes = [u8(0); max_record_size]
   for channel in 0..totals.channels { bytes.store_le64(8 * channel, u64(totals.values[channel])) }
@@ -210,8 +210,24 @@ pub fn write_record(
   sum = checksum(bytes[..end], kind)
   bytes.store_le32(end, sum)
   proof {
-    record_is_seen(chip.model, sector, index, totals, bytes[..record_size(totals.channels)], false)
-    record_is_seen(chip.model, sector, index, totals, bytes[..record_size(totals.channels)], true)
+    record_is_seen(
+      chip.model,
+      sector,
+      index,
+      totals,
+      kind,
+      bytes[..record_size(totals.channels)],
+      false,
+    )
+    record_is_seen(
+      chip.model,
+      sector,
+      index,
+      totals,
+      kind,
+      bytes[..record_size(totals.channels)],
+      true,
+    )
   }
 
   chip.program(sector, frame_offset(totals.channels, index), bytes[..record_size(totals.channels)])

@@ -91,7 +91,7 @@ pub fn start(edit chip: Chip, from: Place, log: Log, totals: Totals) -> Place
   claim if fails WornOut and chip.is_faithful() { chip.is_worn_out() }
   claim if succeeds and chip.is_faithful() {
     has_arrived(chip.survey(), chip.promise, result)
-      and frame.is_fresh(chip.frames(result.sector), 0, totals)
+      and frame.is_fresh(chip.frames(result.sector), 0, totals, :ticks)
   }
 
   claim if succeeds and chip.is_faithful() { chip.goes_on_from(old chip) and result != from }
@@ -104,6 +104,7 @@ pub fn start(edit chip: Chip, from: Place, log: Log, totals: Totals) -> Place
   claim before Flash.program(_, _, _) { not has_faulted() }
   claim before Flash.erase(sector) { sector != from.sector and not has_faulted() }
   claim Flash.erase.calls.size <= 1
+  claim if succeeds { Flash.erase called and not result.is_new() }
 
   to = from.next()
   proof if chip.is_faithful() { unfold is_kept(chip.survey(), chip.promise) }
@@ -176,7 +177,7 @@ fn fill(edit chip: Chip, from: Place, to: Place, totals: Totals) fails Fault {
 
   claim if succeeds and chip.is_faithful() {
     may_keep(chip.survey(), chip.promise, from, to)
-      and frame.is_fresh(chip.frames(to.sector), 0, totals)
+      and frame.is_fresh(chip.frames(to.sector), 0, totals, :ticks)
   }
 
   proof next_may_change(chip, from, to)

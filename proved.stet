@@ -14,24 +14,25 @@ import ./shakymeter {
 }
 
 pub data Increment { channel: Size, amount: Total }
-pub type Call = open | add(Increment)
+pub type Addition = increment(Increment) | reading(List<Int>)
+pub type Call = open | add(Addition)
 
-// What the caller knows: the totals that it was last told, and what they'd be with an increment
-// that has failed since. With no such increment, the two are the same.
+// What the caller knows: the totals that it was last told, and what they'd be with the whole of
+// an increment or a reading that has failed since. With no such call, the two are the same.
 spec data Ledger { reported: List<Int>, attempted: List<Int> }
 
 // Each day the meter is opened, and counts until its work is done or something fails.
 //
 // It begins on an erased chip, and stops once 64 calls in a row have failed, since a move's log may
 // then be out of slots (NOTES.md).
-pub fn live(channels: ChannelCount, sectors: SectorCount, days: [List<Increment>]) uses Flash {
+pub fn live(channels: ChannelCount, sectors: SectorCount, days: [List<Addition>]) uses Flash {
   // Nothing swaps the chip for one whose past is forgotten, of which the rules would say nothing.
   claim never uses Chip.unknown
   claim Chip.erased.calls.size <= 1
 
   var chip = Chip.erased(channels, sectors), failures_in_row = 0
   var ledger: ProofOnly<Ledger> = proof_only(Ledger.of(Totals { channels }))
-  for increments in days {
+  for additions in days {
     invariant is_in_step(chip, ledger, channels)
     invariant not chip.is_faithful() or chip.slots_used() <= failures_in_row <= marks_in_row
     invariant failures_in_row >= 0
@@ -46,14 +47,14 @@ pub fn live(channels: ChannelCount, sectors: SectorCount, days: [List<Increment>
 
     startup_reports_allowed_totals(meter, ledger)
     ledger = proof_only(Ledger.reported_by(meter))
-    failures_in_row = Int(not count(edit meter, increments, edit ledger))
+    failures_in_row = Int(not count(edit meter, additions, edit ledger))
     chip = meter.chip.duplicate()
     half_erased_sector_is_not_used(chip)
   }
 }
 
-// Returns false if an increment failed part way.
-fn count(edit meter: Meter, increments: [Increment], edit ledger: ProofOnly<Ledger>) -> Bool {
+// Returns false if an increment or a reading failed part way.
+fn count(edit meter: Meter, additions: [Addition], edit ledger: ProofOnly<Ledger>) -> Bool {
   proved require is_in_step(meter.chip, ledger, meter.channels()),
     has_totals(meter, ledger.reported)
   proved require ledger.attempted == ledger.reported
@@ -61,17 +62,14 @@ fn count(edit meter: Meter, increments: [Increment], edit ledger: ProofOnly<Ledg
   claim is_in_step(meter.chip, ledger, (old meter).channels())
   claim if meter.chip.is_faithful() { meter.chip.slots_used() <= Int(not result) }
 
-  for increment in increments {
+  for addition in additions {
     invariant is_in_step(meter.chip, ledger, meter.channels())
       and has_totals(meter, ledger.reported)
     invariant ledger.attempted == ledger.reported
 
-    if increment.channel >= meter.channels() { continue }
-    spec raised = ledger.reported.with_item_at(
-      increment.channel,
-      ledger.reported[increment.channel] + increment.amount,
-    )
-    meter.add(increment.channel, increment.amount) catch problem {
+    if not addition.is_valid(meter.channels()) { continue }
+    spec raised = addition.added_to(ledger.reported)
+    addition.make(edit meter) catch problem {
       newest_meter_is_not_refused(meter.chip, problem is MustReopen(_))
       if problem is TooLarge(_) { continue }
       ledger = proof_only(Ledger { ..ledger, attempted: raised })
@@ -79,15 +77,15 @@ fn count(edit meter: Meter, increments: [Increment], edit ledger: ProofOnly<Ledg
     }
 
     ledger = proof_only(Ledger { reported: raised, attempted: raised })
-    increment_is_reported(meter, ledger)
+    addition_is_reported(meter, ledger)
   }
 
   true
 }
 
 // A newer meter is opened beside any meter that's in use. Any calls follow, until one fails for a
-// reason other than TooLarge. Then the older meter makes the check that its `add` claims to make
-// before every write, on the cells as those calls have left them.
+// reason other than TooLarge. Then the older meter makes the check that `add` and `add_reading`
+// claim to make before every write, on the cells as those calls have left them.
 pub fn overtake(older: Meter, calls: [Call]) uses Flash {
   proved require is_in_use(older)
 
@@ -100,9 +98,9 @@ pub fn overtake(older: Meter, calls: [Call]) uses Flash {
 
     match call {
       :open => newest = open_beside(newest)
-      :add(increment) => {
-        if increment.channel >= newest.channels() { continue }
-        newest.add(increment.channel, increment.amount) catch TooLarge(_) {}
+      :add(addition) => {
+        if not addition.is_valid(newest.channels()) { continue }
+        addition.make(edit newest) catch TooLarge(_) {}
       }
     }
   }
@@ -110,6 +108,39 @@ pub fn overtake(older: Meter, calls: [Call]) uses Flash {
   var chip = newest.chip.duplicate()
   is_refused = is_overtaken(edit chip, older.tail)
   older_meter_is_refused(chip, is_refused)
+}
+
+// Any other is the caller's mistake, and panics.
+fn Addition.is_valid(self, channels: ChannelCount) -> Bool {
+  match self {
+    :increment(increment) => increment.channel < channels
+    :reading(amounts) => amounts.size == channels and amounts.all(amount => amount >= 0)
+  }
+}
+
+fn Addition.make(self, edit meter: Meter) {
+  proved require @is_valid(meter.channels())
+
+  match self {
+    :increment(increment) => meter.add(increment.channel, increment.amount)
+    :reading(amounts) => meter.add_reading(amounts)
+  }
+}
+
+spec fn Addition.amount_for(self, channel: Int) -> Int {
+  match self {
+    :increment(increment) => if channel == increment.channel { increment.amount } else { 0 }
+    :reading(amounts) => amounts.get(channel) else 0
+  }
+}
+
+spec fn Addition.added_to(self, totals: [Int]) -> List<Int> {
+  claim result.size == totals.size
+  claim every channel in 0..totals.size {
+    result[channel] == totals[channel] + @amount_for(channel)
+  }
+
+  range_list(0, totals.size).map(channel => totals[channel] + @amount_for(channel))
 }
 
 fn open_beside(meter: Meter) -> Meter {
@@ -124,8 +155,9 @@ fn open_beside(meter: Meter) -> Meter {
   Meter.recover(edit chip, meter.channels())
 }
 
-// An interrupted increment counts fully or not at all, and nothing else changes. Since `live` then
-// makes this answer the only one in the ledger, that choice is final.
+// An interrupted increment or reading counts fully or not at all, on every channel at once, and
+// nothing else changes. Since `live` then makes this answer the only one in the ledger, that choice
+// is final.
 fn startup_reports_allowed_totals(meter: Meter, ledger: ProofOnly<Ledger>) {
   proved require if meter.chip.is_faithful() {
     has_totals(meter, ledger.reported) or has_totals(meter, ledger.attempted)
@@ -139,7 +171,7 @@ fn startup_reports_allowed_totals(meter: Meter, ledger: ProofOnly<Ledger>) {
   }
 }
 
-fn increment_is_reported(meter: Meter, ledger: ProofOnly<Ledger>) {
+fn addition_is_reported(meter: Meter, ledger: ProofOnly<Ledger>) {
   proved require has_totals(meter, ledger.reported)
 }
 
@@ -199,7 +231,7 @@ spec fn Ledger.reported_by(meter: Meter) -> Ledger {
   Ledger { reported: totals, attempted: totals }
 }
 
-// Ties the caller's ledger to the invariant in promise.stet. An increment that failed in its read
+// Ties the caller's ledger to the invariant in promise.stet. A call that failed in its read
 // is in the ledger, though the chip can't have it.
 spec fn is_in_step(chip: Chip, ledger: Ledger, channels: Int) -> Bool {
   allowed = chip.promise.allowed

@@ -66,13 +66,11 @@ pub unique type Meter {
   usage: Usage = Usage {},
   must_reopen: Bool = false,
 }
-  claim @tail.index < frame.count(@totals.channels)
+  claim @tail.index < frame.count(@totals.channels) and not @tail.place.is_new()
 
   // Unless a call has failed, the flash can only give back the totals that the meter has.
   claim @chip.keeps_promise()
-  claim if @chip.is_faithful() and not @must_reopen {
-    is_live(@chip, @tail, @totals, @usage.positions)
-  }
+  claim if @chip.is_faithful() and not @must_reopen { is_live(@chip, @tail, @totals, @usage) }
 
 // A frame of a sector.
 internal data Tail { place: Place, index: frame.Index }
@@ -86,6 +84,7 @@ type Step = tick(Size, Position) | entry(Entry, Amounts) | base(Kind)
 pub fn Meter.open(channels: ChannelCount) -> Meter fails Fault | Damaged | OtherLayout | WornOut
     uses Flash {
   claim if succeeds { result.channels() == channels and not result.must_reopen }
+  claim if succeeds and Flash.erase called { result.has_promised_room() }
   claim every Flash.sector_count() returned sectors { Flash.read.calls.size <= sectors + 3 }
   claim Flash.erase.calls.size <= 1
 
@@ -133,6 +132,7 @@ internal fn Meter.recover(edit chip: Chip, channels: ChannelCount) -> Meter {
   }
 
   claim if succeeds { result.channels() == channels and not result.must_reopen }
+  claim if succeeds and Flash.erase called { result.has_promised_room() }
   claim every Flash.sector_count() returned sectors { Flash.read.calls.size <= sectors + 3 }
   claim Flash.erase.calls.size <= 1
   claim (fails Fault) == has_faulted()
@@ -212,7 +212,9 @@ pub fn Meter.add(edit self, channel: Size, amount: Total = 1)
   claim if @chip.is_faithful() { (fails MustReopen) == old @must_reopen }
 
   // An increment that fits in its lane is one write, which clears a single cell.
-  spec is_tick = not is_refused and (old @usage).has_room(channel, amount) and amount > 0
+  spec is_tick = not is_refused
+    and old @usage.kind == :ticks
+    and 0 < amount <= lane_cells - old @usage.positions[channel]
 
   claim if is_tick {
     Flash.program.calls.size == if is_overtaken returned false { 1 } else { 0 }
@@ -254,6 +256,7 @@ pub fn Meter.add(edit self, channel: Size, amount: Total = 1)
 
   var totals = copy @totals
   totals.values[channel] = total
+  prove frame.is_raised(totals, @totals, channel, amount)
   if @usage.has_room(channel, amount) {
     @store(totals, :tick(channel, @usage.positions[channel] + amount))
   } else {
@@ -268,11 +271,83 @@ pub fn Meter.add_reading(edit self, amounts: [Int]) fails Fault | MustReopen | T
     uses Flash {
   require amounts.size == @channels(), amounts.all(amount => amount >= 0)
 
+  spec previous = old @totals.values
+  spec is_too_large = any channel in 0..amounts.size {
+    previous[channel] + amounts[channel] > Int.max_value()
+  }
+
+  spec is_refused = old @must_reopen or is_too_large
+  spec is_zero = every amount in amounts { amount == 0 }
+
+  claim @channels() == (old self).channels()
+
+  // Each total grows by exactly its amount. After a failure, nothing has changed or else nothing
+  // can be reported.
+  claim if succeeds {
+    not @must_reopen and has_grown_by(@totals, old @totals, amounts)
+  }
+
+  claim if is_refused {
+    identical(self, old self) and if old @must_reopen { fails MustReopen } else { fails TooLarge }
+  } else {
+    succeeds or (@must_reopen and (fails Fault or fails WornOut or fails MustReopen))
+  }
+
+  // It makes one read, and only writes once that has shown that no meter has overtaken it.
+  claim Flash.read.calls.size == if is_refused or is_zero { 0 } else { 1 }
+  claim before Flash.read(_, _, bytes) { bytes.size <= 64 }
+  claim before Flash.program(_, _, _) { is_overtaken(tail: old @tail) returned false }
+  claim before Flash.erase(_) { is_overtaken(tail: old @tail) returned false }
+  claim if is_refused or is_zero or fails MustReopen {
+    Flash.program never called and Flash.erase never called
+  }
+
+  claim if succeeds and not is_zero { is_overtaken(tail: old @tail) returned false }
+  claim if not is_refused { (fails MustReopen) == (is_overtaken returned true) }
+  claim if @chip.is_faithful() { (fails MustReopen) == old @must_reopen }
+
+  // An erase makes room for hundreds of small readings, and there's no other until that's used up.
+  spec is_small = every amount in amounts { amount <= 65_535 }
+
+  claim if succeeds and Flash.erase called { @has_promised_room() }
+  claim if is_small and (old self).room() > 0 {
+    Flash.erase never called and (fails or @room() >= (old self).room() - 1)
+  }
+
+  claim before Flash.erase(sector) { sector != old @tail.place.sector }
+
+  // The caller hears of every fault, and nothing is written after one.
+  claim (fails Fault) == has_faulted()
+  claim before Flash.program(_, _, _) { not has_faulted() }
+  claim before Flash.erase(_) { not has_faulted() }
+
+  // The proofs would miss an operation that went round the Chip, or through a duplicate.
+  claim never uses Flash except [Chip.sector_count, Chip.read, Chip.program, Chip.erase]
+  claim never uses Chip.duplicate
+
+  // After a failure, the flash has the old totals or all of the new ones, and no others.
+  claim if @chip.is_faithful() { (old @chip).is_faithful() }
+  claim if fails and not is_refused and @chip.is_faithful() {
+    @chip.promise.allowed == Allowed { reported: old @totals, attempted: @totals }
+      and (@totals == old @totals or has_grown_by(@totals, old @totals, amounts))
+      and @chip.slots_used() <= 1
+  }
+
+  claim if fails WornOut and @chip.is_faithful() { @chip.is_worn_out() }
+  claim if succeeds and @chip.is_faithful() { @chip.goes_on_from(old @chip) }
+
   var totals = copy @totals
   for channel, amount in amounts {
+    invariant totals.channels == @channels() and (channel == 0 or not @must_reopen)
+    invariant every other in 0..max_channels {
+      totals.values[other] == previous[other] + if other < channel { amounts[other] } else { 0 }
+    }
+
     totals.values[channel] = @total(channel).checked_add(amount) else fail TooLarge {}
   }
 
+  prove not @must_reopen and has_grown_by(totals, @totals, amounts)
+  prove (totals == @totals) == is_zero
   if totals != @totals {
     @store(totals, step_without_tick(@usage, @totals, totals, :entries))
   }
@@ -283,6 +358,13 @@ pub fn Meter.add_reading(edit self, amounts: [Int]) fails Fault | MustReopen | T
 // Amounts that no entry can hold keep to the kind that's in use. Otherwise the next call might have
 // to take a second frame to change it back.
 fn step_without_tick(usage: Usage, before: Totals, after: Totals, wanted: Kind) -> Step {
+  claim result is not :tick(_, _) and leads_to(result, usage, before, after)
+  claim if every channel in 0..max_channels {
+    0 <= after.values[channel] - before.values[channel] <= 65_535
+  } {
+    if usage.next_entry() is none { result == :base(wanted) } else { result is :entry(_, _) }
+  }
+
   var amounts: Amounts = [0; max_channels]
   for channel in 0..max_channels {
     amounts[channel] =
@@ -294,6 +376,57 @@ fn step_without_tick(usage: Usage, before: Totals, after: Totals, wanted: Kind) 
 
 // Takes the flash and the meter to these totals, unless a newer meter has been opened.
 fn Meter.store(edit self, totals: Totals, step: Step) fails Fault | MustReopen | WornOut {
+  proved require not @must_reopen, leads_to(step, @usage, @totals, totals)
+  proved require totals.channels == @channels()
+  proved require every unused in @channels()..max_channels {
+    totals.values[unused] == @totals.values[unused]
+  }
+
+  claim @must_reopen == fails and @channels() == (old self).channels()
+  claim if succeeds { @totals == totals }
+  claim if Flash.read failed _ or fails MustReopen {
+    @totals == old @totals
+  } else {
+    @totals == totals
+  }
+
+  claim Flash.read.calls.size == 1
+  claim before Flash.read(_, _, bytes) { bytes.size <= 64 }
+  claim if succeeds { is_overtaken(tail: old @tail) returned false }
+  claim (fails MustReopen) == (is_overtaken returned true)
+  claim if fails MustReopen { Flash.program never called and Flash.erase never called }
+  claim (fails Fault) == has_faulted()
+  claim before Flash.program(_, _, _) { is_overtaken(tail: old @tail) returned false }
+  claim before Flash.program(_, _, _) { not has_faulted() }
+  claim before Flash.erase(_) { is_overtaken(tail: old @tail) returned false }
+  claim before Flash.erase(sector) { sector != old @tail.place.sector and not has_faulted() }
+
+  claim if step is :tick(_, _) {
+    Flash.program.calls.size == if is_overtaken returned false { 1 } else { 0 }
+      and Flash.erase never called
+  }
+
+  claim before Flash.program(_, _, bytes) {
+    if step is :tick(_, _) { bytes.size == 1 and bytes[0].count_ones() == 7 }
+  }
+
+  spec takes_reading =
+    step is :entry(_, _) or (step == :base(:entries) and (old @usage).next_entry() is none)
+
+  claim if succeeds and Flash.erase called { @has_promised_room() }
+  claim if takes_reading and (old self).room() > 0 {
+    Flash.erase never called and (fails or @room() == (old self).room() - 1)
+  }
+
+  claim if @chip.is_faithful() { (old @chip).is_faithful() and not fails MustReopen }
+  claim if fails and @chip.is_faithful() {
+    @chip.promise.allowed == Allowed { reported: old @totals, attempted: @totals }
+      and @chip.slots_used() <= 1
+  }
+
+  claim if fails WornOut and @chip.is_faithful() { @chip.is_worn_out() }
+  claim if succeeds and @chip.is_faithful() { @chip.goes_on_from(old @chip) }
+
   // This stays set unless the totals are confirmed.
   @must_reopen = true
   if is_overtaken(edit @chip, @tail) { fail MustReopen {} }
@@ -306,10 +439,12 @@ fn Meter.store(edit self, totals: Totals, step: Step) fails Fault | MustReopen |
   match step {
     :tick(channel, position) => {
       frame.write_tick(edit @chip, sector, index, totals.channels, channel, position)
+      prove @chip.keeps_promise()
       @usage.positions[channel] = position
     }
     :entry(entry, amounts) => {
       frame.write_entry(edit @chip, sector, index, totals.channels, entry, amounts)
+      prove @chip.keeps_promise()
       @usage.entries = entry + 1
     }
     :base(kind) => {
@@ -318,6 +453,7 @@ fn Meter.store(edit self, totals: Totals, step: Step) fails Fault | MustReopen |
     }
   }
 
+  prove @chip.keeps_promise()
   proof may_allow(@chip, @tail, totals, Allowed.only(totals))
   @chip.allow(proof_only(Allowed.only(totals)))
   @must_reopen = false
@@ -346,7 +482,20 @@ fn write_base(edit chip: Chip, last: Tail, log: Log, totals: Totals, kind: Kind)
 
   claim chip.carries_on_from(old chip)
   claim if fails WornOut and chip.is_faithful() { chip.is_worn_out() }
-  claim if succeeds { result.index < frame.count(totals.channels) }
+  claim if succeeds {
+    result.index < frame.count(totals.channels) and not result.place.is_new()
+  }
+
+  claim if succeeds {
+    result.index == if Flash.erase called { 0 } else { last.index + 1 }
+  }
+
+  claim if not last.place.is_new()
+      and not log.has_begun()
+      and last.index + 1 < frame.count(totals.channels) {
+    Flash.erase never called
+  }
+
   claim Flash.erase.calls.size <= 1
   claim if succeeds {
     frame.append(totals: totals) returned _ or handover.start(totals: totals) returned _
@@ -354,10 +503,15 @@ fn write_base(edit chip: Chip, last: Tail, log: Log, totals: Totals, kind: Kind)
 
   claim (fails Fault) == has_faulted()
   claim before Flash.program(_, _, _) { not has_faulted() }
-  claim before Flash.erase(_) { not has_faulted() }
+  claim before Flash.erase(sector) { sector != last.place.sector and not has_faulted() }
   claim if succeeds and chip.is_faithful() {
     is_last(chip, result, totals)
-      and frame.is_fresh(chip.frames(result.place.sector), result.index, totals)
+      and frame.is_fresh(
+        chip.frames(result.place.sector),
+        result.index,
+        totals,
+        frame.kind_at(result.index, kind),
+      )
   }
 
   claim if succeeds and chip.is_faithful() {

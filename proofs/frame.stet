@@ -14,20 +14,20 @@ pub spec fn span(body: Body, channels: ChannelCount, index: Int) -> Span {
   Span { low: body.low[start..end], high: body.high[start..end] }
 }
 
-spec fn has_checksum(bytes: [u8], channels: ChannelCount) -> Bool {
+spec fn has_checksum(bytes: [u8], channels: ChannelCount, kind: Kind) -> Bool {
   record_size(channels) <= bytes.size <= max_frame_size
-    and bytes.load_le32(8 * channels) == crc.crc32c(0, bytes[..8 * channels])
+    and bytes.load_le32(8 * channels) == checksum(bytes[..8 * channels], kind)
 }
 
 // Whether the bytes begin with a record of some totals.
-pub spec fn is_whole(bytes: [u8], channels: ChannelCount) -> Bool {
-  has_checksum(bytes, channels)
+pub spec fn is_whole(bytes: [u8], channels: ChannelCount, kind: Kind) -> Bool {
+  has_checksum(bytes, channels, kind)
     and every channel in 0..channels { bytes.load_le64(8 * channel) <= Int.max_value() }
 }
 
 // Whether they begin with the record of these totals.
-pub spec fn has_base(bytes: [u8], totals: Totals) -> Bool {
-  has_checksum(bytes, totals.channels) and every channel in 0..totals.channels {
+pub spec fn has_base(bytes: [u8], totals: Totals, kind: Kind) -> Bool {
+  has_checksum(bytes, totals.channels, kind) and every channel in 0..totals.channels {
     bytes.load_le64(8 * channel) == totals.values[channel]
   }
 }
@@ -56,11 +56,16 @@ pub spec fn Totals.is_tidy(self) -> Bool {
   every channel in @channels..max_channels { @values[channel] == 0 }
 }
 
-// Whether the bytes are a frame whose record and ticks add up to these totals.
+// Whether the bytes are a frame of either kind that has these totals.
 pub spec fn shows(bytes: [u8], totals: Totals) -> Bool {
+  shows_ticks(bytes, totals) or shows_entries(bytes, totals)
+}
+
+// Whether they're a frame whose record and ticks add up to these totals.
+spec fn shows_ticks(bytes: [u8], totals: Totals) -> Bool {
   channels = totals.channels
   bytes.size == frame_size(channels)
-    and has_checksum(bytes, channels)
+    and has_checksum(bytes, channels, :ticks)
     and totals.is_tidy()
     and every channel in 0..channels {
       bytes.load_le64(8 * channel) + position_in(bytes, channels, channel) == totals.values[channel]
@@ -77,11 +82,17 @@ pub spec fn is_firm_at(frame: Span, totals: Totals) -> Bool {
 pub spec fn has_firm_record(frame: Span, channels: ChannelCount) -> Bool {
   opaque
 
-  frame.low == frame.high and is_whole(frame.low, channels)
+  frame.low == frame.high and is_whole(frame.low, channels, :ticks)
 }
 
-pub spec fn has_no_ticks(frame: Span, channels: ChannelCount) -> Bool {
-  every channel in 0..channels { position_in(frame.low, channels, channel) == 0 }
+// Whether the frame is of this kind, and has been used just this far.
+pub spec fn has_usage(frame: Span, channels: ChannelCount, usage: Usage) -> Bool {
+  has_checksum(frame.low, channels, usage.kind) and match usage.kind {
+    :ticks => every channel in 0..channels {
+      position_in(frame.low, channels, channel) == usage.positions[channel]
+    }
+    :entries => has_entries(frame.low, channels, usage.entries)
+  }
 }
 
 // Whether the frame has one of the allowed totals, however its cells read.
@@ -123,10 +134,10 @@ pub spec fn is_sealed(frames: FrameCells, index: Int, totals: Totals) -> Bool {
     and is_firm_at(span(frames.body, totals.channels, index), totals)
 }
 
-// Whether it's sealed, and its lanes are still blank.
-pub spec fn is_fresh(frames: FrameCells, index: Int, totals: Totals) -> Bool {
+// Whether it's sealed, and has nothing but its record yet.
+pub spec fn is_fresh(frames: FrameCells, index: Int, totals: Totals, kind: Kind) -> Bool {
   is_sealed(frames, index, totals)
-    and has_no_ticks(span(frames.body, totals.channels, index), totals.channels)
+    and has_usage(span(frames.body, totals.channels, index), totals.channels, Usage { kind })
 }
 
 pub spec fn is_raised(after: Totals, before: Totals, channel: Int, amount: Int) -> Bool {
@@ -147,6 +158,7 @@ pub spec fn is_next_tick(
   amount = position - position_in(span(frames.body, channels, index).low, channels, channel)
   allowed.reported.channels == channels
     and is_sealed(frames, index, allowed.reported)
+    and has_checksum(span(frames.body, channels, index).low, channels, :ticks)
     and amount > 0
     and is_raised(allowed.attempted, allowed.reported, channel, amount)
 }
@@ -158,7 +170,7 @@ pub spec fn has_moved_lane(
   channel: Int,
   position: Int,
 ) -> Bool {
-  every other in 0..channels {
+  has_checksum(now.low, channels, :ticks) and every other in 0..channels {
     position_in(now.low, channels, other)
       == if other == channel { position } else { position_in(was.low, channels, other) }
   }
@@ -175,14 +187,15 @@ pub spec fn is_record_written(
   before: Body,
   index: Index,
   totals: Totals,
+  kind: Kind,
   has_finished: Bool,
 ) -> Bool {
   was = span(before, totals.channels, index)
   now = span(after, totals.channels, index)
   is_only_change(after, before, totals.channels, index)
     and (not (has_finished and was.is_blank() and totals.is_tidy())
-      or (is_firm_at(now, totals) and has_no_ticks(now, totals.channels)))
-    and (not (was.low == was.high and has_base(was.low, totals)) or after == before)
+      or (is_firm_at(now, totals) and has_usage(now, totals.channels, Usage { kind })))
+    and (not (was.low == was.high and has_base(was.low, totals, kind)) or after == before)
 }
 
 proof fn frame_reads(
@@ -257,12 +270,13 @@ proof fn record_is_seen(
   sector: Sector,
   index: Index,
   totals: Totals,
+  kind: Kind,
   record: [u8],
   has_finished: Bool,
 ) {
   require index < count(totals.channels),
     record.size == record_size(totals.channels),
-    has_base(record, totals)
+    has_base(record, totals, kind)
 
   spec survey = Survey.of(
     model.after_program(sector, frame_offset(totals.channels, index), record, has_finished)
@@ -271,34 +285,52 @@ proof fn record_is_seen(
   spec body = survey.views[sector].frames.body
 
   claim survey == Survey.of(model).with_frames(sector, FrameCells { ..before, body })
-  claim is_record_written(body, before.body, index, totals, has_finished)
+  claim is_record_written(body, before.body, index, totals, kind, has_finished)
 
   write_is_seen(model, sector, totals.channels, index, 0, record, has_finished)
   was = span(before.body, totals.channels, index)
   now = span(body, totals.channels, index)
   if has_finished and was.is_blank() and totals.is_tidy() {
-    record_on_blank(now, was, record, totals)
+    record_on_blank(now, was, record, totals, kind)
   }
 
-  if was.low == was.high and has_base(was.low, totals) {
-    record_on_itself(now, was, record, totals, has_finished)
+  if was.low == was.high and has_base(was.low, totals, kind) {
+    record_on_itself(now, was, record, totals, kind, has_finished)
   }
 }
 
-proof fn record_on_blank(now: Span, was: Span, record: [u8], totals: Totals) {
-  require record.size == record_size(totals.channels), has_base(record, totals), totals.is_tidy()
+proof fn record_on_blank(now: Span, was: Span, record: [u8], totals: Totals, kind: Kind) {
+  require record.size == record_size(totals.channels),
+    has_base(record, totals, kind),
+    totals.is_tidy()
   require was.low.size == frame_size(totals.channels),
     was.is_blank(),
     now.is_after_program(was, 0, record, true)
-  claim is_firm_at(now, totals) and has_no_ticks(now, totals.channels)
+  claim is_firm_at(now, totals) and has_usage(now, totals.channels, Usage { kind })
 
-  prove every channel in 0..totals.channels { position_in(now.low, totals.channels, channel) == 0 }
+  prove now.low[..8 * totals.channels] == record[..8 * totals.channels]
+  prove has_base(now.low, totals, kind)
+
+  if kind == :entries {
+    blank_entries_show(now.low, totals)
+  } else {
+    prove every channel in 0..totals.channels {
+      position_in(now.low, totals.channels, channel) == 0
+    }
+  }
 }
 
-proof fn record_on_itself(now: Span, was: Span, record: [u8], totals: Totals, has_finished: Bool) {
-  require record.size == record_size(totals.channels), has_base(record, totals)
+proof fn record_on_itself(
+  now: Span,
+  was: Span,
+  record: [u8],
+  totals: Totals,
+  kind: Kind,
+  has_finished: Bool,
+) {
+  require record.size == record_size(totals.channels), has_base(record, totals, kind)
   require was.low == was.high,
-    has_base(was.low, totals),
+    has_base(was.low, totals, kind),
     now.is_after_program(was, 0, record, has_finished)
   claim now == was
 
@@ -326,10 +358,12 @@ pub proof fn sealed_frame_gives(frames: FrameCells, index: Int, totals: Totals, 
 pub proof fn first_record_seals(before: FrameCells, body: Body, totals: Totals) {
   spec first = span(body, totals.channels, 0)
 
-  require before.is_blank(), totals.is_tidy(), is_record_written(body, before.body, 0, totals, true)
+  require before.is_blank(),
+    totals.is_tidy(),
+    is_record_written(body, before.body, 0, totals, :ticks, true)
 
   claim is_sealed(FrameCells { ..before, body }, 0, totals)
-  claim has_firm_record(first, totals.channels) and has_no_ticks(first, totals.channels)
+  claim has_firm_record(first, totals.channels) and has_usage(first, totals.channels, Usage {})
 
   prove every index in 0..count(totals.channels) {
     span(before.body, totals.channels, index).is_blank()
@@ -338,7 +372,7 @@ pub proof fn first_record_seals(before: FrameCells, body: Body, totals: Totals) 
 
 pub proof fn firm_record_reads(frame: Span, channels: ChannelCount, bytes: [u8]) {
   require has_firm_record(frame, channels), frame.allows(bytes)
-  claim bytes == frame.low and frame.low == frame.high and is_whole(bytes, channels)
+  claim bytes == frame.low and frame.low == frame.high and is_whole(bytes, channels, :ticks)
 }
 
 proof fn tick_is_seen(
@@ -376,7 +410,7 @@ proof fn tick_is_seen(
   prove cell / 8 == frame_offset(channels, index) + at and cell % 8 == (position - 1) % 8
   write_is_seen(model, sector, channels, index, at, tick, has_finished)
   if is_next_tick(before, index, channels, channel, position, allowed) {
-    prove was.low == was.high and shows(was.low, allowed.reported)
+    prove was.low == was.high and shows_ticks(was.low, allowed.reported)
     tick_counts(now.low, was.low, channel, position, allowed.reported, allowed.attempted)
     prove every bytes: List<u8> {
       not now.allows(bytes) or bytes == now.low or bytes == was.low
@@ -417,13 +451,13 @@ proof fn tick_counts(
   before: Totals,
   after: Totals,
 ) {
-  require channel < before.channels, shows(was, before)
+  require channel < before.channels, shows_ticks(was, before)
   require position > position_in(was, before.channels, channel)
   require is_raised(after, before, channel, position - position_in(was, before.channels, channel))
   require view.is_cleared(now, was, lane_offset(before.channels, channel) + (position - 1) / 8, [
     ~(u8(1) << ((position - 1) % 8)),
   ])
-  claim shows(now, after)
+  claim shows_ticks(now, after)
   claim every other in 0..before.channels {
     position_in(now, before.channels, other)
       == if other == channel { position } else { position_in(was, before.channels, other) }

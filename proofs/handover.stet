@@ -134,7 +134,7 @@ proof fn first_record_is_whole(chip: Chip, to: Place, first: Frame) {
   }
 
   claim if chip.is_faithful() {
-    first.content() == cells.low == cells.high and frame.is_whole(first.content(), channels)
+    first.content() == cells.low == cells.high and frame.is_whole(first.content(), channels, :ticks)
   }
 
   if chip.is_faithful() { frame.firm_record_reads(cells, channels, first.content()) }

@@ -14,19 +14,44 @@ spec fn is_last(chip: Chip, tail: Tail, totals: Totals) -> Bool {
 }
 
 // Whether the flash firmly has what an open meter has in memory.
-spec fn is_live(
-  chip: Chip,
-  tail: Tail,
-  totals: Totals,
-  positions: [Position; max_channels],
-) -> Bool {
+spec fn is_live(chip: Chip, tail: Tail, totals: Totals, usage: Usage) -> Bool {
   cells = frame.span(chip.frames(tail.place.sector).body, totals.channels, tail.index)
   is_last(chip, tail, totals)
     and chip.promise.allowed == Allowed.only(totals)
     and chip.slots_used() == 0
-    and every channel in 0..totals.channels {
-      frame.position_in(cells.low, totals.channels, channel) == positions[channel]
+    and frame.has_usage(cells, totals.channels, usage)
+}
+
+// Whether the step takes a frame that's been used this far from the one totals to the other.
+spec fn leads_to(step: Step, usage: Usage, before: Totals, after: Totals) -> Bool {
+  match step {
+    :tick(channel, position) => usage.kind == :ticks
+      and channel < before.channels
+      and position > usage.positions[channel]
+      and frame.is_raised(after, before, channel, position - usage.positions[channel])
+    :entry(entry, amounts) => usage.next_entry() == entry and every channel in 0..max_channels {
+      after.values[channel] == before.values[channel] + amounts[channel]
     }
+    :base(_) => true
+  }
+}
+
+spec fn has_grown_by(after: Totals, before: Totals, amounts: [Int]) -> Bool {
+  after.channels == before.channels and every channel in 0..max_channels {
+    after.values[channel] == before.values[channel] + (amounts.get(channel) else 0)
+  }
+}
+
+// How many small readings the sector still has room for. A frame holds one more than its entries,
+// since its record has the reading that began it.
+spec fn Meter.room(self) -> Int {
+  frames = frame.count(@channels()) - 1 - @tail.index
+  entries = if @usage.kind == :entries { frame.max_entries - @usage.entries } else { 0 }
+  frames * (frame.max_entries + 1) + entries
+}
+
+spec fn Meter.has_promised_room(self) -> Bool {
+  @room() >= if @channels() == 1 { 600 } else if @channels() <= 3 { 400 } else { 150 }
 }
 
 spec fn may_recover(chip: Chip, channels: ChannelCount) -> Bool {
