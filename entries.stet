@@ -46,7 +46,6 @@ fn Frame.with_entries(self, base: Totals) -> Totals? {
   used = try EntryCount.of(marks.bit_width().ceil_div(marks_for_entry))
   var totals = base
   for entry in 0..used {
-    invariant totals.channels == @channels and totals.is_tidy()
     invariant every channel in 0..@channels {
       totals.values[channel] == base.values[channel] + added(@content(), @channels, channel, entry)
     }
@@ -57,10 +56,6 @@ fn Frame.with_entries(self, base: Totals) -> Totals? {
     if (marks >> mark_for(entry, bytes)) & 1 == 0 { return none }
     for channel in 0..@channels {
       invariant totals.channels == @channels and totals.is_tidy()
-      invariant every other in 0..@channels {
-        totals.values[other]
-          == base.values[other] + added(@content(), @channels, other, entry + Int(other < channel))
-      }
 
       amount = Int(~bytes.load_le16(2 * channel))
       prove added(@content(), @channels, channel, entry + 1)

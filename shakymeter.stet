@@ -256,7 +256,6 @@ pub fn Meter.add(edit self, channel: Size, amount: Total = 1)
 
   var totals = copy @totals
   totals.values[channel] = total
-  prove frame.is_raised(totals, @totals, channel, amount)
   if @usage.has_room(channel, amount) {
     @store(totals, :tick(channel, @usage.positions[channel] + amount))
   } else {

@@ -135,10 +135,7 @@ proof fn same_entries_add_same(now: [u8], was: [u8], channels: ChannelCount, use
     added(now, channels, channel, used) == added(was, channels, channel, used)
   }
 
-  if used > 0 {
-    same_entries_add_same(now, was, channels, used - 1)
-    prove entry_in(now, channels, used - 1) == entry_in(was, channels, used - 1)
-  }
+  if used > 0 { same_entries_add_same(now, was, channels, used - 1) }
 }
 
 proof fn same_record(now: [u8], was: [u8], channels: ChannelCount) {
@@ -146,17 +143,6 @@ proof fn same_record(now: [u8], was: [u8], channels: ChannelCount) {
   require every at in 0..record_size(channels) { now[at] == was[at] }
   claim has_checksum(now, channels, :entries)
   claim every channel in 0..channels { now.load_le64(8 * channel) == was.load_le64(8 * channel) }
-
-  prove now[..8 * channels] == was[..8 * channels]
-}
-
-proof fn blank_entries_show(bytes: [u8], totals: Totals) {
-  require bytes.size == frame_size(totals.channels), has_base(bytes, totals, :entries)
-  require totals.is_tidy(),
-    every at in record_size(totals.channels)..bytes.size { bytes[at] == 0xff }
-  claim shows_entries(bytes, totals) and has_entries(bytes, totals.channels, 0)
-
-  prove marks_in(bytes, totals.channels) == 0
 }
 
 // Whatever an entry's cells hold, it counts for nothing until it's marked.
@@ -168,11 +154,7 @@ proof fn unmarked_entry_is_ignored(now: [u8], was: [u8], totals: Totals, entry: 
 
   claim shows_entries(now, totals) and count_of(marks_in(now, channels)) == entry
 
-  same_record(now, was, channels)
   same_entries_add_same(now, was, channels, entry)
-  prove marks_in(now, channels) == marks_in(was, channels)
-  unfold shows_entries(was, totals)
-  prove every earlier in 0..entry { is_marked(now, channels, earlier) }
 }
 
 proof fn start_reads_as_before(
@@ -186,9 +168,6 @@ proof fn start_reads_as_before(
   require 0 <= end <= was.size, now.allows(read)
   require now.is_after_program(Span { low: was, high: was }, end, bytes, has_finished)
   claim read.size == was.size and every at in 0..end { read[at] == was[at] }
-
-  prove every at in 0..was.size { is_between(now.low[at], read[at], now.high[at]) }
-  prove every at in 0..end { now.low[at] == was[at] == now.high[at] }
 }
 
 proof fn amounts_on_blank(
@@ -210,7 +189,6 @@ proof fn amounts_on_blank(
     is_firm_at(now, allowed.reported) and awaits_mark(now.low, allowed.reported, entry, bytes)
   }
 
-  unfold has_entries(was.low, channels, entry)
   prove every read: List<u8> {
     not now.allows(read) or shows_entries(read, allowed.reported)
   } by {
@@ -222,9 +200,6 @@ proof fn amounts_on_blank(
 
   if has_finished {
     unmarked_entry_is_ignored(now.low, was.low, allowed.reported, entry)
-    prove now.low == now.high
-    prove entry_in(now.low, channels, entry) == bytes
-    prove is_blank_from(now.low, channels, entry + 1)
   }
 }
 
@@ -283,8 +258,6 @@ proof fn next_mark_is_last(marks: u32, entry: Entry, mark: Int) {
 
   claim count_of(marked) == entry + 1 and has_bit(marked, mark)
   claim every other in 0..32 { not has_bit(marks, other) or has_bit(marked, other) }
-
-  prove marked.bit_width() == max(marks.bit_width(), mark + 1)
 }
 
 proof fn marked_entry_counts(
@@ -306,20 +279,15 @@ proof fn marked_entry_counts(
   claim shows_entries(now, allowed.attempted) and has_entries(now, channels, entry + 1)
 
   unfold awaits_mark(was, allowed.reported, entry, bytes)
-  unfold shows_entries(was, allowed.reported)
   mark = mark_for(entry, bytes)
   mark_in_row(now, was, channels, mark)
   next_mark_is_last(marks_in(was, channels), entry, mark)
   same_record(now, was, channels)
   same_entries_add_same(now, was, channels, entry + 1)
-  prove is_marked(now, channels, entry)
-  prove every earlier in 0..entry { is_marked(now, channels, earlier) }
   prove every channel in 0..channels {
     added(now, channels, channel, entry + 1)
       == added(was, channels, channel, entry) + amounts[channel]
   }
-
-  prove is_blank_from(now, channels, entry + 1)
 }
 
 proof fn mark_is_seen(

@@ -311,9 +311,7 @@ proof fn record_on_blank(now: Span, was: Span, record: [u8], totals: Totals, kin
   prove now.low[..8 * totals.channels] == record[..8 * totals.channels]
   prove has_base(now.low, totals, kind)
 
-  if kind == :entries {
-    blank_entries_show(now.low, totals)
-  } else {
+  if kind == :ticks {
     prove every channel in 0..totals.channels {
       position_in(now.low, totals.channels, channel) == 0
     }
@@ -364,10 +362,6 @@ pub proof fn first_record_seals(before: FrameCells, body: Body, totals: Totals) 
 
   claim is_sealed(FrameCells { ..before, body }, 0, totals)
   claim has_firm_record(first, totals.channels) and has_usage(first, totals.channels, Usage {})
-
-  prove every index in 0..count(totals.channels) {
-    span(before.body, totals.channels, index).is_blank()
-  }
 }
 
 pub proof fn firm_record_reads(frame: Span, channels: ChannelCount, bytes: [u8]) {

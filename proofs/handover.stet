@@ -137,6 +137,7 @@ proof fn first_record_is_whole(chip: Chip, to: Place, first: Frame) {
     first.content() == cells.low == cells.high and frame.is_whole(first.content(), channels, :ticks)
   }
 
+  // A frame with no shaky cell only reads one way.
   if chip.is_faithful() { frame.firm_record_reads(cells, channels, first.content()) }
 }
 
