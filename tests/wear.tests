@@ -33,9 +33,10 @@ fn fewest_between_erases(channels: ChannelCount, calls: [Call]) -> Int {
   }
 }
 
-test "hundreds of readings fit between erases" {
-  (channels, expected) = each((1, 704), (3, 429), (8, 154))
-  expect fewest_between_erases(channels, [:small_reading]) == expected
+test "hundreds of readings fit between erases, and one large reading for each frame" {
+  (channels, small, large) = each((1, 704, 64), (3, 429, 39), (8, 154, 14))
+  expect fewest_between_erases(channels, [:small_reading]) == small
+  expect fewest_between_erases(channels, [:large_reading]) == large
 }
 
 test "at least 200 calls fit between erases, in any mix of readings and increments of 1" (
