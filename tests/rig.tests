@@ -1,7 +1,6 @@
 // A meter on a simulated chip, beside a model that knows only what the meter was asked and what it
 // answered. It uses the package as any other program would.
 
-import arrays
 import random
 import shakymeter { ChannelCount, Meter }
 import ../flash { Fault, Flash, sector_size }
@@ -201,10 +200,13 @@ pub fn Call.make(self, edit meter: Meter) {
 
 // Any kind of call, with small readings often enough to fill frames.
 pub fn random_call(edit rng: random.Rng) -> Call {
+  var small = [u16(0); 8], large = [u32(0); 8]
+  for edit amount in small { amount = u16.wrap(rng.next()) }
+  for edit amount in large { amount = u32.wrap(rng.next()) }
   match rng.below(10) {
-    0 => :large_reading(arrays.map([0; 8], _ => u32.wrap(rng.next())))
+    0 => :large_reading(large)
     1..=3 => :add(u8.wrap(rng.next()), Amount(rng.below(300)))
-    else => :reading(arrays.map([0; 8], _ => u16.wrap(rng.next())))
+    else => :reading(small)
   }
 }
 
