@@ -34,8 +34,8 @@ pub type WornOut = handover.WornOut
 // The flash has totals that were kept with these other settings.
 pub data OtherLayout { channels: Int, sectors: Int }
 
-// This meter's totals may be out of date, because one of its increments or readings failed or a
-// newer meter has been opened on the chip. Only `Meter.open` can settle what they are.
+// This meter's totals may be out of date, because one of its calls failed part way or a newer meter
+// has been opened on the chip. Only `Meter.open` can settle what they are.
 pub data MustReopen {}
 
 // The increment or the reading would take a total past the largest Int.
@@ -75,7 +75,7 @@ pub unique type Meter {
 // A frame of a sector.
 internal data Tail { place: Place, index: frame.Index }
 
-// The ways to store higher totals: a tick in a channel's lane, an entry or a fresh frame.
+// The ways to store totals: a tick in a channel's lane, an entry or a fresh frame.
 type Step = tick(Size, Position) | entry(Entry, Amounts) | base(Kind)
 
 // Recovers the totals, or starts them at 0 on a new chip. It always writes to the flash, and may
@@ -351,6 +351,17 @@ pub fn Meter.add_reading(edit self, amounts: [Int]) fails Fault | MustReopen | T
     @store(totals, step_without_tick(@usage, @totals, totals, :entries))
   }
 }
+
+// Gets any erase out of the way, so that this meter's next increment or reading makes none,
+// whatever its amounts. It changes no total. If there's room already it doesn't touch the flash,
+// and so doesn't notice a newer meter. Otherwise it fails as `add` does.
+pub fn Meter.make_room(edit self) fails Fault | MustReopen | WornOut uses Flash {
+  if @must_reopen { fail MustReopen {} }
+  if not @has_room() { @store(@totals, :base(:ticks)) }
+}
+
+// Whether the sector can take a call with any amounts. None needs more than one frame.
+fn Meter.has_room(self) -> Bool { @tail.index + 1 < frame.count(@channels()) }
 
 // Chooses the frame's next entry if it has one, and otherwise a fresh frame of the `wanted` kind.
 //

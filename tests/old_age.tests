@@ -64,3 +64,18 @@ test "a reading that needs one erase too many fails, and the meter has to be ope
     expect Flash.cells == before
   }
 }
+
+test "making room fails if that needs one erase too many, and the meter has to be opened again" {
+  var rig = aged(u32.max_value(), 0, 2)
+  rig.use_frames(frames_in_sector - 3)
+  with Flash = edit rig.chip {
+    var meter = Meter.open(channels)
+    meter.make_room()
+    meter.add(0, 400)
+    before = Flash.cells
+    expect meter.make_room() fails WornOut {}
+    expect meter.make_room() fails MustReopen {}
+    expect meter.total(0) fails MustReopen {}
+    expect Flash.cells == before
+  }
+}
