@@ -60,6 +60,13 @@ test "an error in any read or write of a reading is reported, and the rules stil
   try_each_error_after_each_cut(rig, readings)
 }
 
+test "an error in any read or write of making room is reported, and the rules still hold" {
+  set_time_limit(120s)
+  var rig = Rig.new(8)
+  rig.use_frames(each(12, 13, 14, 28, 29))
+  try_each_error_after_each_cut(rig, [:make_room, small_reading, :make_room, large_reading])
+}
+
 // Only there does a startup program the next sector's record again.
 test "an error is reported while a move is finished from the log's last slot" {
   var rig = Rig.new(8)

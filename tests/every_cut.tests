@@ -101,6 +101,15 @@ test "the rules hold through every two days of cuts in a mix of readings and inc
   search(rig, 2, mixed_work, expect_safe)
 }
 
+test "the rules hold through every three days of cuts in making room" {
+  set_time_limit(120s)
+
+  // The first day makes room in a blank sector or a used one, or has room until its increment.
+  var rig = Rig.new(8)
+  rig.use_frames(each(14, 28, 29))
+  search(rig, 3, [:make_room, :add(1, 400)], expect_safe)
+}
+
 test "the rules hold through a cut in any entry of a frame, or as its entries run out" {
   set_time_limit(120s)
   (channels, frames) = each((1, 0), (3, 0), (3, 38), (8, 13))

@@ -1,5 +1,6 @@
 // The package beside the version from before readings, which meters in the field still run.
 
+import crc
 import random
 import shakymeter { ChannelCount, Meter }
 import ../flash { Fault, Flash, Sector, SectorCount }
@@ -69,6 +70,36 @@ test "a program that stores no reading reads, programs and erases just as it use
   }
 
   expect chip.counts.erases > 2 * sectors
+}
+
+// The checksums are of the operations of the version from before making room.
+test "a program that never makes room reads, programs and erases just as it used to" {
+  (channels, expected) = each((1, 1_233_810_623), (3, 2_368_153_451), (8, 4_118_586_327))
+  var chip = SimulatedFlash.new(), rng = random.new(channels), recorder = Recorder {}
+  for _ in 0..300 {
+    chip.cut_power(after: rng.below(200), tear: Tear.all[rng.below(Tear.all.size)])
+    with Flash = edit chip {
+      with Flash = edit recorder {
+        add_until_cut(channels, edit rng) catch Fault(_) {}
+      }
+    }
+
+    chip.restore_power()
+  }
+
+  expect crc.crc32c(0, "{recorder.operations}") == expected
+}
+
+fn add_until_cut(channels: ChannelCount, edit rng: random.Rng) {
+  var meter = Meter.open(channels)
+  loop {
+    limit = [2, 300, 65_536, 100_000][rng.below(4)]
+    if rng.chance(0.3) {
+      meter.add(rng.below(channels), rng.below(limit))
+    } else {
+      meter.add_reading(List.filled_by(channels, _ => rng.below(limit)))
+    }
+  }
 }
 
 test "a chip that the old version left shaky opens, and takes readings"

@@ -38,6 +38,11 @@ fn take_turns(edit rig: Rig, steps: [Step]) {
           if index == newest {
             call.make(edit meters[index])
             confirmed = call.applied_to(confirmed)
+          } else if call is :make_room {
+            // It's only refused if it has no room, and writes nothing either way.
+            before = Flash.counts
+            meters[index].make_room() catch MustReopen(_) {}
+            expect (Flash.counts.programs, Flash.counts.erases) == (before.programs, before.erases)
           } else if call.applied_to(confirmed) != confirmed {
             before = Flash.counts
             expect call.make(edit meters[index]) fails MustReopen {}

@@ -12,7 +12,7 @@ pub type Amount = Int where 0 <= it <= 400
 pub type Operations = Int where 0 <= it <= 40
 
 // A reading uses as many of its amounts as there are channels.
-pub type Call = add(u8, Amount) | reading([u16; 8]) | large_reading([u32; 8])
+pub type Call = add(u8, Amount) | reading([u16; 8]) | large_reading([u32; 8]) | make_room
 
 pub const small_reading = Call.reading([1100, 700, 400, 0, 1, 65_535, 256, 3])
 pub const large_reading = Call.large_reading([5, 65_536, 0, 0, 1, 2, 3, 4_000_000_000])
@@ -20,7 +20,7 @@ pub const large_reading = Call.large_reading([5, 65_536, 0, 0, 1, 2, 3, 4_000_00
 // What ends a day. After an error the chip still works, so a meter could carry on by mistake.
 pub type Trouble = cut | write_error | read_error
 
-// The old firmware is from before readings, so it skips those calls.
+// The old firmware is from before readings, so it skips every call but an increment.
 pub type Firmware = current | rolled_back
 
 // The power comes on, and the trouble comes `after` this many writes, or reads for a read error.
@@ -56,10 +56,10 @@ pub fn Rig.live(
   }
 
   faults = @chip.counts.faults
-  has_failed = with Flash = edit @chip {
-    match firmware {
-      :current => work(@channels, day.calls, edit @allowed, edit @may_refuse_rollback)
-      :rolled_back => old_work(@channels, day.calls, edit @allowed, edit @may_refuse_rollback)
+  has_failed = match firmware {
+    :current => work(edit @chip, @channels, day.calls, edit @allowed, edit @may_refuse_rollback)
+    :rolled_back => with Flash = edit @chip {
+      old_work(@channels, day.calls, edit @allowed, edit @may_refuse_rollback)
     }
   }
 
@@ -127,24 +127,35 @@ pub fn chip_holding(image: [u8]) -> SimulatedFlash {
 }
 
 fn work(
+  edit chip: SimulatedFlash,
   channels: ChannelCount,
   calls: [Call],
   edit allowed: List<List<Int>>,
   edit has_reading: Bool,
 ) -> Bool {
-  var meter = Meter.open(channels) catch Fault(_) { return true }
+  var meter = with Flash = edit chip {
+    Meter.open(channels) catch Fault(_) { return true }
+  }
 
   // Whatever a startup reports is the only answer from then on.
   expect allowed.has(report(meter))
   allowed = [report(meter)]
   has_reading = false
 
+  var has_room = false
   for call in calls {
     after = call.applied_to(allowed[0])
     allowed.push(after)
-    if call is not :add(_, _) { has_reading = true }
-    call.make(edit meter) catch Fault(_) { return true }
+    if call is :reading(_) | :large_reading(_) { has_reading = true }
+    before = chip.counts
+    with Flash = edit chip {
+      call.make(edit meter) catch Fault(_) { return true }
+    }
+
     expect report(meter) == after
+    if has_room { expect chip.counts.erases == before.erases }
+    if has_room and call is :make_room { expect chip.counts == before }
+    has_room = call is :make_room
     allowed = [after]
   }
 
@@ -182,6 +193,7 @@ fn Call.amount(self, channel: Int, channels: Int) -> Int {
     :add(pick, amount) => if channel == Int(pick) % channels { amount } else { 0 }
     :reading(amounts) => Int(amounts[channel])
     :large_reading(amounts) => Int(amounts[channel])
+    :make_room => 0
   }
 }
 
@@ -191,10 +203,10 @@ pub fn Call.applied_to(self, totals: [Int]) -> List<Int> {
 
 pub fn Call.make(self, edit meter: Meter) {
   channels = meter.channels()
-  if self is :add(pick, amount) {
-    meter.add(Int(pick) % channels, amount)
-  } else {
-    meter.add_reading(List.filled_by(channels, channel => @amount(channel, channels)))
+  match self {
+    :add(pick, amount) => meter.add(Int(pick) % channels, amount)
+    :make_room => meter.make_room()
+    else => meter.add_reading(List.filled_by(channels, channel => @amount(channel, channels)))
   }
 }
 
@@ -203,9 +215,10 @@ pub fn random_call(edit rng: random.Rng) -> Call {
   var small = [u16(0); 8], large = [u32(0); 8]
   for edit amount in small { amount = u16.wrap(rng.next()) }
   for edit amount in large { amount = u32.wrap(rng.next()) }
-  match rng.below(10) {
+  match rng.below(12) {
     0 => :large_reading(large)
     1..=3 => :add(u8.wrap(rng.next()), Amount(rng.below(300)))
+    4 | 5 => :make_room
     else => :reading(small)
   }
 }
