@@ -22,7 +22,7 @@ import ./head { ChannelCount, Mark, head_size, marks_in_row, max_channels }
 import ./promise { Allowed }
 import ./view { Body, FrameCells, Span, Survey, View }
 
-part entries, proofs/entries, proofs/frame
+part closing, entries, proofs/entries, proofs/frame
 
 const lane_size = 24
 pub const lane_cells = lane_size * 8
@@ -118,26 +118,47 @@ pub fn Frame.base(self, kind: Kind = :ticks) -> Totals? {
     base.channels == @channels and base.is_tidy() and has_base(@content(), base, kind)
   }
 
-  end = 8 * @channels
-  if @bytes.load_le32(end) != checksum(@bytes[..end], kind) { return none }
+  decode_record(@bytes[..frame_size(@channels)], @channels, kind)
+}
 
-  var totals = Totals { channels: @channels }
-  for channel in 0..@channels {
-    totals.values[channel] = try Total.of(try Int.of(@bytes.load_le64(8 * channel)))
+// Reads the record that the bytes begin with.
+fn decode_record(bytes: [u8], channels: ChannelCount, kind: Kind) -> Totals? {
+  require record_size(channels) <= bytes.size <= max_frame_size
+
+  end = 8 * channels
+  if bytes.load_le32(end) != checksum(bytes[..end], kind) { return none }
+
+  var totals = Totals { channels }
+  for channel in 0..channels {
+    totals.values[channel] = try Total.of(try Int.of(bytes.load_le64(8 * channel)))
   }
 
   totals
 }
 
-// Returns the totals with their ticks or entries, or none if the meter can't have written this
-// frame.
+// The record is at the start of the result.
+fn encode_record(totals: Totals, kind: Kind) -> [u8; max_record_size] {
+  var bytes = [u8(0); max_record_size]
+  for channel in 0..totals.channels { bytes.store_le64(8 * channel, u64(totals.values[channel])) }
+  end = 8 * totals.channels
+  sum = checksum(bytes[..end], kind)
+  bytes.store_le32(end, sum)
+  bytes
+}
+
+// Returns the totals with their ticks, entries or closing record, or none if the meter can't have
+// written this frame.
 pub fn Frame.totals(self) -> Totals? {
   claim if result is some(totals) { totals.channels == @channels }
   claim every totals: Totals {
     if totals.channels == @channels and shows(@content(), totals) { result == totals }
   }
 
-  var totals = @base(:ticks) else return @with_entries(try @base(:entries))
+  var totals = @base(:ticks) else {
+    base = try @base(:entries)
+    return if @is_closed() { @closing_totals() } else { @with_entries(base) }
+  }
+
   for channel in 0..@channels {
     totals.values[channel] = try totals.values[channel].checked_add(@position(channel))
   }
@@ -204,11 +225,7 @@ pub fn write_record(
     .with_frames(sector, FrameCells { ..before, body: chip.frames(sector).body })
   claim is_record_written(chip.frames(sector).body, before.body, index, totals, kind, succeeds)
 
-  var bytes = [u8(0); max_record_size]
-  for channel in 0..totals.channels { bytes.store_le64(8 * channel, u64(totals.values[channel])) }
-  end = 8 * totals.channels
-  sum = checksum(bytes[..end], kind)
-  bytes.store_le32(end, sum)
+  bytes = encode_record(totals, kind)
   proof {
     record_is_seen(
       chip.model,

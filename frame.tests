@@ -145,3 +145,45 @@ test "entries can't take a total past the largest Int" {
   write_entry(edit chip, 0, 0, 1, 0, [1; max_channels])
   expect Frame.read(edit chip, 0, 0, 1).totals() is none
 }
+
+test "the format of a closing record, worked by hand" {
+  var chip = Chip.unknown()
+  append(edit chip, 0, 1, totals_of([0x0102, 3]), :entries)
+  close(edit chip, 0, 1, totals_of([0x0102, 0x1_0003]))
+
+  bytes = Flash.cells.bytes[132..200]
+  expect bytes[20..24] == [0xff, 0xff, 0xff, 0b1011_1111]
+  expect bytes[24..48].all(byte => byte == 0xff)
+  expect bytes[48..64] == [2, 1, 0, 0, 0, 0, 0, 0, 3, 0, 1, 0, 0, 0, 0, 0]
+  expect bytes.load_le32(64) == ~crc.crc32c(0, bytes[48..64])
+  expect Frame.read(edit chip, 0, 1, 2).totals() == totals_of([0x0102, 0x1_0003])
+}
+
+test "a frame of eight channels can be closed until its eighth entry, and one of ticks never" {
+  entries = each(0..=max_entries)
+  expect Usage { kind: :entries, entries }.can_close(8) == (entries < 8)
+  expect not Usage { kind: :ticks }.can_close(8)
+}
+
+test "a closing record reads back after any entries, and is refused with any cell flipped" {
+  (channels, entries) = (each(1..=max_channels), each(0..=max_entries))
+  if not Usage { kind: :entries, entries }.can_close(channels) { return }
+
+  var chip = Chip.unknown()
+  write_record(edit chip, 0, 0, totals_of(List.filled(channels, Total(77))), :entries)
+  for entry in 0..entries {
+    write_entry(edit chip, 0, 0, channels, entry, [0xffff; max_channels])
+  }
+
+  totals = totals_of(List.filled(channels, Total(Int.max_value())))
+  close(edit chip, 0, 0, totals)
+  expect Flash.cells.bytes[frame_offset(channels, 1)..].all(byte => byte == 0xff)
+
+  whole = Frame.read(edit chip, 0, 0, channels)
+  expect whole.totals() == totals
+  for cell in closing_offset(channels) * 8..frame_size(channels) * 8 {
+    var flipped = copy whole
+    flipped.bytes[cell / 8] ^= u8(1) << (cell % 8)
+    expect flipped.totals() is none
+  }
+}
