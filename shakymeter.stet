@@ -65,6 +65,7 @@ pub unique type Meter {
   totals: Totals,
   usage: Usage = Usage {},
   must_reopen: Bool = false,
+  has_made_room: Bool = false,
 }
   claim @tail.index < frame.count(@totals.channels) and not @tail.place.is_new()
 
@@ -357,11 +358,24 @@ pub fn Meter.add_reading(edit self, amounts: [Int]) fails Fault | MustReopen | T
 // and so doesn't notice a newer meter. Otherwise it fails as `add` does.
 pub fn Meter.make_room(edit self) fails Fault | MustReopen | WornOut uses Flash {
   if @must_reopen { fail MustReopen {} }
+  @has_made_room = true
   if not @has_room() { @store(@totals, :base(:ticks)) }
 }
 
 // Whether the sector can take a call with any amounts. None needs more than one frame.
-fn Meter.has_room(self) -> Bool { @tail.index + 1 < frame.count(@channels()) }
+fn Meter.has_room(self) -> Bool { not @is_in_last_frame() or @may_close() }
+
+fn Meter.is_in_last_frame(self) -> Bool { @tail.index + 1 == frame.count(@channels()) }
+
+// Whether a closing record stands in for the frame that the sector no longer has. Without one,
+// making room has to give up the last frame's entries, and eight channels can't spare those: only
+// 144 readings would fit between erases, and 150 are promised.
+fn Meter.may_close(self) -> Bool {
+  @has_made_room
+    and @channels() == max_channels
+    and @is_in_last_frame()
+    and @usage.can_close(@channels())
+}
 
 // Chooses the frame's next entry if it has one, and otherwise a fresh frame of the `wanted` kind.
 //
@@ -456,6 +470,10 @@ fn Meter.store(edit self, totals: Totals, step: Step) fails Fault | MustReopen |
       frame.write_entry(edit @chip, sector, index, totals.channels, entry, amounts)
       prove @chip.keeps_promise()
       @usage.entries = entry + 1
+    }
+    :base(_) if @may_close() => {
+      frame.close(edit @chip, sector, index, totals)
+      @usage.entries = frame.max_entries
     }
     :base(kind) => {
       @tail = write_base(edit @chip, @tail, Log {}, totals, kind)

@@ -110,6 +110,16 @@ test "the rules hold through every three days of cuts in making room" {
   search(rig, 3, [:make_room, :add(1, 400)], expect_safe)
 }
 
+test "the rules hold through every two days of cuts around a closing record, with a rollback too" {
+  set_time_limit(120s)
+
+  // The first reading begins the sector's last frame.
+  var rig = Rig.new(8)
+  rig.use_frames(each(13, 28))
+  calls = List.filled(each(1, 8), small_reading) + [:make_room, large_reading, :make_room]
+  search_with(rig, [:current, each(Firmware.all)], calls, expect_safe)
+}
+
 test "the rules hold through a cut in any entry of a frame, or as its entries run out" {
   set_time_limit(120s)
   (channels, frames) = each((1, 0), (3, 0), (3, 38), (8, 13))

@@ -3,7 +3,7 @@
 import shakymeter { Meter, MustReopen, TooLarge }
 import ../flash { Fault, Flash }
 import ../simulated { Counts, Reading, SimulatedFlash }
-import ./rig { report }
+import ./rig { Call, large_reading, report, small_reading }
 
 with Flash = SimulatedFlash.new()
 
@@ -132,4 +132,66 @@ test "an older meter that has room only notices the newer one when it adds" {
   older.make_room()
   expect Flash.counts == Counts {}
   expect older.add(0) fails MustReopen {}
+}
+
+test "no call erases after making room, however full the last frames are" {
+  set_time_limit(120s)
+  (channels, frames) = each((1, 65), (2, 59), (3, 40), (7, 17), (8, 15))
+  call = each(Call.add(0, 1), Call.add(0, 400), small_reading, large_reading)
+  for _ in 0..frames - 3 { _ = Meter.open(channels) }
+
+  // Two frames are left, which hold 22 readings.
+  var meter = Meter.open(channels)
+  for _ in 0..each(0..=23) { small_reading.make(edit meter) }
+  for _ in 0..2 {
+    expected = call.applied_to(report(meter))
+    meter.make_room()
+    erases = Flash.counts.erases
+    call.make(edit meter)
+    expect Flash.counts.erases == erases and report(meter) == expected
+  }
+
+  expect report(Meter.open(channels)) == report(meter)
+}
+
+// The sector's last frame has this many entries.
+fn eight_channels_with(entries: Int) -> Meter {
+  var meter = Meter.open(8)
+  for _ in 0..144 + entries { meter.add_reading([1; 8]) }
+  meter
+}
+
+test "with eight channels, there's room for a large reading after 150 small ones" {
+  var meter = eight_channels_with(6)
+  Flash.counts = Counts {}
+  meter.make_room()
+  expect Flash.counts == Counts {}
+  meter.add_reading([1 << 40; 8])
+  expect Flash.counts == Counts { reads: 1, bytes_read: 64, programs: 2 }
+  expect report(Meter.open(8)) == List.filled(8, 150 + (1 << 40))
+}
+
+test "a call that follows a closing record without making room moves on, and loses nothing" {
+  var meter = eight_channels_with(each(0, 7))
+  meter.make_room()
+  meter.add(0, 1 << 40)
+  call = each(Call.add(0, 1), small_reading, large_reading)
+  expected = call.applied_to(report(meter))
+  call.make(edit meter)
+  expect Flash.counts.erases == 2 and report(Meter.open(8)) == expected
+}
+
+test "a meter that hasn't made room writes no closing record" {
+  var meter = eight_channels_with(0)
+  meter.add_reading([1 << 40; 8])
+  expect Flash.counts.erases == 2
+}
+
+test "an older meter writes no closing record" {
+  var older = eight_channels_with(0)
+  older.make_room()
+  _ = Meter.open(8)
+  before = Flash.cells
+  expect older.add_reading([1 << 40; 8]) fails MustReopen {}
+  expect Flash.cells == before
 }

@@ -7,7 +7,7 @@ import ./rig { report }
 
 with Flash = SimulatedFlash.new()
 
-type Call = small_reading | large_reading | one | large_increment
+type Call = small_reading | large_reading | one | large_increment | make_room
 
 fn make(edit meter: Meter, call: Call) {
   match call {
@@ -15,11 +15,12 @@ fn make(edit meter: Meter, call: Call) {
     :large_reading => meter.add_reading(List.filled(meter.channels(), 65_536))
     :one => meter.add(0, 1)
     :large_increment => meter.add(0, 65_536)
+    :make_room => meter.make_room()
   }
 }
 
 // Repeats the calls on a new chip until they've filled three sectors. Returns the fewest that came
-// between two erases, without counting the call that erased.
+// between two erases, without counting the call that erased or any that made room.
 fn fewest_between_erases(channels: ChannelCount, calls: [Call]) -> Int {
   with Flash = SimulatedFlash.new() {
     var meter = Meter.open(channels), between = [0, 0, 0]
@@ -27,7 +28,7 @@ fn fewest_between_erases(channels: ChannelCount, calls: [Call]) -> Int {
       for call in calls {
         make(edit meter, call)
         if Flash.counts.erases > between.size { return between.sorted()[0] }
-        between[Flash.counts.erases - 1] += 1
+        if call != :make_room { between[Flash.counts.erases - 1] += 1 }
       }
     }
   }
@@ -50,6 +51,31 @@ test "at least 200 calls fit between erases, in any mix of readings and incremen
 test "the worst mix has an increment just as each frame's entries run out" {
   calls = List.filled(11, Call.small_reading) + [:one]
   expect fewest_between_erases(3, calls) == 239
+}
+
+test "hundreds of readings and thousands of increments still fit, if room is made after each" {
+  (channels, small, large, ones) =
+    each((1, 694, 64, 12_352), (3, 419, 39, 7527), (8, 152, 14, 2702))
+  expect fewest_between_erases(channels, [:small_reading, :make_room]) == small
+  expect fewest_between_erases(channels, [:large_reading, :make_room]) == large
+  expect fewest_between_erases(channels, [:one, :make_room]) == ones
+}
+
+test "at least 200 calls fit between erases in any mix, wherever room is made" (
+  steps: List<(Bool, Bool)>,
+) {
+  var calls = List<Call>()
+  for (is_reading, makes_room) in steps {
+    calls.push(if is_reading { :small_reading } else { :one })
+    if makes_room { calls.push(:make_room) }
+  }
+
+  expect fewest_between_erases(3, calls + [:small_reading, :make_room]) >= 200
+}
+
+test "the worst mix fits 229 calls, if room is made after each" {
+  calls = List.filled(11, Call.small_reading) + [:one]
+  expect fewest_between_erases(3, calls.flat_map(call => [call, Call.make_room])) == 229
 }
 
 test "thousands of increments of 1 still fit after a reading" {
