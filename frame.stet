@@ -22,7 +22,7 @@ import ./head { ChannelCount, Mark, head_size, marks_in_row, max_channels }
 import ./promise { Allowed }
 import ./view { Body, FrameCells, Span, Survey, View }
 
-part closing, entries, proofs/entries, proofs/frame
+part closing, entries, proofs/closing, proofs/entries, proofs/frame
 
 const lane_size = 24
 pub const lane_cells = lane_size * 8
@@ -125,6 +125,11 @@ pub fn Frame.base(self, kind: Kind = :ticks) -> Totals? {
 fn decode_record(bytes: [u8], channels: ChannelCount, kind: Kind) -> Totals? {
   require record_size(channels) <= bytes.size <= max_frame_size
 
+  claim (result is not none) == is_whole(bytes, channels, kind)
+  claim if result is some(base) {
+    base.channels == channels and base.is_tidy() and has_base(bytes, base, kind)
+  }
+
   end = 8 * channels
   if bytes.load_le32(end) != checksum(bytes[..end], kind) { return none }
 
@@ -138,6 +143,8 @@ fn decode_record(bytes: [u8], channels: ChannelCount, kind: Kind) -> Totals? {
 
 // The record is at the start of the result.
 fn encode_record(totals: Totals, kind: Kind) -> [u8; max_record_size] {
+  claim has_base(result[..record_size(totals.channels)], totals, kind)
+
   var bytes = [u8(0); max_record_size]
   for channel in 0..totals.channels { bytes.store_le64(8 * channel, u64(totals.values[channel])) }
   end = 8 * totals.channels

@@ -14,7 +14,9 @@ import ./shakymeter {
 }
 
 pub data Increment { channel: Size, amount: Total }
-pub type Addition = increment(Increment) | reading(List<Int>)
+
+// Making room counts as an addition of nothing, so every rule below says that it changes no total.
+pub type Addition = increment(Increment) | reading(List<Int>) | room
 pub type Call = open | add(Addition)
 
 // What the caller knows: the totals that it was last told, and what they'd be with the whole of
@@ -53,7 +55,7 @@ pub fn live(channels: ChannelCount, sectors: SectorCount, days: [List<Addition>]
   }
 }
 
-// Returns false if an increment or a reading failed part way.
+// Returns false if a call failed part way.
 fn count(edit meter: Meter, additions: [Addition], edit ledger: ProofOnly<Ledger>) -> Bool {
   proved require is_in_step(meter.chip, ledger, meter.channels()),
     has_totals(meter, ledger.reported)
@@ -84,8 +86,8 @@ fn count(edit meter: Meter, additions: [Addition], edit ledger: ProofOnly<Ledger
 }
 
 // A newer meter is opened beside any meter that's in use. Any calls follow, until one fails for a
-// reason other than TooLarge. Then the older meter makes the check that `add` and `add_reading`
-// claim to make before every write, on the cells as those calls have left them.
+// reason other than TooLarge. Then the older meter makes the check that its calls claim to make
+// before every write, on the cells as those calls have left them.
 pub fn overtake(older: Meter, calls: [Call]) uses Flash {
   proved require is_in_use(older)
 
@@ -110,11 +112,33 @@ pub fn overtake(older: Meter, calls: [Call]) uses Flash {
   older_meter_is_refused(chip, is_refused)
 }
 
+// Once any meter has made room, its next call doesn't erase, whatever the flash holds.
+pub fn add_after_making_room(edit meter: Meter, addition: Addition) uses Flash {
+  require addition.is_valid(meter.channels())
+
+  claim before Flash.erase(_) { not (Meter.make_room returned _) }
+
+  meter.make_room()
+  addition.make(edit meter)
+}
+
+// Making room a second time succeeds, and doesn't touch the flash.
+pub fn make_room_twice(edit meter: Meter) uses Flash {
+  claim if Meter.make_room returned _ { succeeds }
+  claim before Flash.read(_, _, _) { not (Meter.make_room returned _) }
+  claim before Flash.program(_, _, _) { not (Meter.make_room returned _) }
+  claim before Flash.erase(_) { not (Meter.make_room returned _) }
+
+  meter.make_room()
+  meter.make_room()
+}
+
 // Any other is the caller's mistake, and panics.
 fn Addition.is_valid(self, channels: ChannelCount) -> Bool {
   match self {
     :increment(increment) => increment.channel < channels
     :reading(amounts) => amounts.size == channels and amounts.all(amount => amount >= 0)
+    :room => true
   }
 }
 
@@ -124,6 +148,7 @@ fn Addition.make(self, edit meter: Meter) {
   match self {
     :increment(increment) => meter.add(increment.channel, increment.amount)
     :reading(amounts) => meter.add_reading(amounts)
+    :room => meter.make_room()
   }
 }
 
@@ -131,6 +156,7 @@ spec fn Addition.amount_for(self, channel: Int) -> Int {
   match self {
     :increment(increment) => if channel == increment.channel { increment.amount } else { 0 }
     :reading(amounts) => amounts.get(channel) else 0
+    :room => 0
   }
 }
 

@@ -65,6 +65,7 @@ pub unique type Meter {
   totals: Totals,
   usage: Usage = Usage {},
   must_reopen: Bool = false,
+  // Until then it writes no closing record, and so uses the flash as earlier versions did.
   has_made_room: Bool = false,
 }
   claim @tail.index < frame.count(@totals.channels) and not @tail.place.is_new()
@@ -226,6 +227,7 @@ pub fn Meter.add(edit self, channel: Size, amount: Total = 1)
     if is_tick { bytes.size == 1 and bytes[0].count_ones() == 7 }
   }
 
+  claim if (old self).is_ready() { Flash.erase never called }
   claim before Flash.erase(sector) { sector != old @tail.place.sector }
 
   // The caller hears of every fault, and nothing is written after one.
@@ -314,6 +316,7 @@ pub fn Meter.add_reading(edit self, amounts: [Int]) fails Fault | MustReopen | T
     Flash.erase never called and (fails or @room() >= (old self).room() - 1)
   }
 
+  claim if (old self).is_ready() { Flash.erase never called }
   claim before Flash.erase(sector) { sector != old @tail.place.sector }
 
   // The caller hears of every fault, and nothing is written after one.
@@ -357,6 +360,49 @@ pub fn Meter.add_reading(edit self, amounts: [Int]) fails Fault | MustReopen | T
 // whatever its amounts. It changes no total. If there's room already it doesn't touch the flash,
 // and so doesn't notice a newer meter. Otherwise it fails as `add` does.
 pub fn Meter.make_room(edit self) fails Fault | MustReopen | WornOut uses Flash {
+  spec is_idle = old @must_reopen or (old self).has_room()
+
+  claim @totals == old @totals
+  claim if succeeds { @is_ready() and not @must_reopen }
+  claim if old @must_reopen {
+    fails MustReopen and identical(self, old self)
+  } else {
+    succeeds or (@must_reopen and not is_idle)
+  }
+
+  // It only uses the flash if there's no room, and then as an increment does.
+  claim Flash.read.calls.size == if is_idle { 0 } else { 1 }
+  claim before Flash.read(_, _, bytes) { bytes.size <= 64 }
+  claim Flash.erase.calls.size <= 1
+  claim before Flash.program(_, _, _) { is_overtaken(tail: old @tail) returned false }
+  claim before Flash.erase(_) { is_overtaken(tail: old @tail) returned false }
+  claim before Flash.erase(sector) { sector != old @tail.place.sector }
+  claim if is_idle or fails MustReopen { Flash.program never called and Flash.erase never called }
+  claim if not is_idle { (fails MustReopen) == (is_overtaken returned true) }
+  claim if @chip.is_faithful() { (fails MustReopen) == old @must_reopen }
+
+  // It doesn't erase until the readings that are promised have been stored.
+  claim if succeeds and Flash.erase called { @has_promised_room() }
+  claim if (old self).room() > @room_given_up() { is_idle and @room() == (old self).room() }
+
+  // The caller hears of every fault, and nothing is written after one.
+  claim (fails Fault) == has_faulted()
+  claim before Flash.program(_, _, _) { not has_faulted() }
+  claim before Flash.erase(_) { not has_faulted() }
+
+  // The proofs would miss an operation that went round the Chip, or through a duplicate.
+  claim never uses Flash except [Chip.sector_count, Chip.read, Chip.program, Chip.erase]
+  claim never uses Chip.duplicate
+
+  // After a failure, the flash has the same totals, and no others.
+  claim if @chip.is_faithful() { (old @chip).is_faithful() }
+  claim if fails and not is_idle and @chip.is_faithful() {
+    @chip.promise.allowed == Allowed.only(@totals) and @chip.slots_used() <= 1
+  }
+
+  claim if fails WornOut and @chip.is_faithful() { @chip.is_worn_out() }
+  claim if succeeds and @chip.is_faithful() { @chip.goes_on_from(old @chip) }
+
   if @must_reopen { fail MustReopen {} }
   @has_made_room = true
   if not @has_room() { @store(@totals, :base(:ticks)) }
@@ -371,10 +417,7 @@ fn Meter.is_in_last_frame(self) -> Bool { @tail.index + 1 == frame.count(@channe
 // making room has to give up the last frame's entries, and eight channels can't spare those: only
 // 144 readings would fit between erases, and 150 are promised.
 fn Meter.may_close(self) -> Bool {
-  @has_made_room
-    and @channels() == max_channels
-    and @is_in_last_frame()
-    and @usage.can_close(@channels())
+  @channels() == max_channels and @is_in_last_frame() and @usage.can_close(@channels())
 }
 
 // Chooses the frame's next entry if it has one, and otherwise a fresh frame of the `wanted` kind.
@@ -442,6 +485,11 @@ fn Meter.store(edit self, totals: Totals, step: Step) fails Fault | MustReopen |
     Flash.erase never called and (fails or @room() == (old self).room() - 1)
   }
 
+  claim @has_made_room == old @has_made_room
+  claim Flash.erase.calls.size <= 1
+  claim if (old self).is_ready() { Flash.erase never called }
+  claim if succeeds and step is :base(_) and not (old self).has_room() { @has_room() }
+
   claim if @chip.is_faithful() { (old @chip).is_faithful() and not fails MustReopen }
   claim if fails and @chip.is_faithful() {
     @chip.promise.allowed == Allowed { reported: old @totals, attempted: @totals }
@@ -465,23 +513,30 @@ fn Meter.store(edit self, totals: Totals, step: Step) fails Fault | MustReopen |
       frame.write_tick(edit @chip, sector, index, totals.channels, channel, position)
       prove @chip.keeps_promise()
       @usage.positions[channel] = position
+      prove is_stored(@chip, @tail, totals, @usage)
     }
     :entry(entry, amounts) => {
       frame.write_entry(edit @chip, sector, index, totals.channels, entry, amounts)
       prove @chip.keeps_promise()
       @usage.entries = entry + 1
+      prove is_stored(@chip, @tail, totals, @usage)
     }
-    :base(_) if @may_close() => {
-      frame.close(edit @chip, sector, index, totals)
+    :base(_) if @has_made_room and @may_close() => {
+      spec cells = frame.span(@chip.frames(sector).body, totals.channels, index)
+      proof frame.usage_may_be_closed(cells, totals.channels, @usage)
+      close_frame(edit @chip, @tail, totals)
       @usage.entries = frame.max_entries
+      prove is_stored(@chip, @tail, totals, @usage)
     }
     :base(kind) => {
       @tail = write_base(edit @chip, @tail, Log {}, totals, kind)
       @usage = Usage { kind: frame.kind_at(@tail.index, kind) }
+      prove is_stored(@chip, @tail, totals, @usage)
     }
   }
 
   prove @chip.keeps_promise()
+  prove is_stored(@chip, @tail, totals, @usage)
   proof may_allow(@chip, @tail, totals, Allowed.only(totals))
   @chip.allow(proof_only(Allowed.only(totals)))
   @must_reopen = false
@@ -497,6 +552,29 @@ internal fn is_overtaken(edit chip: Chip, tail: Tail) -> Bool fails Fault {
   head.last(:committed) != tail.index
     or head.last(:erasing) > 0
     or head.header() != tail.place.header
+}
+
+// Writes the totals as the closing record of the meter's frame.
+fn close_frame(edit chip: Chip, tail: Tail, totals: Totals) fails Fault {
+  proved require tail.index < frame.count(totals.channels), chip.keeps_promise()
+  proved require if chip.is_faithful() {
+    is_last(chip, tail, chip.promise.allowed.reported)
+      and frame.is_next_closing(
+        chip.frames(tail.place.sector),
+        tail.index,
+        totals,
+        chip.promise.allowed,
+      )
+  }
+
+  claim chip.carries_on_from(old chip)
+  claim if succeeds and chip.is_faithful() {
+    is_stored(chip, tail, totals, Usage { kind: :entries, entries: frame.max_entries })
+      and chip.goes_on_from(old chip)
+  }
+
+  proof frames_may_change(chip)
+  frame.close(edit chip, tail.place.sector, tail.index, totals)
 }
 
 // Writes the totals as a fresh frame after `last`, which is in the next sector if need be. There

@@ -77,6 +77,8 @@ spec fn is_blank_from(bytes: [u8], channels: ChannelCount, entry: EntryCount) ->
 spec fn has_entries(bytes: [u8], channels: ChannelCount, used: EntryCount) -> Bool {
   opaque
 
+  claim if result { count_of(marks_in(bytes, channels)) == used }
+
   count_of(marks_in(bytes, channels)) == used and is_blank_from(bytes, channels, used)
 }
 

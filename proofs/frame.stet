@@ -58,7 +58,7 @@ pub spec fn Totals.is_tidy(self) -> Bool {
 
 // Whether the bytes are a frame of either kind that has these totals.
 pub spec fn shows(bytes: [u8], totals: Totals) -> Bool {
-  shows_ticks(bytes, totals) or shows_entries(bytes, totals)
+  shows_ticks(bytes, totals) or shows_entries(bytes, totals) or shows_closing(bytes, totals)
 }
 
 // Whether they're a frame whose record and ticks add up to these totals.
@@ -85,13 +85,14 @@ pub spec fn has_firm_record(frame: Span, channels: ChannelCount) -> Bool {
   frame.low == frame.high and is_whole(frame.low, channels, :ticks)
 }
 
-// Whether the frame is of this kind, and has been used just this far.
+// Whether the frame is of this kind, and has been used just this far. A closed frame counts as
+// full.
 pub spec fn has_usage(frame: Span, channels: ChannelCount, usage: Usage) -> Bool {
   has_checksum(frame.low, channels, usage.kind) and match usage.kind {
     :ticks => every channel in 0..channels {
       position_in(frame.low, channels, channel) == usage.positions[channel]
     }
-    :entries => has_entries(frame.low, channels, usage.entries)
+    :entries => usage.entries == max_entries or has_entries(frame.low, channels, usage.entries)
   }
 }
 

@@ -13,6 +13,13 @@ spec fn is_last(chip: Chip, tail: Tail, totals: Totals) -> Bool {
     and frame.is_sealed(here.frames, tail.index, totals)
 }
 
+// Whether that frame has also been used just this far.
+spec fn is_stored(chip: Chip, tail: Tail, totals: Totals, usage: Usage) -> Bool {
+  cells = frame.span(chip.frames(tail.place.sector).body, totals.channels, tail.index)
+  not chip.is_faithful()
+    or (is_last(chip, tail, totals) and frame.has_usage(cells, totals.channels, usage))
+}
+
 // Whether the flash firmly has what an open meter has in memory.
 spec fn is_live(chip: Chip, tail: Tail, totals: Totals, usage: Usage) -> Bool {
   cells = frame.span(chip.frames(tail.place.sector).body, totals.channels, tail.index)
@@ -50,8 +57,18 @@ spec fn Meter.room(self) -> Int {
   frames * (frame.max_entries + 1) + entries
 }
 
+// How much of that making room may leave unused: the last frame's entries, or with eight channels
+// only the last two.
+spec fn Meter.room_given_up(self) -> Int {
+  if @channels() == 8 { 2 } else { frame.max_entries }
+}
+
+// What making room leaves, and what keeps the next call from erasing.
+internal spec fn Meter.is_ready(self) -> Bool { @has_made_room and @has_room() }
+
 spec fn Meter.has_promised_room(self) -> Bool {
-  @room() >= if @channels() == 1 { 600 } else if @channels() <= 3 { 400 } else { 150 }
+  @room() - @room_given_up()
+    >= if @channels() == 1 { 600 } else if @channels() <= 3 { 400 } else { 150 }
 }
 
 spec fn may_recover(chip: Chip, channels: ChannelCount) -> Bool {
