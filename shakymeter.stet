@@ -531,6 +531,9 @@ fn Meter.store(edit self, totals: Totals, step: Step) fails Fault | MustReopen |
     :base(kind) => {
       @tail = write_base(edit @chip, @tail, Log {}, totals, kind)
       @usage = Usage { kind: frame.kind_at(@tail.index, kind) }
+
+      // A move from the last frame ends in frame 0, which is never the last.
+      prove if (old self).is_in_last_frame() { @tail.index == 0 and not @is_in_last_frame() }
       prove is_stored(@chip, @tail, totals, @usage)
     }
   }

@@ -68,8 +68,6 @@ proof fn same_base(copied: [u8], record: [u8], totals: Totals) {
     has_base(record, totals, :entries)
   require every at in 0..record.size { copied[at] == record[at] }
   claim has_base(copied, totals, :entries)
-
-  prove copied == record
 }
 
 proof fn closing_on_blank(
@@ -91,9 +89,7 @@ proof fn closing_on_blank(
     is_firm_at(now, allowed.reported) and awaits_closing_mark(now.low, allowed)
   }
 
-  unfold is_closable(was.low, channels)
   used = count_of(marks_in(was.low, channels))
-  prove shows_entries(was.low, allowed.reported)
   prove every read: List<u8> {
     not now.allows(read) or shows_entries(read, allowed.reported)
   } by {
@@ -156,13 +152,7 @@ proof fn marked_closing_counts(now: [u8], was: [u8], allowed: Allowed) {
 
   claim shows_closing(now, allowed.attempted)
 
-  unfold awaits_closing_mark(was, allowed)
-  unfold shows_entries(was, allowed.reported)
   mark_in_row(now, was, channels, closing_mark)
-  prove marks_in(now, channels) >> closing_mark == 1
-  same_record(now, was, channels)
-  prove is_whole(now, channels, :entries)
-  same_base(now[closing_offset(channels)..], was[closing_offset(channels)..], allowed.attempted)
 }
 
 proof fn closing_mark_is_seen(
