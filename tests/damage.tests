@@ -5,7 +5,7 @@ import shakymeter { ChannelCount, Damaged, Meter }
 import ../flash { Flash, SectorCount, sector_size }
 import ../simulated { Reading, SimulatedFlash, Tear }
 import ./old_firmware { OldMeter, Refusal }
-import ./rig { Day, Rig, chip_holding, report, small_reading }
+import ./rig { Day, Rig, chip_holding, large_reading, report, small_reading }
 
 // With one channel, that is a little more than a sector holds.
 type FrameCount = Int where 0 <= it <= 70
@@ -89,6 +89,21 @@ test "a damaged header never changes the totals, after a cut in a move from a fr
   for state in cut_moves_after_readings(each(2, 3), each(1..=4), seed) {
     for reading in [Reading.random, :zeros, :ones] {
       try_damage(state, reading, seed % 2, u64(1) << (9 * seed))
+    }
+  }
+}
+
+test "a damaged header never changes the totals, after a cut in a move from a closed frame" {
+  set_time_limit(120s)
+  var full = Rig.new(8, each(2, 3))
+  full.use_frames(15 * each(1..=4) - 2)
+  calls = [small_reading, :make_room, large_reading]
+  expect not full.live(Day { after: 40, tear: :mixed, reading: :random, calls })
+  for tear in Tear.all {
+    for after in 0..=8 {
+      var state = copy full
+      _ = state.live(Day { after, tear, reading: :random, calls: [] })
+      for reading in [Reading.random, :zeros, :ones] { try_damage(state, reading, 0, 1) }
     }
   }
 }
