@@ -1,7 +1,7 @@
 # Notes
 
 ## Open questions
-1. **Is rule 12 meant to hold for a program that makes room after each reading?** It's taken to. A call with large amounts needs a whole frame, and keeping one free would leave eight channels with 144 readings between erases, where the rule says 150. So with eight channels only, such a call can go in the end of the last frame, as a closing record. That's new on the flash, and the version from before making room refuses a chip that ends in one as `Damaged`, until this version has opened it. If 144 is enough, closing records can go.
+1. **Is rule 12 meant to hold for a program that makes room after each reading?** It's taken to. A call with large amounts needs a whole frame, and keeping one free would leave eight channels with 144 readings between erases, where the rule says 150. So with eight channels only, such a call can go in the end of the last frame, as a closing record. That's new on the flash, and the version from before making room refuses a chip that ends in one as `Damaged`, until this version has opened it. The limit below on a rollback that starts from 0 then applies to that version too. If 144 is enough, closing records can go.
 
 ## Rules that must always hold
 1. Once a total has been reported, no later startup reports a smaller one, however readings and increments are mixed.

@@ -41,11 +41,12 @@ fn main() {
 | `Meter.open(channels)` | Recovers the totals, or starts them at 0 on a new chip | `Fault` if the flash does, `OtherLayout` if the channels or sectors have changed, `Damaged` |
 | `meter.add(channel, amount = 1)` | Adds to a total, and returns once that's durable | `Fault`, `MustReopen` after a `Fault` or a later `open`, `TooLarge` past 2^63 - 1 |
 | `meter.add_reading(amounts)` | Adds one amount to each total, all in one step, and returns once that's durable | The same. If any total would be `TooLarge`, none changes |
-| `meter.total(channel)` | Returns a total, without touching the flash | `MustReopen` once one of those two has failed with anything but `TooLarge` |
+| `meter.make_room()` | Erases now if need be, so that the next increment or reading doesn't | `Fault`, `MustReopen` |
+| `meter.total(channel)` | Returns a total, without touching the flash | `MustReopen` once one of those three has failed with anything but `TooLarge` |
 
-The first three calls also fail with `WornOut` after 2^32 - 1 erases. A channel that's out of range, a negative amount or the wrong number of amounts panics.
+The first four calls also fail with `WornOut` after 2^32 - 1 erases. A channel that's out of range, a negative amount or the wrong number of amounts panics.
 
-Only the newest meter on a chip can count. Once a later `Meter.open` has succeeded, an older meter's `add` or `add_reading` fails with `MustReopen` and writes nothing, and from then on its `total` fails too. Until then it still gives its own last totals, since `total`, a call that adds nothing and one that's `TooLarge` don't touch the flash. There are two limits:
+Only the newest meter on a chip can count. Once a later `Meter.open` has succeeded, an older meter's `add` or `add_reading` fails with `MustReopen` and writes nothing, and from then on its `total` fails too. Until then it still gives its own last totals, since `total`, a call that adds nothing and one that's `TooLarge` don't touch the flash. Nor does its `make_room` if there's room, and otherwise that's refused too. There are two limits:
 
 - **Calls on one chip mustn't overlap.**
 - **After a `Fault` from any call, drop every meter on that chip, and open a new one.**
@@ -97,8 +98,48 @@ These are the calls that fit between two erases, measured on a meter that isn't 
 
 So with three channels, a reading every ten seconds for twelve hours a day takes 54 years to use up 100,000 erase cycles on two sectors. Readings and increments can be mixed in any order, and with three channels the worst mix of such readings and increments of 1 fits 239 calls.
 
-### Upgrading and rolling back
-A chip that the version from before readings wrote opens as it is. A program that never stores a reading uses the flash exactly as that version did.
+## Making room beforehand
+When the supply fails, a capacitor may last for a few writes, but not for an erase. Once `make_room` has succeeded, that meter's next increment or reading doesn't erase, whatever its amounts, and takes at most one small read and three writes. This program prints `0 erases`, where its last reading would otherwise have made one:
+
+```stet
+import solar/shakymeter { Meter }
+import solar/shakymeter/flash { Flash }
+import solar/shakymeter/simulated { SimulatedFlash }
+
+fn main() {
+  var chip = SimulatedFlash.new()
+  var meter = with Flash = edit chip { Meter.open(channels: 3) }
+  with Flash = edit chip {
+    meter.make_room()
+    for _ in 0..429 {
+      meter.add_reading([1100, 700, 400])
+      meter.make_room()
+    }
+  }
+
+  // The supply is failing, and there's only a moment left.
+  before = chip.counts.erases
+  with Flash = edit chip { meter.add_reading([520, 300, 220]) }
+  Console.print("{chip.counts.erases - before} erases")
+}
+```
+
+**Make room after `Meter.open`, and straight after each increment or reading,** while the supply is good. The room is only promised for one call, and a startup may leave none. Don't make it once the supply has begun to fail, since this is the call that may erase.
+
+If there's room already it doesn't touch the flash, so calling it often costs nothing. Otherwise it makes one small read, one erase and six writes. It changes no total, even if the power is cut. After a failure, open the meter again, as after a failed increment.
+
+It has to allow for any amounts, so it moves on a little before a sector is full. With room made after each call, these fit between two erases:
+
+| Channels | Readings with any amounts up to 65,535 | Readings with a larger amount | Increments of 1 to one channel |
+|-|-|-|-|
+| 1 | 694 | 64 | 12,352 |
+| 3 | 419 | 39 | 7,527 |
+| 8 | 152 | 14 | 2,702 |
+
+With three channels, the worst mix of such readings and increments of 1 then fits 229 calls.
+
+## Upgrading and rolling back
+A chip that any earlier version wrote opens as it is. A program that never makes room uses the flash exactly as the version before that call did. If it stores no reading either, it does just what the old version from before readings did.
 
 After a rollback on a chip that has taken readings, **expect the old version's `open` to fail with `Damaged`.** Nothing is lost, so don't erase the chip: this version still opens it, with all of its totals. Sometimes the old version does open, such as just after a move, and then its totals are right.
 
@@ -106,10 +147,14 @@ To roll back safely, have this version call `Meter.open` and store no reading af
 
 There's one exception, on two sectors only. If a cut erase is followed by damage to sector 0's header and then a rollback, the old version may start from 0 (NOTES.md).
 
+The version that has readings but no `make_room` opens this version's chips, except one that ends in a closing record (below). That takes eight channels, and an amount over 65,535 after making room. It refuses such a chip as `Damaged`, with the same exception on two sectors, and the same way of rolling back avoids both.
+
 ## How it works
 A sector is a series of frames, each a base record followed by a lane of 192 tick cells for each channel (frame.stet). An increment reads the sector's first 64 bytes, to see that no newer meter has gone past its frame, and then clears one cell. A startup programs the sector's header again, in case it's shaky. Then it reads the last committed frame, and seals off every cell that might be shaky by writing a fresh frame, before it reports anything. When a sector is full, the meter moves to the next, and logs the move in the old one (handover.stet).
 
 A frame of a second kind has ten entries in place of its lanes (entries.stet). A reading makes the same read as an increment, writes two bytes for each channel in the next entry, and then clears one cell to mark it. If there's no entry left, or an amount is over 65,535, it begins a new frame. In such a frame an increment takes an entry too, and the first that finds none left goes back to a frame of ticks. A startup or a move always begins one of ticks.
+
+No call needs more than one fresh frame, so `make_room` moves to the next sector once the meter is in the last frame. With eight channels, giving up that frame's entries would leave only 144 readings between erases. So there it stays until the eighth entry, and a call that's too large for an entry goes in the frame's last bytes, as a closing record with a CRC and a mark of its own (closing.stet).
 
 | Channels | Frames in a sector | Increments of 1 between erases, if all go to one channel |
 |-|-|-|
@@ -120,29 +165,32 @@ A frame of a second kind has ten entries in place of its lanes (entries.stet). A
 Increments that are spread over the channels go further, and "thousands between erases" is only promised for increments of 1. An increment of n takes n cells of its lane, and one that doesn't fit begins a new frame. So does each startup, so a meter with three channels that restarts nightly erases at least every 40 days. With two sectors, a startup normally makes three reads, of under 400 bytes in all.
 
 ## What's proved
-**Over a meter's whole life,** for any number of channels and sectors, any mix of increments and readings, a cut or an error in any flash operation, and any reading of each shaky cell (proved.stet):
+**Over a meter's whole life,** for any number of channels and sectors, any mix of increments, readings and making room, a cut or an error in any flash operation, and any reading of each shaky cell (proved.stet):
 
 - No startup reports a smaller total than one that was reported before.
 - A startup reports exactly the totals that were last reported, or those with the whole of the one increment or reading that was interrupted, on all of its channels. Its answer is final, and no energy is made up.
+- Making room changes no total, wherever it's interrupted.
 - Nothing is ever programmed in a sector whose last erase was interrupted.
 - The newest meter is never refused with `MustReopen`, unless one of its own calls has failed.
 - A startup only fails if a flash operation does, or if the count of erases has reached 2^32 - 1. No cut leaves a chip that's refused as `Damaged` or `OtherLayout`.
 
 **With a second meter on the chip,** whatever cuts came before the first was opened (`overtake` in proved.stet):
 
-- Once a later `open` has succeeded, the older meter's check of its sector shows that it's been overtaken, after any number of further startups, increments and readings, and any reading of each shaky cell.
-- An `add` or `add_reading` of more than 0 only writes, and only succeeds, after that check has passed. If the check shows a newer meter, it fails with `MustReopen`. So an older meter changes no cell, and confirms no energy.
+- Once a later `open` has succeeded, the older meter's check of its sector shows that it's been overtaken, after any number of further startups and other calls, and any reading of each shaky cell.
+- An `add` or `add_reading` of more than 0 only writes, and only succeeds, after that check has passed. If the check shows a newer meter, it fails with `MustReopen`. `make_room` too only writes after that check has passed. So an older meter changes no cell, and confirms no energy.
 
 **Of each call,** whatever the flash holds:
 
 - The meter can't panic, unless the caller passes a channel or a count of channels that's out of range, a negative amount or the wrong number of amounts. Those are checked at run time.
-- `open`, `add` and `add_reading` fail with `Fault` exactly when one of their flash operations has, and they write nothing after that.
+- `open`, `add`, `add_reading` and `make_room` fail with `Fault` exactly when one of their flash operations has, and they write nothing after that.
 - An `add` that succeeds raises the meter's total for that channel by exactly the amount, and no other. One that fails has either changed nothing, or left a meter that refuses to report.
 - The same goes for an `add_reading`, and each of its amounts. If any total would be too large, it fails with `TooLarge` and changes nothing, unless the meter has already failed.
 - Either call makes one read of at most 64 bytes, or none if it adds nothing, a total would be too large or the meter has already failed. It writes nothing if that read fails, or if it fails with `MustReopen`.
 - An increment that fits in its lane, in a frame of ticks, is one write of a single cell, with no erase.
-- After a startup or a reading has erased a sector, at least 600 readings of up to 65,535 on each channel fit before the next erase with one channel, 400 with two or three, and 150 with more. That's for readings alone, with no restart.
-- Neither call ever erases the sector that the meter is in.
+- Once `make_room` has succeeded, the increment or reading that comes next doesn't erase, whatever its amounts.
+- `make_room` makes at most one read of at most 64 bytes, and one erase. A second one straight after it succeeds, and doesn't touch the flash. One that fails leaves a meter that has to be opened again, and it fails on such a meter.
+- After a startup, a reading or `make_room` has erased a sector, at least 600 readings of up to 65,535 on each channel fit before the next erase with one channel, 400 with two or three, and 150 with more. That's for readings alone, with no restart, however often room is made among them.
+- No increment, reading or `make_room` ever erases the sector that the meter is in.
 - A startup makes at most one read for each sector and three more, and at most one erase.
 - The step that erases a sector writes nothing there until that erase has finished.
 - A header that's half written or half erased, so that some of its zeros read as ones, is never taken for another header.
@@ -163,8 +211,10 @@ To follow the proof, begin with the invariant in promise.stet. view.stet sorts a
 - The rules after an erase that scrambles those first 16 bytes too.
 - That damage, foreign contents and other settings are refused, with the exceptions in NOTES.md.
 - All that's said of the old version, against a copy of it in tests/old_firmware.tests.
-- That a flipped cell in a stored reading's amounts is refused as damage.
+- That a program that never makes room uses the flash as it did, against a checksum of the last version's operations. What's said of rolling back to that version was only tried by hand.
+- That a flipped cell in a stored reading's amounts, or in a closing record, is refused as damage.
 - The wear of larger readings, and of readings mixed with increments.
+- How many writes `make_room` and the call after it make, and just when there's room already.
 - The figures in the tables, that the sectors are erased in turn, and the exact layout of the bytes.
 - That the simulated chip stays within the proofs' model, apart from that scrambled erase (cells.tests).
 
@@ -172,8 +222,9 @@ The tests also check the proved rules on the simulated chip, against a model of 
 
 | In tests/ | What it tries |
 |-|-|
-| every_cut.tests | Every sequence of three days (four, for the startups of a move) from a range of starting states. It cuts the power at each write, tears that write in four ways, and lets each cut's shaky cells read as all 0 or all 1. It does so for increments, for readings and with the old version on some of the days. Longer days of mixed calls get one or two. |
+| every_cut.tests | Every sequence of three days (four, for the startups of a move) from a range of starting states. It cuts the power at each write, tears that write in four ways, and lets each cut's shaky cells read as all 0 or all 1. It does so for increments, for readings, for making room and with the old version on some of the days. Longer days of mixed calls, such as those with a closing record, get one or two. |
 | readings.tests, wear.tests | Examples of readings, and how many calls of each kind fit between erases |
+| making_room.tests | Examples of making room, and each kind of call after it at every fill of a sector's last two frames |
 | in_the_field.tests | Every flash operation compared with the old version's, and years of upgrades and rollbacks |
 | chip_errors.tests | An error in each read and each write while the power stays on, after a cut at each write of the day before |
 | older_meter.tests | Examples of a second meter that's opened while the first is counting |

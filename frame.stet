@@ -9,6 +9,7 @@
 //
 // A frame of the other kind has entries in place of its lanes (entries.stet). Its checksum is the
 // complement, so the version from before entries refuses it, and doesn't take them for ticks.
+// Such a frame may end in a closing record (closing.stet).
 //
 // Frame 0 is written as the meter moves into the sector. Any other is written between two marks:
 // `reserved`, so that no startup takes its cells for blank, and `committed`, so that no startup
