@@ -5,7 +5,7 @@ A Stet package that keeps up to eight energy totals in NOR flash, through power 
 - An interrupted increment counts fully or not at all, and that choice never changes afterward. A reading of all the channels counts on every one or on none.
 - A sector whose erase was interrupted is erased again before use.
 
-All three have the same limits, which NOTES.md explains. The chip has to start out erased, cells that were firmly written mustn't decay, and one move between sectors can absorb only 64 cuts on its last two marks.
+All three have the same limits, which NOTES.md explains. The chip has to start out erased, cells that were firmly written mustn't decay, and one move between sectors can absorb only 64 cuts on its last two marks. Calls on one chip mustn't overlap, and after a `Fault` you have to drop every meter on it.
 
 ## Using it
 Add it with `stet add PATH/TO/THIS/FOLDER solar/shakymeter`. This program runs on the package's simulated flash, and prints `5 Wh` twice:
@@ -165,10 +165,10 @@ No call needs more than one fresh frame, so `make_room` moves to the next sector
 Increments that are spread over the channels go further, and "thousands between erases" is only promised for increments of 1. An increment of n takes n cells of its lane, and one that doesn't fit begins a new frame. So does each startup, so a meter with three channels that restarts nightly erases at least every 40 days. With two sectors, a startup normally makes three reads, of under 400 bytes in all.
 
 ## What's proved
-**Over a meter's whole life,** for any number of channels and sectors, any mix of increments, readings and making room, a cut or an error in any flash operation, and any reading of each shaky cell (proved.stet):
+**Over a meter's whole life** (proved.stet). This covers any channels and sectors, any mix of calls, a cut or an error in any flash operation, and shaky cells that read either way. Its limits are under "Where the proofs stop".
 
 - No startup reports a smaller total than one that was reported before.
-- A startup reports exactly the totals that were last reported, or those with the whole of the one increment or reading that was interrupted, on all of its channels. Its answer is final, and no energy is made up.
+- An interrupted increment or reading counts in full, on all of its channels, or not at all. The next startup that finishes decides which, for good. Otherwise a startup reports exactly the last totals, so no energy is made up.
 - Making room changes no total, wherever it's interrupted.
 - Nothing is ever programmed in a sector whose last erase was interrupted.
 - The newest meter is never refused with `MustReopen`, unless one of its own calls has failed.
@@ -176,38 +176,40 @@ Increments that are spread over the channels go further, and "thousands between 
 
 **With a second meter on the chip,** whatever cuts came before the first was opened (`overtake` in proved.stet):
 
-- Once a later `open` has succeeded, the older meter's check of its sector shows that it's been overtaken, after any number of further startups and other calls, and any reading of each shaky cell.
-- An `add` or `add_reading` of more than 0 only writes, and only succeeds, after that check has passed. If the check shows a newer meter, it fails with `MustReopen`. `make_room` too only writes after that check has passed. So an older meter changes no cell, and confirms no energy.
+- Once a later `open` has succeeded, the older meter changes no cell and confirms no more energy, however far the newer meters have gone and however shaky cells read. A call that would have written fails with `MustReopen`, or with `Fault` if its read does.
 
 **Of each call,** whatever the flash holds:
 
-- The meter can't panic, unless the caller passes a channel or a count of channels that's out of range, a negative amount or the wrong number of amounts. Those are checked at run time.
+- The meter can't panic, unless the caller passes a channel or a count of channels that's out of range, a negative amount or the wrong number of amounts. Those are checked at run time. The proof says nothing of a panic in your driver.
 - `open`, `add`, `add_reading` and `make_room` fail with `Fault` exactly when one of their flash operations has, and they write nothing after that.
 - An `add` that succeeds raises the meter's total for that channel by exactly the amount, and no other. One that fails has either changed nothing, or left a meter that refuses to report.
 - The same goes for an `add_reading`, and each of its amounts. If any total would be too large, it fails with `TooLarge` and changes nothing, unless the meter has already failed.
-- Either call makes one read of at most 64 bytes, or none if it adds nothing, a total would be too large or the meter has already failed. It writes nothing if that read fails, or if it fails with `MustReopen`.
-- An increment that fits in its lane, in a frame of ticks, is one write of a single cell, with no erase.
+- An `add` or `add_reading` makes one read of at most 64 bytes, or none if it adds nothing, a total would be too large or the meter has already failed. It writes nothing if that read fails, or if it fails with `MustReopen`.
+- An increment that fits in its lane, in a frame of ticks (see "How it works"), is one write of a single cell, with no erase.
 - Once `make_room` has succeeded, the increment or reading that comes next doesn't erase, whatever its amounts.
 - `make_room` makes at most one read of at most 64 bytes, and one erase. A second one straight after it succeeds, and doesn't touch the flash. One that fails leaves a meter that has to be opened again, and it fails on such a meter.
-- After a startup, a reading or `make_room` has erased a sector, at least 600 readings of up to 65,535 on each channel fit before the next erase with one channel, 400 with two or three, and 150 with more. That's for readings alone, with no restart, however often room is made among them.
+- At least 600 readings fit between erases with one channel, 400 with two or three, and 150 with more, however often room is made. That's for amounts of up to 65,535, with no increment or restart among them, and counts from an erase by `open`, `add_reading` or `make_room`.
 - No increment, reading or `make_room` ever erases the sector that the meter is in.
 - A startup makes at most one read for each sector and three more, and at most one erase.
-- The step that erases a sector writes nothing there until that erase has finished.
+- A move to the next sector writes nothing there until its erase has finished.
 - A header that's half written or half erased, so that some of its zeros read as ones, is never taken for another header.
 
 To follow the proof, begin with the invariant in promise.stet. view.stet sorts a sector's cells into the parts of its format, and proofs/ has the lemmas. None of that is built into a program.
 
-### Where the proof of a whole life stops
-- It begins on an erased chip, always with the same channels and sectors. It follows only the newest meter, since an older one writes nothing.
-- The proof that an older meter is refused takes calls one at a time, and ends when one of the newer meters' calls fails with anything but `TooLarge`.
-- It ends once 64 calls have been interrupted with no startup finishing in between, since a move's log may then be out of slots (NOTES.md).
-- It takes the chip to behave as cells.stet says. A write that finishes is firm, and firm cells never decay. An interrupted program only shakes the cells that it was clearing. An interrupted erase may leave anything, except that no 1 in the sector's first 16 bytes becomes a 0.
-- It trusts that model, and the four methods in chip.stet that apply it to each operation. It's proved that the meter has no other way to the flash.
-- It's about calls that return. The meter's own loops are all bounded, but a driver could hang.
+### Where the proofs stop
+These limits apply to the rules on a whole life and on a second meter.
+
+- The chip starts out erased, and is always opened with the same channels and sectors.
+- Calls come one at a time, and once one fails with `Fault` or `WornOut`, no meter that was open is used again. One that's kept after another meter's `Fault` can confirm energy that's then lost.
+- The proofs stop for good once 64 calls in a row have been interrupted, wherever the cuts fell. A long brownout could do that. The known risk is narrower: 64 cuts on one move's last two marks (NOTES.md).
+- The chip behaves as cells.stet says. A write that finishes is firm, and firm cells never decay. An interrupted program only shakes the cells that it was clearing. An interrupted erase may leave anything, except that no 1 in the sector's first 16 bytes becomes a 0. That leaves out a chip that zeroes a sector before erasing it.
+- The proofs trust that description, and the four methods in chip.stet that apply it to each operation. It's proved that the meter has no other way to the flash.
+- They're about calls that return. The meter's own loops are all bounded, but a driver could hang.
 
 ## What's only tested
+- That thousands of increments of 1 fit between erases.
 - That an `open` that's refused with `OtherLayout` disturbs no meter.
-- The totals, and that the meter still starts and counts, after 64 or more cuts in one move. The rule on erases can bend there, and the others then only hold if that erase shook no blank cell.
+- The totals, and that the meter still starts and counts, after 64 or more cuts in a row. If 64 fell on one move's last marks, the rule on erases can bend, and the others then only hold if that erase shook no blank cell.
 - The rules after an erase that scrambles those first 16 bytes too.
 - That damage, foreign contents and other settings are refused, with the exceptions in NOTES.md.
 - All that's said of the old version, against a copy of it in tests/old_firmware.tests.
