@@ -27,3 +27,35 @@ NOTES.md has each of these. The owner has accepted all but the last, which is it
 
 ### One line of NOTES.md says too much
 It says that a chip counts as new if the first 16 bytes of sector 0 and the first 32 of the last sector are blank, and that whatever else it holds is erased in its turn. But an erased chip with 0xfe in byte 56 of its last sector is refused as `Damaged` at every startup. I don't count that as a bug, since a chip has to start out erased, and nothing is written or lost.
+
+## 2027-01-07, second review, of 94c5635
+**One bug found.**
+
+### Bug: on three or more sectors, two damaged headers lose totals with no error
+**Input.** No power cut is needed.
+
+1. On a new chip of three sectors, open three channels and store the reading 1100, 700, 400, 1,200 times. The meter reports 1320000, 840000, 480000, and is in sector 2.
+2. Let one zero fade in each of two headers: change byte 3 of sector 1 and byte 3 of sector 2 from 0x00 to 0x80. On the simulated chip, program the changed bytes into a new one.
+3. Open the meter.
+
+**The right answer** is 1320000, 840000, 480000, or `Damaged`. NOTES.md says that with a damaged current header, `open` "doesn't fall back on older totals or start from 0", apart from two cases. Both of those are on two sectors, and README.md advises a third sector to avoid them.
+
+**What it did.** `open` succeeded, and reported **944900, 601300, 343600**. It also erased sector 2, so the last 341 readings are gone for good. Either faded cell alone gives the right totals.
+
+It happens with any faded zero in the previous sector's header, together with any flipped cell in the current one's. That's 8,192 pairs on each chip that I tried, of 3, 4 and 8 sectors. No other pair of header cells gave a wrong total, and none did on two sectors. More faded headers lose more: on eight sectors, with one faded zero in each header but the oldest, 3,685,000 became 944,900.
+
+### What else I tried
+The first review damaged one cell at a time, and ran two earlier versions. I used a separate program too, and found no other bug.
+
+- Every pair of header cells flipped, on six chips.
+- This version and the five before it, each as its ticket left it, taking turns on one chip for 6 million startups, most of them ended by a cut. No total was wrong, no half-erased sector was used, and this version never refused a chip.
+- A reset that stops between two sectors. The next startup gave the old totals or `Damaged`.
+- Ten years of nightly cuts on the simulated chip, which take 0.3 s with 2 sectors and 12 s with 255.
+
+### More known gaps that could hurt a user, for the owner
+README.md's limits rule out each of these, and the first review didn't list them.
+
+1. **A blank cell that has turned to 0 goes unnoticed when the meter writes there.** I cleared one cell of the next frame, and the meter opened and confirmed an increment. If the cell was in a lane, the next startup gave a wrong total. If the record needed a 1 there, the chip was refused as `Damaged` from then on. A worn chip could do this, and README.md doesn't tell a driver to check its erases and programs.
+2. **A chip that reads as blank for a moment is taken for a new one.** A driver might give 0xff while its chip wakes up. With the first three reads blank on two sectors, or four on three, 220,000 became 0 for good. With two blank on three sectors, 1,540,000 became 1,417,900.
+3. **Calls that overlap lose confirmed energy.** With an `open` in the middle of a reading, the meter confirmed 6,600 and the next startup reported 5,500. At other moments it left the chip `Damaged`. A power-fail interrupt that stores the last reading could overlap another call.
+4. **On three sectors, one faded header and two cuts can bend the rule on erases.** I cut a move in its header, faded a zero in the old sector's header, and cut the next startup in its erase. When shaky cells then read as 0, the meter used that sector without another erase. Its totals were right.
