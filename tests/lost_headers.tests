@@ -108,3 +108,25 @@ test "a chip isn't taken for new if every header is blank, just after a move to 
   for sector in 0..sectors { damage_header(edit rig, sector, :blank) }
   expect_right_or_refused(edit rig, [1100 * count, 700 * count, 400 * count])
 }
+
+test "a faded header doesn't get a half-erased sector used" {
+  var rig = Rig.new(3, 3)
+  with Flash = edit rig.chip {
+    var meter = Meter.open(3)
+    for _ in 0..859 { small_reading.make(edit meter) }
+
+    // The last write of the move is the header of sector 2.
+    Flash.cut_power(after: 6, tear: :shaky)
+    expect small_reading.make(edit meter) fails Fault {}
+    Flash.restore_power()
+  }
+
+  expect rig.chip.cells.patches.map(patch => (patch.sector, patch.start)) == [(2, 0)]
+  rig.allowed = [[944_900, 601_300, 343_600], [946_000, 602_000, 344_000]]
+  damage_header(edit rig, 1, :faded)
+
+  // The next startup is cut in each of its writes, so also in any erase.
+  _ = live_or_refuse(edit rig, Day { ..steady_day(:ones), after: each(0..=12), tear: :untouched })
+  for _ in 0..10 { _ = live_or_refuse(edit rig, steady_day(:zeros)) }
+  expect rig.chip.counts.unsafe_programs == 0
+}
