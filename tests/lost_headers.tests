@@ -1,13 +1,19 @@
 // Any number of headers go bad. The meter has to report the right totals, or else refuse the chip
 // as damaged and erase nothing, at that startup and at every later one.
 
+import random
 import shakymeter { Damaged, Meter }
 import ../flash { Fault, Flash, Sector, SectorCount, sector_size }
-import ../simulated { Reading, SimulatedFlash }
-import ./rig { Day, Rig, chip_holding, report, small_reading }
+import ../simulated { Reading, SimulatedFlash, Tear }
+import ./old_firmware { OldMeter, Refusal }
+import ./rig { Call, Day, Rig, chip_holding, random_call, report, small_reading }
 
-// `faded` raises one cell.
-type Damage = faded | blank
+// `faded` raises one cell, and `stained` clears one. `forged` flips a cell of the generation and
+// the same cell of its complement, so that the header still reads as whole.
+type Damage = intact | faded | blank | stained | forged
+
+// With eight channels, a sector has this many frames, and each startup takes one.
+const frames_in_sector = 15
 
 // Stores the reading 1100, 700, 400 this often on a new chip, with no restart.
 fn after_readings(sectors: SectorCount, count: Size) -> Rig {
@@ -25,8 +31,11 @@ fn damage_header(edit rig: Rig, sector: Sector, damage: Damage) {
   var bytes = copy rig.chip.cells.bytes
   edit header = bytes[sector * sector_size..sector * sector_size + 16]
   match damage {
+    :intact => return
     :faded => header[3] |= 0x80
     :blank => header.fill(0xff)
+    :stained => header[11] &= 0xbf
+    :forged => for at in [0, 8] { header[at] ^= 4 }
   }
 
   rig.chip = with_bytes(rig.chip, bytes)
@@ -129,4 +138,149 @@ test "a faded header doesn't get a half-erased sector used" {
   _ = live_or_refuse(edit rig, Day { ..steady_day(:ones), after: each(0..=12), tear: :untouched })
   for _ in 0..10 { _ = live_or_refuse(edit rig, steady_day(:zeros)) }
   expect rig.chip.counts.unsafe_programs == 0
+}
+
+// Returns the damage to each sector's header, for every mix of them.
+fn every_mix(sectors: SectorCount) -> List<List<Damage>> {
+  kinds = Damage.all.size
+  List.filled_by(kinds.pow(sectors), mix => {
+    List.filled_by(sectors, sector => Damage.all[mix / kinds.pow(sector) % kinds])
+  })
+}
+
+fn with_damage(start: Rig, mix: [Damage]) -> Rig {
+  var rig = copy start
+  for sector, damage in mix { damage_header(edit rig, sector, damage) }
+  rig
+}
+
+// Each is in its sector's first frame, its second or its last, in the first round or the second.
+fn uncut_chips(sectors: SectorCount) -> List<Rig> {
+  var rig = Rig.new(8, sectors), chips = List<Rig>()
+  for _ in 0..2 * sectors {
+    for frames in [1, 1, frames_in_sector - 2] {
+      rig.use_frames(frames)
+      chips.push(copy rig)
+    }
+  }
+
+  chips
+}
+
+test "with no cut, any mix of damaged headers is right or refused, at every later startup" {
+  set_time_limit(120s)
+  sectors = each(2..=4)
+
+  // A day's calls take six frames, so the meter goes on into other sectors.
+  day = Day { ..steady_day(), calls: List.filled(6, Call.add(0, 400)) }
+  for start in uncut_chips(sectors) {
+    for mix in every_mix(sectors) {
+      var rig = with_damage(start, mix)
+      for _ in 0..4 { _ = live_or_refuse(edit rig, day) }
+    }
+  }
+}
+
+// This keeps a meter that refuses everything from passing.
+test "with no cut, faded and blank headers don't stop the meter, if one header is left" {
+  set_time_limit(120s)
+  sectors = each(2..=4)
+  for start in uncut_chips(sectors) {
+    for mix in every_mix(sectors) {
+      if mix.has(:stained) or mix.has(:forged) { continue }
+      var rig = with_damage(start, mix)
+      has_header = List.filled_by(sectors, sector => {
+        mix[sector] == :intact and start.chip.cells.bytes[sector * sector_size + 7] == 'M'
+      })
+
+      if has_header.has(true) { rig.expect_recovery() }
+    }
+  }
+}
+
+test "with no cut and one damaged header, the meter opens whenever the old firmware does" {
+  sectors = each(2..=4)
+  for start in uncut_chips(sectors) {
+    for mix in every_mix(sectors) {
+      if mix.count(damage => damage != :intact) != 1 { continue }
+      var rig = with_damage(start, mix)
+      with Flash = copy rig.chip {
+        _ = OldMeter.open(8) catch Refusal(:damaged) { continue }
+      }
+
+      rig.expect_recovery()
+    }
+  }
+}
+
+// A cut erase may spare a header and not the marks after it, which the simulated tears would take
+// too long to hit. So this raises or clears whole rows of marks in any half-erased sector.
+fn scramble_marks(edit rig: Rig, edit rng: random.Rng) {
+  var bytes = copy rig.chip.cells.bytes
+  for sector, is_half_erased in rig.chip.cells.is_half_erased {
+    if not is_half_erased { continue }
+    for row in sector * sector_size + 16..sector * sector_size + 64 by 8 {
+      if rng.chance(0.5) {
+        bytes[row..row + 8].fill(if rng.chance(0.8) { 0xff } else { 0 })
+      }
+    }
+  }
+
+  rig.chip = with_bytes(rig.chip, bytes)
+}
+
+// Most days are cut within the writes of one move.
+fn random_day(edit rng: random.Rng) -> Day {
+  Day {
+    after: rng.below(if rng.chance(0.8) { 9 } else { 41 }),
+    tear: Tear.all[rng.below(Tear.all.size)],
+    reading: if rng.chance(0.2) { :random } else { :by_patch(rng.next()) },
+    calls: List.filled_by(8, _ => random_call(edit rng)),
+  }
+}
+
+// On two sectors there are exceptions, which NOTES.md gives.
+test "with any cuts and damaged headers, no total is wrong and no half-erased sector is used" {
+  set_time_limit(120s)
+  (sectors, moves) = (each(3, 4), each(0..=6))
+  var full = Rig.new(8, sectors), rng = random.new(10 * sectors + moves)
+  full.use_frames(frames_in_sector * moves)
+  for _ in 0..1500 {
+    var rig = copy full
+    kinds = [Damage.faded, :blank, Damage.all[rng.below(Damage.all.size)]]
+    for _ in 0..6 {
+      _ = live_or_refuse(edit rig, random_day(edit rng))
+      expect rig.chip.counts.unsafe_programs == 0
+      if rng.chance(0.5) { scramble_marks(edit rig, edit rng) }
+      odds = [0.0, 0.0, 0.3, 0.8][rng.below(4)]
+      for sector in 0..sectors {
+        if rng.chance(odds) {
+          damage_header(edit rig, sector, kinds[rng.below(kinds.size)])
+        }
+      }
+    }
+  }
+}
+
+test "one damaged header gets no half-erased sector used, with cuts in any two writes of a move" {
+  set_time_limit(120s)
+  (sectors, moves) = (each(3, 4), each(1..=4))
+  var full = Rig.new(8, sectors)
+  full.use_frames(frames_in_sector * moves)
+  for first in 0..=8 {
+    var cut = copy full
+    _ = cut.live(Day { ..steady_day(), after: first, tear: :shaky })
+    for mix in every_mix(sectors) {
+      if mix.count(damage => damage != :intact) != 1 { continue }
+      damaged = with_damage(cut, mix)
+      for (today, tomorrow) in [(Reading.ones, Reading.zeros), (Reading.zeros, Reading.ones)] {
+        for second in 0..=12 {
+          var rig = copy damaged
+          _ = live_or_refuse(edit rig, Day { ..steady_day(today), after: second, tear: :untouched })
+          _ = live_or_refuse(edit rig, steady_day(tomorrow))
+          expect rig.chip.counts.unsafe_programs == 0
+        }
+      }
+    }
+  }
 }
