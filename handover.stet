@@ -15,11 +15,14 @@
 // it first makes its own choice firm, in a slot that's at least as late as any earlier choice. So a
 // shaky `kept` can't vouch for a sector that has been half erased since, and a shaky `erasing`
 // can't condemn one that's in use.
+//
+// A log stays until its own sector is erased. So the logs still lead to the current sector if
+// headers are damaged, and a startup checks the newest header that it can read against them.
 
 import ./chip { Chip, has_faulted, max_sectors }
 import ./flash { Fault, Flash, Sector }
 import ./frame { Frame, Totals }
-import ./head { Head, Header, LastMark, Mark, Row, marks_in_row, set_mark }
+import ./head { Head, Header, Mark, Row, marks_in_row, set_mark }
 import ./promise { Promise, following, is_filled, is_kept, is_settled, may_be_found, preceding }
 import ./view { LogCells, Survey, View }
 
@@ -31,11 +34,17 @@ pub data Place { sector: Sector, header: Header } where sector < header.sectors
 
 // The highest slot in which each mark reads as set.
 pub data Log {
-  opened: LastMark = 0,
-  erasing: LastMark = 0,
-  filled: LastMark = 0,
-  kept: LastMark = 0,
+  opened: LastSlot = 0,
+  erasing: LastSlot = 0,
+  filled: LastSlot = 0,
+  kept: LastSlot = 0,
 }
+
+// It's a byte, since a startup has every sector's log on its stack.
+type LastSlot = u8 where it <= marks_in_row
+
+// One reading of each sector's log.
+pub type Logs = [Log; max_sectors]
 
 // The flash holds something that neither the meter nor a power cut could have left there.
 pub data Damaged { sector: Sector }
@@ -55,29 +64,70 @@ pub fn Place.is_new(self) -> Bool { @header.generation == 0 }
 
 fn Place.next(self) -> Place fails WornOut {
   generation = @header.generation.checked_add(1) else fail WornOut {}
-  sector = if @sector + 1 < @header.sectors { @sector + 1 } else { 0 }
-  Place { sector, header: Header { ..@header, generation } }
+  Place { sector: @next_sector(), header: Header { ..@header, generation } }
+}
+
+fn Place.next_sector(self) -> Sector {
+  if @sector + 1 < @header.sectors { @sector + 1 } else { 0 }
+}
+
+fn Place.previous_sector(self) -> Sector {
+  (if @sector > 0 { @sector } else { @header.sectors }) - 1
 }
 
 pub fn Log.of(head: Head) -> Log {
   Log {
-    opened: head.last(:opened),
-    erasing: head.last(:erasing),
-    filled: head.last(:filled),
-    kept: head.last(:kept),
+    opened: u8(head.last(:opened)),
+    erasing: u8(head.last(:erasing)),
+    filled: u8(head.last(:filled)),
+    kept: u8(head.last(:kept)),
   }
 }
 
 // Once a move has begun, the old sector's totals may have been copied, so it takes no more frames.
 pub fn Log.has_begun(self) -> Bool { @opened > 0 }
 
-fn Log.says_keep(self) -> Bool { @kept > 0 and @kept >= @erasing }
+pub fn Log.says_keep(self) -> Bool { @kept > 0 and @kept >= @erasing }
+
+// Whether the next sector is sure to have been filled. In the last slot, an erase may follow
+// `kept`.
+fn Log.vouches_for_next(self) -> Bool { @has_begun() and @says_keep() and @kept < marks_in_row }
+
+// Whether the next sector's erase may be unfinished. No one decayed mark makes a kept move read so.
+fn Log.says_erasing(self) -> Bool { @opened >= @erasing > max(@filled, @kept) }
 
 // A slot that isn't `filled` can't have a shaky `kept`, so it serves again, and an interrupted
 // erase uses up nothing. Only a cut in step 4 or 5 does. When none is left, the last slot is reused
 // so that the meter can still start, and `finish` makes up for that as far as it can.
 fn Log.slot_for_erase(self) -> Mark {
   if @filled < @opened or @opened == marks_in_row { @opened } else { @opened + 1 }
+}
+
+// Returns the place whose log a startup has to act on. That's `newest`, which has the newest header
+// that could be read, unless the logs show that the meter has also left the sectors after it.
+pub fn follow_logs(newest: Place, logs: Logs) -> Place fails Damaged | WornOut {
+  if not logs[newest.sector].vouches_for_next() {
+    if is_overruled(newest, logs) { fail Damaged { sector: newest.previous_sector() } }
+    return newest
+  }
+
+  // The last move can't have led back to `newest`.
+  var place = newest
+  for _ in 0..newest.header.sectors - 2 {
+    if not logs[place.next_sector()].vouches_for_next() { break }
+    place = place.next()
+  }
+
+  place
+}
+
+// Whether the log before this place shows that it isn't what it seems: a chip that looks new has
+// been used, or a header is only what a cut erase has spared.
+fn is_overruled(place: Place, logs: Logs) -> Bool {
+  // On two sectors, that log may be the one that's half erased.
+  if place.header.sectors == 2 and logs[place.sector].has_begun() { return false }
+  before = logs[place.previous_sector()]
+  if place.is_new() { before.has_begun() } else { before.says_erasing() }
 }
 
 // Erases the next sector and moves there, with `totals` as its frame 0. The header of `from` has to

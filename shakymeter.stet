@@ -19,7 +19,7 @@ must only panic explicitly
 import ./chip { Chip, has_faulted, max_sectors }
 import ./flash { Fault, Flash, Sector }
 import ./frame { Amounts, Entry, Frame, Kind, Position, Totals, Usage, lane_cells }
-import ./handover { Log, Place }
+import ./handover { Log, Logs, Place }
 import ./head { Head, Header, Mark, marks_in_row, max_channels, write_header }
 import ./promise { Allowed, Promise, is_kept, is_settled, may_be_found, preceding }
 import ./view { FrameCells, View }
@@ -666,21 +666,27 @@ fn recover_sector(edit chip: Chip, channels: ChannelCount) -> (Place, Head) {
   claim (fails Fault) == has_faulted()
   claim before Flash.program(_, _, _) { not has_faulted() }
 
-  (place, head) = find_newest_sector(edit chip, channels)
-  moved = handover.finish(edit chip, place, Log.of(head)) else {
+  (place, head, logs) = find_newest_sector(edit chip, channels)
+  from = handover.follow_logs(place, logs)
+  moved = handover.finish(edit chip, from, logs[from.sector]) else {
     // A shaky header may read as blank tomorrow, and nothing else says what the settings are.
     proof header_may_be_repeated(chip)
     if not place.is_new() { write_header(edit chip, place.sector, place.header) }
     return (place, head)
   }
 
+  // The logs aren't followed past a move in the last slot, so the meter may have left this one too.
   moved_head = Head.read(edit chip, moved.sector)
-  if moved_head.header() != moved.header { fail Damaged { sector: moved.sector } }
+  if moved_head.header() != moved.header or logs[moved.sector].says_keep() {
+    fail Damaged { sector: moved.sector }
+  }
+
   (moved, moved_head)
 }
 
-// Reads each sector's head once, and returns the one whose header has the highest generation.
-fn find_newest_sector(edit chip: Chip, channels: ChannelCount) -> (Place, Head) {
+// Reads each sector's head once, and returns the one whose header has the highest generation, along
+// with all of their logs.
+fn find_newest_sector(edit chip: Chip, channels: ChannelCount) -> (Place, Head, Logs) {
   proved require may_recover(chip, channels)
 
   claim chip.survey().is_after_reading((old chip).survey())
@@ -698,6 +704,8 @@ fn find_newest_sector(edit chip: Chip, channels: ChannelCount) -> (Place, Head) 
   sectors = chip.sector_count()
   var sector = sectors - 1
   var head = Head.read(edit chip, sector)
+  var logs: Logs = [Log {}; max_sectors]
+  logs[sector] = Log.of(head)
   for other in 0..sectors - 1 {
     invariant chip.survey().is_after_reading((old chip).survey())
     invariant sector < sectors and (sector == sectors - 1 or (head.header()?.generation else 0) > 0)
@@ -709,6 +717,7 @@ fn find_newest_sector(edit chip: Chip, channels: ChannelCount) -> (Place, Head) 
     }
 
     other_head = Head.read(edit chip, other)
+    logs[other] = Log.of(other_head)
     if generation_of(other_head) > generation_of(head) { (sector, head) = (other, other_head) }
   }
 
@@ -724,7 +733,7 @@ fn find_newest_sector(edit chip: Chip, channels: ChannelCount) -> (Place, Head) 
     fail OtherLayout { channels: header.channels, sectors: header.sectors }
   }
 
-  (Place { sector, header }, head)
+  (Place { sector, header }, head, logs)
 }
 
 fn generation_of(head: Head) -> u32 { head.header()?.generation else 0 }

@@ -2,7 +2,7 @@
 // as damaged and erase nothing, at that startup and at every later one.
 
 import random
-import shakymeter { Damaged, Meter }
+import shakymeter { Damaged, Meter, MustReopen }
 import ../flash { Fault, Flash, Sector, SectorCount, sector_size }
 import ../simulated { Reading, SimulatedFlash, Tear }
 import ./old_firmware { OldMeter, Refusal }
@@ -249,7 +249,15 @@ test "with any cuts and damaged headers, no total is wrong and no half-erased se
     var rig = copy full
     kinds = [Damage.faded, :blank, Damage.all[rng.below(Damage.all.size)]]
     for _ in 0..6 {
-      _ = live_or_refuse(edit rig, random_day(edit rng))
+      _ = live_or_refuse(edit rig, random_day(edit rng)) catch MustReopen(_) {
+        // After a forged generation, a startup programs another header over a shaky one, which
+        // then stays shaky. A call that sees it change is refused, and must never count.
+        expect kinds.has(:forged)
+        rig.chip.restore_power()
+        rig.allowed.truncate(1)
+        true
+      }
+
       expect rig.chip.counts.unsafe_programs == 0
       if rng.chance(0.5) { scramble_marks(edit rig, edit rng) }
       odds = [0.0, 0.0, 0.3, 0.8][rng.below(4)]
@@ -281,6 +289,74 @@ test "one damaged header gets no half-erased sector used, with cuts in any two w
           expect rig.chip.counts.unsafe_programs == 0
         }
       }
+    }
+  }
+}
+
+test "a half-erased sector is refused, if it has the only header left" {
+  (sectors, moves) = (each(3, 4), each(4..=7))
+  var rig = Rig.new(8, sectors)
+  rig.use_frames(frames_in_sector * moves)
+  expect rig.live(Day { ..steady_day(), after: 3, tear: :untouched })
+
+  // The cut erase has taken that sector's log, and nothing else.
+  (current, next) = ((moves - 1) % sectors, moves % sectors)
+  var bytes = copy rig.chip.cells.bytes
+  bytes[next * sector_size + 32..next * sector_size + 64].fill(0xff)
+  rig.chip = with_bytes(rig.chip, bytes)
+  for sector in 0..sectors {
+    if sector != next { damage_header(edit rig, sector, :faded) }
+  }
+
+  before = rig.chip.cells
+  with Flash = edit rig.chip { expect Meter.open(8) fails Damaged { sector: current } }
+  expect rig.chip.cells == before
+}
+
+test "damaged headers don't take the totals back past a move that ended in the log's last slot" {
+  var rig = Rig.new(8, 4)
+  rig.use_frames(frames_in_sector * each(1, 2))
+  rig.use_slots(63)
+  rig.use_frames(2 * frames_in_sector + 2)
+  for mix in every_mix(4) {
+    var damaged = with_damage(rig, mix)
+    expect_right_or_refused(edit damaged, rig.allowed[0])
+  }
+}
+
+// The first versions didn't make a header firm at startup, so cuts alone can leave such a chip.
+test "a chip opens if two headers have been shaky for as long as they were in use" {
+  var rig = after_readings(3, 1200), image = rig.image(:ones)
+  headers = copy image
+  for sector in [1, 2] {
+    image[sector * sector_size..sector * sector_size + 16].fill(0xff)
+  }
+
+  rig.chip = chip_holding(image)
+  with Flash = edit rig.chip {
+    for sector in [1, 2] {
+      header = headers[sector * sector_size..sector * sector_size + 16]
+      Flash.cut_power(after: 0, tear: :shaky)
+      expect Flash.program(sector, 0, header) fails Fault {}
+      Flash.restore_power()
+    }
+  }
+
+  expect not rig.live(steady_day(:by_patch(u64(each(0..4)))))
+  rig.expect_recovery()
+}
+
+test "one decayed mark in another sector's log doesn't stop the meter" {
+  (sectors, moves) = (each(2, 3), each(0..=3))
+  var start = Rig.new(8, sectors)
+  start.use_frames(frames_in_sector * moves + 2)
+  for sector in 0..sectors {
+    if sector == moves % sectors { continue }
+    for cell in 8 * 32..8 * 64 {
+      var rig = copy start, bytes = copy start.chip.cells.bytes
+      bytes[sector * sector_size + cell / 8] ^= u8(1) << (cell % 8)
+      rig.chip = chip_holding(bytes)
+      expect not rig.live(steady_day())
     }
   }
 }
