@@ -106,6 +106,9 @@ fn Log.slot_for_erase(self) -> Mark {
 // Returns the place whose log a startup has to act on. That's `newest`, which has the newest header
 // that could be read, unless the logs show that the meter has also left the sectors after it.
 pub fn follow_logs(newest: Place, logs: Logs) -> Place fails Damaged | WornOut {
+  claim if agree_with(logs, newest) { succeeds and result == newest }
+  claim if succeeds { result.header.channels == newest.header.channels }
+
   if not logs[newest.sector].vouches_for_next() {
     if is_overruled(newest, logs) { fail Damaged { sector: newest.previous_sector() } }
     return newest
@@ -114,6 +117,9 @@ pub fn follow_logs(newest: Place, logs: Logs) -> Place fails Damaged | WornOut {
   // The last move can't have led back to `newest`.
   var place = newest
   for _ in 0..newest.header.sectors - 2 {
+    invariant place.header.channels == newest.header.channels
+    invariant if agree_with(logs, newest) { place == newest }
+
     if not logs[place.next_sector()].vouches_for_next() { break }
     place = place.next()
   }
@@ -179,7 +185,10 @@ pub fn finish(edit chip: Chip, from: Place, log: Log) -> Place? fails Fault | Da
   claim before Flash.program(_, _, _) { not has_faulted() }
   claim Flash.read.calls.size <= 1
   claim if succeeds and result is some(to) {
-    to.header.channels == from.header.channels and not to.is_new() and log.kept > 0
+    to.header.channels == from.header.channels
+      and not to.is_new()
+      and to.sector == following(from)
+      and log.says_keep()
   }
 
   claim if chip.is_faithful() { never fails Damaged }

@@ -45,6 +45,7 @@ pub spec fn is_in_order(survey: Survey, place: Place) -> Bool {
   survey.sector_count == place.header.sectors
     and not survey.has_used_half_erased
     and are_older(survey, place, place.sector)
+    and is_led_to(survey, place)
     and (is_settled(here, place) or is_vouched_for(survey, place))
     and (not here.log.may_say_keep() or (next.header.is_blank() and is_filled(next, place)))
 }
@@ -93,6 +94,15 @@ pub spec fn is_vouched_for(survey: Survey, place: Place) -> Bool {
     and is_settled(survey.views[before.sector], before)
     and survey.views[before.sector].log.must_say_keep()
     and are_older(survey, before, place.sector)
+    and is_led_to(survey, before)
+}
+
+// Whether the sector before this place has the log of the move here, or none on a new chip. On two
+// sectors, that's only so until the move back has begun.
+pub spec fn is_led_to(survey: Survey, place: Place) -> Bool {
+  before = survey.views[preceding(place).sector].log
+  (place.header.sectors == 2 and survey.views[place.sector].log.opened.firm() > 0)
+    or if place.is_new() { before.is_blank() } else { before.must_say_keep() }
 }
 
 // Whether the sector has been fully erased and given its first record, and no move has left it.

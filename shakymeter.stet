@@ -89,6 +89,7 @@ pub fn Meter.open(channels: ChannelCount) -> Meter fails Fault | Damaged | Other
   claim if succeeds and Flash.erase called { result.has_promised_room() }
   claim every Flash.sector_count() returned sectors { Flash.read.calls.size <= sectors + 3 }
   claim Flash.erase.calls.size <= 1
+  claim if fails Damaged { Flash.erase never called }
 
   // The caller hears of every fault, and nothing is written after one.
   claim (fails Fault) == has_faulted()
@@ -137,6 +138,7 @@ internal fn Meter.recover(edit chip: Chip, channels: ChannelCount) -> Meter {
   claim if succeeds and Flash.erase called { result.has_promised_room() }
   claim every Flash.sector_count() returned sectors { Flash.read.calls.size <= sectors + 3 }
   claim Flash.erase.calls.size <= 1
+  claim if fails Damaged { Flash.erase never called }
   claim (fails Fault) == has_faulted()
   claim before Flash.program(_, _, _) { not has_faulted() }
   claim before Flash.erase(_) { not has_faulted() }
@@ -667,6 +669,7 @@ fn recover_sector(edit chip: Chip, channels: ChannelCount) -> (Place, Head) {
   claim before Flash.program(_, _, _) { not has_faulted() }
 
   (place, head, logs) = find_newest_sector(edit chip, channels)
+  proof handover.logs_agree(chip, place, logs)
   from = handover.follow_logs(place, logs)
   moved = handover.finish(edit chip, from, logs[from.sector]) else {
     // A shaky header may read as blank tomorrow, and nothing else says what the settings are.
@@ -674,6 +677,8 @@ fn recover_sector(edit chip: Chip, channels: ChannelCount) -> (Place, Head) {
     if not place.is_new() { write_header(edit chip, place.sector, place.header) }
     return (place, head)
   }
+
+  prove if chip.is_faithful() { not logs[moved.sector].says_keep() }
 
   // The logs aren't followed past a move in the last slot, so the meter may have left this one too.
   moved_head = Head.read(edit chip, moved.sector)
@@ -694,6 +699,7 @@ fn find_newest_sector(edit chip: Chip, channels: ChannelCount) -> (Place, Head, 
   claim if succeeds and chip.is_faithful() {
     may_be_found(chip.survey(), chip.promise.place, result.0)
       and chip.view(result.0.sector).may_read_as(result.1)
+      and handover.are_read_from(result.2, chip.survey())
   }
 
   claim if succeeds { result.0.header.channels == channels }
@@ -714,6 +720,11 @@ fn find_newest_sector(edit chip: Chip, channels: ChannelCount) -> (Place, Head, 
         and chip.view(sector).may_read_as(head)
         and is_no_newer(chip.view(sectors - 1), head)
         and every passed in 0..other { is_no_newer(chip.view(passed), head) }
+    }
+
+    invariant if chip.is_faithful() {
+      logs[sectors - 1].is_reading_of(chip.view(sectors - 1).log)
+        and every passed in 0..other { logs[passed].is_reading_of(chip.view(passed).log) }
     }
 
     other_head = Head.read(edit chip, other)

@@ -10,6 +10,19 @@ pub spec fn Log.is_reading_of(self, cells: LogCells) -> Bool {
     and cells.kept.may_end_at(@kept)
 }
 
+// Whether each sector's cells may read as its log.
+pub spec fn are_read_from(logs: Logs, survey: Survey) -> Bool {
+  every sector in 0..min(survey.sector_count, max_sectors) {
+    logs[sector].is_reading_of(survey.views[sector].log)
+  }
+}
+
+// Whether these logs lead a startup to no other place, and don't make it refuse this one.
+pub spec fn agree_with(logs: Logs, place: Place) -> Bool {
+  not is_overruled(place, logs)
+    and not (logs[place.sector].says_keep() and logs[following(place)].says_keep())
+}
+
 // Whether the move is over, so that every startup finds `to`.
 pub spec fn has_arrived(survey: Survey, promise: Promise, to: Place) -> Bool {
   promise.place == to
@@ -72,6 +85,7 @@ pub spec fn may_finish(chip: Chip, from: Place, log: Log) -> Bool {
 spec fn may_erase(chip: Chip, from: Place, to: Place) -> Bool {
   not chip.is_faithful()
     or (is_leaving(chip.survey(), chip.promise, from, to)
+      and chip.view(from.sector).log.opened.firm() > 0
       and not chip.view(from.sector).log.may_say_keep())
 }
 
@@ -81,6 +95,20 @@ spec fn may_fill(chip: Chip, from: Place, to: Place, totals: Totals) -> Bool {
       or (chip.promise.allowed.has(totals)
         and totals.is_tidy()
         and totals.channels == to.header.channels))
+}
+
+// With no decay, the logs only bear out the headers.
+pub proof fn logs_agree(chip: Chip, found: Place, logs: Logs) {
+  require chip.keeps_promise()
+  require if chip.is_faithful() {
+    may_be_found(chip.survey(), chip.promise.place, found) and are_read_from(logs, chip.survey())
+  }
+
+  claim if chip.is_faithful() {
+    agree_with(logs, found) and logs[found.sector].is_reading_of(chip.view(found.sector).log)
+  }
+
+  unfold is_kept(chip.survey(), chip.promise)
 }
 
 // `opened` and `erasing` never put `kept` in force.
