@@ -72,6 +72,27 @@ test "a program that stores no reading reads, programs and erases just as it use
   expect chip.counts.erases > 2 * sectors
 }
 
+// Following the logs mustn't be misled by a half-erased sector, which the last slot may vouch for.
+test "so does a startup with more sectors, or once a log's slots have run out" {
+  set_time_limit(120s)
+  (sectors, moves, slots) = (each(2, 3, 5), each(1, 2, 6), each(0, 64))
+  var full = Rig.new(8, sectors), rng = random.new(sectors * moves)
+  full.use_frames(15 * moves)
+  full.use_slots(slots)
+  for _ in 0..100 {
+    var chip = copy full.chip
+    for _ in 0..4 {
+      chip.reading = :by_patch(rng.next())
+      chip.cut_power(after: rng.below(9), tear: Tear.all[rng.below(Tear.all.size)])
+      var old_chip = copy chip
+      expected = with Flash = edit old_chip { record_day(true, 8, []) }
+      found = with Flash = edit chip { record_day(false, 8, []) }
+      expect found == expected
+      chip.restore_power()
+    }
+  }
+}
+
 // The checksums are of the operations of the version from before making room.
 test "a program that never makes room reads, programs and erases just as it used to" {
   (channels, expected) = each((1, 1_233_810_623), (3, 2_368_153_451), (8, 4_118_586_327))
