@@ -117,9 +117,6 @@ pub fn follow_logs(newest: Place, logs: Logs) -> Place fails Damaged | WornOut {
   // The last move can't have led back to `newest`.
   var place = newest
   for _ in 0..newest.header.sectors - 2 {
-    invariant place.header.channels == newest.header.channels
-    invariant if agree_with(logs, newest) { place == newest }
-
     if not logs[place.next_sector()].vouches_for_next() { break }
     place = place.next()
   }

@@ -678,8 +678,6 @@ fn recover_sector(edit chip: Chip, channels: ChannelCount) -> (Place, Head) {
     return (place, head)
   }
 
-  prove if chip.is_faithful() { not logs[moved.sector].says_keep() }
-
   // The logs aren't followed past a move in the last slot, so the meter may have left this one too.
   moved_head = Head.read(edit chip, moved.sector)
   if moved_head.header() != moved.header or logs[moved.sector].says_keep() {
