@@ -1,7 +1,7 @@
 # Notes
 
 ## Open questions
-1. **Is rule 12 meant to hold for a program that makes room after each reading?** It's taken to. A call with large amounts needs a whole frame, and keeping one free would leave eight channels with 144 readings between erases, where the rule says 150. So with eight channels only, such a call can go in the end of the last frame, as a closing record. That's new on the flash, and the version from before making room refuses a chip that ends in one as `Damaged`, until this version has opened it. The limit below on a rollback that starts from 0 then applies to that version too. If 144 is enough, closing records can go.
+None.
 
 ## Rules that must always hold
 1. Once a total has been reported, no later startup reports a smaller one, however readings and increments are mixed.
@@ -23,6 +23,9 @@
 17. Making room changes no total, wherever the power is cut.
 18. Making room takes at most one small read and one erase, and doesn't touch the flash if there's room already.
 19. A program that never makes room uses the flash just as the version from before that call did.
+20. Damaged headers alone, however many, never make any startup report wrong totals, and never get the sector with the right ones erased. A startup that refuses the chip as `Damaged` erases nothing.
+21. One damaged header on three or more sectors never gets a half-erased sector used.
+22. Power cuts alone never get a chip refused.
 
 ### Their limits
 - **Calls on one chip mustn't overlap, and after a `Fault` from any call, the caller drops every meter on that chip.** A call that was cut may have left only shaky signs of itself, which a meter that's still open could miss.
@@ -30,15 +33,17 @@
 - **A new chip is taken to be erased, and the package offers no reset.** The log of the very first move goes in the last sector without erasing it, because no cell anywhere could show that such an erase had finished. Totals only ever go in a sector that the meter erased itself. Whoever resets a meter has to drop it, erase all of its sectors, and repeat that if it's interrupted. Otherwise the meter may count for a while, and then be refused as `Damaged`.
 - **Decay of firm ticks and marks is outside the promise.** They have no checksum, since each is a single cell. If one changes long after it was firmly written, a total can go up or down with no error. A reading's mark is such a cell.
 - **Stored readings have only a weak check,** since 600 readings of one channel leave no room for a checksum on each. Any one flipped cell in a reading's amounts gives `Damaged`, but about one in three cases of wider damage gets through, and changes a total with no error. Only the last ten readings are exposed, since earlier ones are in a record with a CRC.
-- **On two sectors, two kinds of damage to a header get past `Damaged`.** A cut move leaves only one firm header there. If sector 0's then becomes completely blank, the meter starts from 0. If the header is damaged, and the cut erase spared the older sector's header but not its `kept` mark, the meter goes back to that sector's totals. Power cuts alone can leave a chip that reads the same way, so refusing it would break rule 5. A third sector avoids both.
+- **On two sectors, two kinds of damage to a header get past `Damaged`.** A cut move leaves only one firm header there. If sector 0's then becomes completely blank, the meter can start from 0. If the header is damaged, and the cut erase spared the older sector's header but not its `kept` mark, the meter can go back to that sector's totals. Power cuts alone can leave a chip that reads the same way, so refusing it would break rule 5. A third sector avoids both.
 - **On two sectors, a rollback can start from 0 if a header is damaged too,** despite rule 15. It takes three things at once: the power fails while a move from sector 0 is erasing, sector 0's header is then damaged, and the next startup is by the version from before readings. That version tells such a chip from a new one by sector 0's last frame, and it can't read one that holds readings. The current version refuses that chip as `Damaged`, and with a third sector so does the old one.
+- **After a rollback, the version from before making room refuses a chip that ends in a closing record,** as `Damaged`, until this version has opened it. The limit above on starting from 0 then applies to that version too. Closing records are only written with eight channels, where rule 12 needs them: keeping a whole frame free would leave 144 readings between erases.
 - **Rule 6 says nothing of larger increments,** for now. An increment of n uses up n cells. With three channels, one channel takes 7,720 increments of 1 between erases, but 800 of 10 and 80 of 100.
 - **A driver has to block.** The `Flash` port's operations can't wait, so a driver can't sleep or call `io.read`.
 
 ## Other rules
 - An interrupted increment or reading is decided by the first startup that finishes. One that's itself interrupted reports nothing, and decides nothing.
-- If the current header or record is damaged, `open` fails with `Damaged`. It doesn't fall back on older totals or start from 0, apart from the two cases in the limits above. A header whose zeros have only faded may be programmed again instead.
-- A chip counts as new if no sector has a header, and the first 16 bytes of sector 0 and the first 32 of the last sector are blank. Once the first move has begun, those of sector 0 may be anything, as long as it holds no total above 0. Whatever else a new chip holds is erased in its turn.
+- If the current header or record is damaged, `open` fails with `Damaged`. It doesn't fall back on older totals or start from 0, apart from the two cases in the limits above. A header whose zeros have only faded may be programmed again instead. Older sectors' headers stay damaged until their turn to be erased.
+- If damaged headers hide a move that ended in its log's last slot, `open` may repair one of them and still fail with `Damaged`, so a later startup can succeed.
+- A chip counts as new if no sector has a header, the first 16 bytes of sector 0 and the first 32 of the last sector are blank, and the last sector but one has no `opened` mark. Once the first move has begun, sector 0 may be anything, as long as it holds no total above 0. Anything in the last sector's log is taken for the first move's, and may get the chip refused as `Damaged`. Whatever else a new chip holds is erased in its turn.
 - Other channels or sectors get `OtherLayout` once any startup has finished. Before that nothing has been counted, and the chip may count as new or as `Damaged` instead.
 - An `open` that's refused with `OtherLayout` doesn't disturb the meter in use.
 - An increment or a reading whose read fails writes nothing, so it never counts. It fails with `Fault`, and the meter has to be opened again.

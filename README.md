@@ -53,13 +53,23 @@ Only the newest meter on a chip can count. Once a later `Meter.open` has succeed
 
 For a real chip, provide the `Flash` port in flash.stet. It needs 2 to 255 sectors of 4 KiB that nothing else uses, and that start out erased. The driver has to block until each operation is done, since the port doesn't allow waits. The chip has to allow a byte to be programmed many times between erases, which rules out flash with ECC, and a program that finishes has to make a shaky cell a firm 0.
 
-Give it at least three sectors if you can. With two, a move erases the sector that the meter came from, whose log is the only other sign of where the totals are. If the power fails then, and the one firm header is damaged afterward, the meter can start from 0 or go back to older totals, with no `Damaged` (NOTES.md). With three, that log is never in the sector that's being erased.
+Give it at least three sectors if you can, since two have exceptions under "Damaged headers" below.
 
 The package has no reset. To start again from 0, drop every meter and erase all of the sectors, and repeat that if it's interrupted.
 
 To test your own program on the simulated chip, `cut_power` interrupts a write, and `fail_write` and `fail_read` fail one operation while the power stays on.
 
 demo/main.stet runs a meter through ten years of nightly cuts, in about half a second: `stet build demo/main.stet -o tmp/demo && tmp/demo`.
+
+## Damaged headers
+However many sectors' headers are damaged, each startup either reports the right totals, or fails with `Damaged` and erases nothing. On three or more sectors that also holds with power cuts, and no half-erased sector is used. If headers have only faded or gone blank, one is left and there was no cut, the meter opens.
+
+A cut erase together with damaged headers has these limits:
+
+- **On two sectors, the chip can't always settle the answer.** A move there erases the sector that the meter came from, whose log is the only other sign of where the totals are. If the power fails then, and one header or both are damaged afterward, the meter can start from 0 or go back to older totals, with no `Damaged` (NOTES.md).
+- **On three or more, the chip may be refused for good,** if the half-erased sector has the only header left, or no sector has one. The totals are still on it, but the meter doesn't recover them.
+
+Damage that changes a cell and its complement together leaves a header that reads as whole. If it changes the channels or sectors, `open` fails with `OtherLayout` instead.
 
 ## Storing a whole reading
 This program prints `1100 = 700 + 400`, since a reading that's cut is never counted in part:
@@ -145,12 +155,12 @@ After a rollback on a chip that has taken readings, **expect the old version's `
 
 To roll back safely, have this version call `Meter.open` and store no reading afterward. The old version then opens the chip and carries on.
 
-There's one exception, on two sectors only. If a cut erase is followed by damage to sector 0's header and then a rollback, the old version may start from 0 (NOTES.md).
+Earlier versions don't follow the logs past damaged headers, so they can lose totals if several are damaged. Apart from that there's one exception, on two sectors only. If a cut erase is followed by damage to sector 0's header and then a rollback, the old version may start from 0 (NOTES.md).
 
 The version that has readings but no `make_room` opens this version's chips, except one that ends in a closing record (below). That takes eight channels, and an amount over 65,535 after making room. It refuses such a chip as `Damaged`, with the same exception on two sectors, and the same way of rolling back avoids both.
 
 ## How it works
-A sector is a series of frames, each a base record followed by a lane of 192 tick cells for each channel (frame.stet). An increment reads the sector's first 64 bytes, to see that no newer meter has gone past its frame, and then clears one cell. A startup programs the sector's header again, in case it's shaky. Then it reads the last committed frame, and seals off every cell that might be shaky by writing a fresh frame, before it reports anything. When a sector is full, the meter moves to the next, and logs the move in the old one (handover.stet).
+A sector is a series of frames, each a base record followed by a lane of 192 tick cells for each channel (frame.stet). An increment reads the sector's first 64 bytes, to see that no newer meter has gone past its frame, and then clears one cell. A startup programs the sector's header again, in case it's shaky. Then it reads the last committed frame, and seals off every cell that might be shaky by writing a fresh frame, before it reports anything. When a sector is full, the meter moves to the next, and logs the move in the old one (handover.stet). A startup looks for the newest header, and follows those logs from there in case later headers are damaged. They're in the 64 bytes that it reads of each sector anyway, and it keeps them in 1 KB of stack.
 
 A frame of a second kind has ten entries in place of its lanes (entries.stet). A reading makes the same read as an increment, writes two bytes for each channel in the next entry, and then clears one cell to mark it. If there's no entry left, or an amount is over 65,535, it begins a new frame. In such a frame an increment takes an entry too, and the first that finds none left goes back to a frame of ticks. A startup or a move always begins one of ticks.
 
@@ -190,7 +200,7 @@ Increments that are spread over the channels go further, and "thousands between 
 - `make_room` makes at most one read of at most 64 bytes, and one erase. A second one straight after it succeeds, and doesn't touch the flash. One that fails leaves a meter that has to be opened again, and it fails on such a meter.
 - At least 600 readings fit between erases with one channel, 400 with two or three, and 150 with more, however often room is made. That's for amounts of up to 65,535, with no increment or restart among them, and counts from an erase by `open`, `add_reading` or `make_room`.
 - No increment, reading or `make_room` ever erases the sector that the meter is in.
-- A startup makes at most one read for each sector and three more, and at most one erase.
+- A startup makes at most one read for each sector and three more, and at most one erase. One that fails with `Damaged` has erased nothing.
 - A move to the next sector writes nothing there until its erase has finished.
 - A header that's half written or half erased, so that some of its zeros read as ones, is never taken for another header.
 
@@ -212,6 +222,7 @@ These limits apply to the rules on a whole life and on a second meter.
 - The totals, and that the meter still starts and counts, after 64 or more cuts in a row. If 64 fell on one move's last marks, the rule on erases can bend, and the others then only hold if that erase shook no blank cell.
 - The rules after an erase that scrambles those first 16 bytes too.
 - That damage, foreign contents and other settings are refused, with the exceptions in NOTES.md.
+- The totals after damage to headers, when such a chip opens, and that no half-erased sector is then used. The proofs' chip never decays.
 - All that's said of the old version, against a copy of it in tests/old_firmware.tests.
 - That a program that never makes room uses the flash as it did, against a checksum of the last version's operations. What's said of rolling back to that version was only tried by hand.
 - That a flipped cell in a stored reading's amounts, or in a closing record, is refused as damage.
@@ -232,6 +243,7 @@ The tests also check the proved rules on the simulated chip, against a model of 
 | older_meter.tests | Examples of a second meter that's opened while the first is counting |
 | many_meters.tests | Meters that take turns on one chip: at random, with the older in each frame and the newest anywhere in the next two rounds, and on the shaky cells of any two cut startups |
 | damage.tests | A damaged header in each sector, and on three sectors a blank one, after a cut in any write of a move |
+| lost_headers.tests | Every mix of four kinds of damage to the headers of two to four sectors, followed by more startups. On three and four, also one damaged header with cuts in any two writes of a move, and any number with random cuts |
 | other_settings.tests | Other channels and sectors, after a cut in any write of a move |
 | old_age.tests | The count of erases passing each power of two, up to the last that it can hold |
 | nights.tests | Years of random cuts, in which each shaky cell is read at random |
