@@ -31,7 +31,8 @@ None.
 - **Calls on one chip mustn't overlap, and after a `Fault` from any call, the caller drops every meter on that chip.** A call that was cut may have left only shaky signs of itself, which a meter that's still open could miss.
 - **After 64 cuts on one move's last marks, the meter keeps starting, and rule 4 can bend.** A shaky "erase finished" mark can't be told from a missing one, so each cut that lands on the two marks that end a move has to use up fresh cells, and a sector has room for 64 such attempts. Cuts during the erase itself use up none. After 64 in one move, the meter reuses the last attempt's cells. If a further cut then interrupts an erase and leaves the new record reading perfectly, that sector is used without another erase. The record is programmed again first, but if the erase shook cells that were blank, the other rules can break too: one shaky cell in a lane turns 30 Wh into 191.
 - **A new chip is taken to be erased, and the package offers no reset.** The log of the very first move goes in the last sector without erasing it, because no cell anywhere could show that such an erase had finished. Totals only ever go in a sector that the meter erased itself. Whoever resets a meter has to drop it, erase all of its sectors, and repeat that if it's interrupted. Otherwise the meter may count for a while, and then be refused as `Damaged`.
-- **Decay of firm ticks and marks is outside the promise.** They have no checksum, since each is a single cell. If one changes long after it was firmly written, a total can go up or down with no error. A reading's mark is such a cell.
+- **Decay of firm ticks and marks is outside the promise.** They have no checksum, since each is a single cell. If one changes long after it was firmly written, a total can go up or down with no error. A reading's mark is such a cell. A blank cell that turns to 0 after its erase is decay too.
+- **The meter trusts its driver.** A read has to fail with `Fault` unless the chip really answered, and so does an erase or a write that didn't take. The meter makes no reads to check them.
 - **Stored readings have only a weak check,** since 600 readings of one channel leave no room for a checksum on each. Any one flipped cell in a reading's amounts gives `Damaged`, but about one in three cases of wider damage gets through, and changes a total with no error. Only the last ten readings are exposed, since earlier ones are in a record with a CRC.
 - **On two sectors, two kinds of damage to a header get past `Damaged`.** A cut move leaves only one firm header there. If sector 0's then becomes completely blank, the meter can start from 0. If the header is damaged, and the cut erase spared the older sector's header but not its `kept` mark, the meter can go back to that sector's totals. Power cuts alone can leave a chip that reads the same way, so refusing it would break rule 5. A third sector avoids both.
 - **On two sectors, a rollback can start from 0 if a header is damaged too,** despite rule 15. It takes three things at once: the power fails while a move from sector 0 is erasing, sector 0's header is then damaged, and the next startup is by the version from before readings. That version tells such a chip from a new one by sector 0's last frame, and it can't read one that holds readings. The current version refuses that chip as `Damaged`, and with a third sector so does the old one.

@@ -5,7 +5,7 @@ A Stet package that keeps up to eight energy totals in NOR flash, through power 
 - An interrupted increment counts fully or not at all, and that choice never changes afterward. A reading of all the channels counts on every one or on none.
 - A sector whose erase was interrupted is erased again before use.
 
-All three have the same limits, which NOTES.md explains. The chip has to start out erased, cells that were firmly written mustn't decay, and one move between sectors can absorb only 64 cuts on its last two marks. Calls on one chip mustn't overlap, and after a `Fault` you have to drop every meter on it.
+All three have the same limits, which NOTES.md explains. The chip has to start out erased, cells that were firmly written or erased mustn't decay, and one move between sectors can absorb only 64 cuts on its last two marks. Calls on one chip mustn't overlap, and after a `Fault` you have to drop every meter on it.
 
 ## Using it
 Add it with `stet add PATH/TO/THIS/FOLDER solar/shakymeter`. This program runs on the package's simulated flash, and prints `5 Wh` twice:
@@ -52,6 +52,13 @@ Only the newest meter on a chip can count. Once a later `Meter.open` has succeed
 - **After a `Fault` from any call, drop every meter on that chip, and open a new one.**
 
 For a real chip, provide the `Flash` port in flash.stet. It needs 2 to 255 sectors of 4 KiB that nothing else uses, and that start out erased. The driver has to block until each operation is done, since the port doesn't allow waits. The chip has to allow a byte to be programmed many times between erases, which rules out flash with ECC, and a program that finishes has to make a shaky cell a firm 0.
+
+The meter believes what the driver tells it, so the driver has to keep two rules:
+
+- **A read must fail with `Fault` unless the chip really answered.** A chip that's still waking may give only 0xff, and the meter can't tell that from a new chip. It then starts from 0 or from older totals, with no error, and erases the right ones, which are lost for good. So check that the chip is there, as by reading its ID. A startup whose first read fails writes nothing, and you can just open again.
+- **Check each erase and each write, and fail with `Fault` if it didn't take.** The meter doesn't read them back. After an erase, every byte of the sector has to read as 0xff. After a write, each cell that was given a 0 has to read as 0, and the others mustn't have changed. They may be 0 or shaky already, so don't just compare with the bytes that were written. One worn cell that goes unreported can make up energy, or leave the chip `Damaged` for good.
+
+A blank cell that turns to 0 later, after its erase was checked, is decay. That's outside the promise, and can do the same harm.
 
 Give it at least three sectors if you can, since two have exceptions under "Damaged headers" below.
 
@@ -235,6 +242,7 @@ The tests also check the proved rules on the simulated chip, against a model of 
 
 | In tests/ | What it tries |
 |-|-|
+| drivers.tests | A driver that fails reads while its chip wakes, and one that reports an erase that didn't take |
 | every_cut.tests | Every sequence of three days (four, for the startups of a move) from a range of starting states. It cuts the power at each write, tears that write in four ways, and lets each cut's shaky cells read as all 0 or all 1. It does so for increments, for readings, for making room and with the old version on some of the days. Longer days of mixed calls, such as those with a closing record, get one or two. |
 | readings.tests, wear.tests | Examples of readings, and how many calls of each kind fit between erases |
 | making_room.tests | Examples of making room, and each kind of call after it at every fill of a sector's last two frames |

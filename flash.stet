@@ -19,6 +19,9 @@ Fault is Shown {
 
 // Each operation returns only once the chip has finished it. One that's interrupted may leave any
 // of the cells that it was changing shaky, which means that each read of them may give 0 or 1.
+//
+// The meter checks none of them. So a read has to fail unless the chip really answered, and a
+// program or an erase has to fail if it didn't take (README.md).
 pub port Flash {
   // How many sectors are set aside for the meter. They're numbered from 0.
   sector_count() readonly -> SectorCount
