@@ -134,7 +134,8 @@ fn main() {
     }
   }
 
-  // The supply is failing, and there's only a moment left.
+  // The supply is failing, and there's only a moment left. This is still the main loop, and never
+  // an interrupt, which could overlap another call.
   before = chip.counts.erases
   with Flash = edit chip { meter.add_reading([520, 300, 220]) }
   Console.print("{chip.counts.erases - before} erases")
@@ -142,6 +143,14 @@ fn main() {
 ```
 
 **Make room after `Meter.open`, and straight after each increment or reading,** while the supply is good. The room is only promised for one call, and a startup may leave none. Don't make it once the supply has begun to fail, since this is the call that may erase.
+
+**Don't call the meter from a power-fail interrupt.** It may arrive in the middle of another call, and calls that overlap can lose energy that was confirmed, or leave the chip `Damaged`. That goes for `Meter.open` too. To store a last reading safely:
+
+1. Have the interrupt only set a flag, and return.
+2. Make every call from one loop or task, which lets the call in progress finish, and looks at the flag before each new one.
+3. Once the flag is set, store the last reading from there, and make no more room.
+
+The supply then has to last for the call in progress as well, which may be an erase. If the flag comes between a call and its `make_room`, the last reading may erase too. Should the power fail first, that's an ordinary cut: the last reading counts fully or not at all, and nothing that was confirmed is lost.
 
 If there's room already it doesn't touch the flash, so calling it often costs nothing. Otherwise it makes one small read, one erase and six writes. It changes no total, even if the power is cut. After a failure, open the meter again, as after a failed increment.
 
