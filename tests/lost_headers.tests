@@ -43,6 +43,8 @@ fn damage_header(edit rig: Rig, sector: Sector, damage: Damage) {
 
 // Returns a chip with other firm cells, but the same shaky ones, cut erases and counts.
 fn with_bytes(chip: SimulatedFlash, bytes: [u8]) -> SimulatedFlash {
+  require bytes.size == chip.cells.bytes.size
+
   var changed = chip_holding(bytes)
   with Flash = edit changed {
     for patch in chip.cells.patches {
@@ -102,6 +104,22 @@ test "seven faded headers don't take the totals back" {
   var rig = after_readings(8, 3350)
   for sector in 1..=7 { damage_header(edit rig, sector, :faded) }
   expect_right_or_refused(edit rig, [3_685_000, 2_345_000, 1_340_000])
+}
+
+test "the logs are followed past 254 faded headers, with few reads"
+    with Flash = SimulatedFlash.new(255) {
+  // This ends in sector 2, on the second round. Sector 3 then has the oldest header.
+  var meter = Meter.open(8)
+  for _ in 0..frames_in_sector * 257 { meter.add(0, 400) }
+  var bytes = copy Flash.cells.bytes
+  for sector in 0..255 {
+    if sector != 3 { bytes[sector * sector_size + 3] |= 0x80 }
+  }
+
+  with Flash = chip_holding(bytes) {
+    expect report(Meter.open(8)) == report(meter)
+    expect Flash.counts.reads == 255 + 3 and Flash.counts.erases == 0
+  }
 }
 
 test "two blank headers don't take the totals back" {
