@@ -69,7 +69,7 @@ To test your own program on the simulated chip, `cut_power` interrupts a write, 
 demo/main.stet runs a meter through ten years of nightly cuts, in about half a second: `stet build demo/main.stet -o tmp/demo && tmp/demo`.
 
 ## Damaged headers
-However many sectors' headers are damaged, each startup either reports the right totals, or fails with `Damaged` and erases nothing. On three or more sectors that also holds with power cuts, and no half-erased sector is used. If headers have only faded or gone blank, one is left and there was no cut, the meter opens.
+However many sectors' headers are damaged, each startup either reports the right totals, or fails with `Damaged` and erases nothing. On three or more sectors that also holds with power cuts, and no half-erased sector is used, up to the limit of 64 cuts in one move. If headers have only faded or gone blank, one is left and there was no cut, the meter opens.
 
 A cut erase together with damaged headers has these limits:
 
