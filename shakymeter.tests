@@ -1,3 +1,5 @@
+import sim
+import tasks
 import ./flash { sector_size }
 import ./simulated { Counts, SimulatedFlash, Tear }
 
@@ -56,6 +58,40 @@ test "a total, nothing and too much don't touch the flash, even in an older mete
 test "the text of MustReopen gives both of its causes" {
   expect MustReopen {}.text()
     == "an increment failed or a newer meter was opened, so this one has to be opened again"
+}
+
+test "each of the other errors says what went wrong" {
+  expect Fault {}.text() == "a flash operation didn't finish"
+  expect Damaged { sector: 2 }.text() == "flash sector 2 is damaged, or holds something else"
+  expect OtherLayout { channels: 3, sectors: 2 }.text()
+    == "the flash was set up for 3 channels in 2 sectors"
+  expect WornOut {}.text() == "the flash has been erased 2^32 - 1 times"
+  expect TooLarge {}.text() == "the total would be too large"
+}
+
+test "an increment panics if its channel is out of range or its amount is negative" {
+  (channel, amount) = each((3, 1), (0, -1))
+  sim.allow_panics(1)
+  expect tasks.isolated(() => {
+    var meter = Meter.open(3)
+    meter.add(channel, amount)
+  }) fails tasks.StopReport(_)
+
+  expect totals_of(Meter.open(3)) == [0, 0, 0]
+}
+
+test "asking for the total of a channel that's out of range panics" {
+  meter = Meter.open(3)
+  channel = each(3, -1)
+  sim.allow_panics(1)
+  expect tasks.isolated(() => meter.total(channel)) fails tasks.StopReport(_)
+}
+
+test "opening with 0 channels or with 9 panics, and doesn't touch the flash" {
+  channels = each(0, 9)
+  sim.allow_panics(1)
+  expect tasks.isolated(() => Meter.open(channels).channels()) fails tasks.StopReport(_)
+  expect Flash.counts == Counts {}
 }
 
 test "a shaky tick is read once, and that choice is final" {

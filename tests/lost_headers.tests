@@ -92,6 +92,21 @@ test "two faded headers don't take the totals back" {
   expect_right_or_refused(edit rig, [1_320_000, 840_000, 480_000])
 }
 
+test "a meter carries on after two faded headers, and makes room in their sectors" {
+  var rig = after_readings(3, 1200)
+  for sector in [1, 2] { damage_header(edit rig, sector, :faded) }
+  with Flash = edit rig.chip {
+    var meter = Meter.open(3)
+    for _ in 0..1000 {
+      small_reading.make(edit meter)
+      meter.make_room()
+    }
+
+    expect report(meter) == [2_420_000, 1_540_000, 880_000]
+    expect report(Meter.open(3)) == [2_420_000, 1_540_000, 880_000]
+  }
+}
+
 test "a chip with one faded header opens" {
   var rig = after_readings(3, 1200)
   damage_header(edit rig, each(1, 2), :faded)

@@ -7,12 +7,13 @@ import ./rig { report }
 
 with Flash = SimulatedFlash.new()
 
-type Call = small_reading | large_reading | one | large_increment | make_room
+type Call = small_reading | large_reading | ones | one | large_increment | make_room
 
 fn make(edit meter: Meter, call: Call) {
   match call {
     :small_reading => meter.add_reading(List.filled(meter.channels(), 65_535))
     :large_reading => meter.add_reading(List.filled(meter.channels(), 65_536))
+    :ones => meter.add_reading(List.filled(meter.channels(), 1))
     :one => meter.add(0, 1)
     :large_increment => meter.add(0, 65_536)
     :make_room => meter.make_room()
@@ -59,6 +60,11 @@ test "hundreds of readings and thousands of increments still fit, if room is mad
   expect fewest_between_erases(channels, [:small_reading, :make_room]) == small
   expect fewest_between_erases(channels, [:large_reading, :make_room]) == large
   expect fewest_between_erases(channels, [:one, :make_room]) == ones
+}
+
+test "253 readings of five channels fit between erases, and 243 if room is made after each" {
+  expect fewest_between_erases(5, [:ones]) == 253
+  expect fewest_between_erases(5, [:ones, :make_room]) == 243
 }
 
 test "at least 200 calls fit between erases in any mix, wherever room is made" (
