@@ -10,9 +10,11 @@ const closing_mark = marks_for_entry * max_entries
 
 fn closing_offset(channels: ChannelCount) -> Size { frame_size(channels) - record_size(channels) }
 
-// Whether the entries haven't reached the closing record's bytes.
+// Whether the closing record's bytes are still free.
 pub fn Usage.can_close(self, channels: ChannelCount) -> Bool {
-  @kind == :entries and entry_offset(channels, @entries) <= closing_offset(channels)
+  @kind == :entries
+    and not @is_closed
+    and entry_offset(channels, @entries) <= closing_offset(channels)
 }
 
 fn Frame.is_closed(self) -> Bool {
@@ -39,7 +41,7 @@ pub fn close(edit chip: Chip, sector: Sector, index: Index, totals: Totals) fail
   claim if is_next and succeeds {
     now = span(chip.frames(sector).body, totals.channels, index)
     is_sealed(chip.frames(sector), index, totals)
-      and has_usage(now, totals.channels, Usage { kind: :entries, entries: max_entries })
+      and has_usage(now, totals.channels, Usage { kind: :entries, is_closed: true })
   }
 
   channels = totals.channels

@@ -45,6 +45,8 @@ pub data Usage {
   kind: Kind = :ticks,
   positions: [Position; max_channels] = [0; max_channels],
   entries: EntryCount = 0,
+  // Whether it has a closing record, after which it takes nothing more.
+  is_closed: Bool = false,
 }
 
 // Only the first `channels` values are used.
@@ -76,11 +78,6 @@ pub fn count(channels: ChannelCount) -> Size {
   min((sector_size - head_size) / frame_size(channels), marks_in_row + 1)
 }
 
-// Frame 0 always has ticks, since the version from before entries has to be able to finish a move.
-pub fn kind_at(index: Index, wanted: Kind) -> Kind {
-  if index == 0 { :ticks } else { wanted }
-}
-
 // Whether a tick can add this amount.
 pub fn Usage.has_room(self, channel: Size, amount: Total) -> Bool {
   require channel < max_channels
@@ -89,7 +86,7 @@ pub fn Usage.has_room(self, channel: Size, amount: Total) -> Bool {
 }
 
 pub fn Usage.next_entry(self) -> Entry? {
-  if @kind == :entries { Entry.of(@entries) } else { none }
+  if @kind == :entries and not @is_closed { Entry.of(@entries) } else { none }
 }
 
 // One reading of a frame.

@@ -165,6 +165,11 @@ test "a frame of eight channels can be closed until its eighth entry, and one of
   expect not Usage { kind: :ticks }.can_close(8)
 }
 
+test "a closed frame takes no entry and no second closing record" {
+  usage = Usage { kind: :entries, entries: each(0..8), is_closed: true }
+  expect usage.next_entry() is none and not usage.can_close(8)
+}
+
 test "a closing record reads back after any entries, and is refused with any cell flipped" {
   (channels, entries) = (each(1..=max_channels), each(0..=max_entries))
   if not Usage { kind: :entries, entries }.can_close(channels) { return }

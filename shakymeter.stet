@@ -206,7 +206,7 @@ pub fn Meter.add(edit self, channel: Size, amount: Total = 1)
   if @usage.has_room(channel, amount) {
     @store(totals, :tick(channel, @usage.positions[channel] + amount))
   } else {
-    @store(totals, step_without_tick(@usage, @totals, totals, :ticks))
+    @store(totals, @step_without_tick(totals, :ticks))
   }
 }
 
@@ -295,9 +295,7 @@ pub fn Meter.add_reading(edit self, amounts: [Int]) fails Fault | MustReopen | T
 
   prove not @must_reopen and has_grown_by(totals, @totals, amounts)
   prove (totals == @totals) == is_zero
-  if totals != @totals {
-    @store(totals, step_without_tick(@usage, @totals, totals, :entries))
-  }
+  if totals != @totals { @store(totals, @step_without_tick(totals, :entries)) }
 }
 
 // Gets any erase out of the way, so that this meter's next increment or reading makes none,
@@ -349,5 +347,5 @@ pub fn Meter.make_room(edit self) fails Fault | MustReopen | WornOut uses Flash 
 
   if @must_reopen { fail MustReopen {} }
   @has_made_room = true
-  if not @has_room() { @store(@totals, :base(:ticks)) }
+  if not @has_room() { @store(@totals, :move) }
 }

@@ -49,11 +49,50 @@ internal fn Meter.recover(edit chip: Chip, channels: ChannelCount) -> Meter {
 
   (place, head) = recover_sector(edit chip, channels)
   totals = read_totals(edit chip, place, head)
-  last = Tail { place, index: head.last(:reserved) }
-  tail = write_base(edit chip, last, Log.of(head), totals, :ticks)
+  tail = seal(edit chip, Tail { place, index: head.last(:reserved) }, Log.of(head), totals)
   proof may_allow(chip, tail, totals, Allowed.only(totals))
   chip.allow(proof_only(Allowed.only(totals)))
   Meter { chip: chip.duplicate(), tail, totals }
+}
+
+// Writes the totals as a frame of ticks after `last`, which is in the next sector if need be.
+fn seal(edit chip: Chip, last: Tail, log: Log, totals: Totals) -> Tail fails Fault | WornOut {
+  proved require handover.may_start(chip, last.place, log, totals)
+  proved require if chip.is_faithful() {
+    last.index >= chip.frames(last.place.sector).reserved.firm()
+  }
+
+  spec has_space = not last.place.is_new()
+    and not log.has_begun()
+    and last.index + 1 < frame.count(totals.channels)
+
+  claim chip.carries_on_from(old chip)
+  claim if fails WornOut and chip.is_faithful() { chip.is_worn_out() }
+  claim if succeeds {
+    result.index < frame.count(totals.channels) and not result.place.is_new()
+  }
+
+  claim if succeeds {
+    result.index == if Flash.erase called { 0 } else { last.index + 1 }
+  }
+
+  claim Flash.erase.calls.size <= if has_space { 0 } else { 1 }
+  claim if succeeds {
+    frame.append(totals: totals) returned _ or handover.start(totals: totals) returned _
+  }
+
+  claim (fails Fault) == has_faulted()
+  claim before Flash.program(_, _, _) { not has_faulted() }
+  claim before Flash.erase(sector) { sector != last.place.sector and not has_faulted() }
+  claim if succeeds and chip.is_faithful() {
+    has_begun_frame(chip, old chip, result, totals, :ticks)
+  }
+
+  if last.place.is_new() or log.has_begun() or last.index + 1 >= frame.count(totals.channels) {
+    move_on(edit chip, last.place, log, totals)
+  } else {
+    append_frame(edit chip, last, totals, :ticks)
+  }
 }
 
 // Returns the current sector and its head, after finishing any move that's to be kept. The sector's

@@ -5,8 +5,13 @@
 
 part of shakymeter
 
-// The ways to store totals: a tick in a channel's lane, an entry or a fresh frame.
-type Step = tick(Size, Position) | entry(Entry, Amounts) | base(Kind)
+// What a call writes to store its totals.
+type Step =
+  | tick(Size, Position)  // One cell, which moves a channel's lane on to this position.
+  | entry(Entry, Amounts)  // The amounts, in the frame's next entry.
+  | fresh_frame(Kind)  // The totals, as the record of the sector's next frame.
+  | closing_record  // The totals, in the last bytes of the sector's last frame.
+  | move  // The totals, as frame 0 of the next sector. This is the only step that erases.
 
 // Whether the sector can take a call with any amounts. None needs more than one frame.
 fn Meter.has_room(self) -> Bool { not @is_in_last_frame() or @may_close() }
@@ -20,30 +25,41 @@ fn Meter.may_close(self) -> Bool {
   @channels() == max_channels and @is_in_last_frame() and @usage.can_close(@channels())
 }
 
-// Chooses the frame's next entry if it has one, and otherwise a fresh frame of the `wanted` kind.
+// Chooses the frame's next entry if it has one, and otherwise a record. A fresh frame is of the
+// `wanted` kind.
 //
 // Amounts that no entry can hold keep to the kind that's in use. Otherwise the next call might have
 // to take a second frame to change it back.
-fn step_without_tick(usage: Usage, before: Totals, after: Totals, wanted: Kind) -> Step {
-  claim result is not :tick(_, _) and leads_to(result, usage, before, after)
+fn Meter.step_without_tick(self, totals: Totals, wanted: Kind) -> Step {
+  claim result is not :tick(_, _) and @may_take(result, totals)
   claim if every channel in 0..max_channels {
-    0 <= after.values[channel] - before.values[channel] <= 65_535
+    0 <= totals.values[channel] - @totals.values[channel] <= 65_535
   } {
-    if usage.next_entry() is none { result == :base(wanted) } else { result is :entry(_, _) }
+    if @usage.next_entry() is none {
+      result == @record_step(wanted)
+    } else {
+      result is :entry(_, _)
+    }
   }
 
   var amounts: Amounts = [0; max_channels]
   for channel in 0..max_channels {
     amounts[channel] =
-      u16.of(after.values[channel] - before.values[channel]) else return :base(usage.kind)
+      u16.of(totals.values[channel] - @totals.values[channel]) else return @record_step(@usage.kind)
   }
 
-  if usage.next_entry() is some(entry) { :entry(entry, amounts) } else { :base(wanted) }
+  if @usage.next_entry() is some(entry) { :entry(entry, amounts) } else { @record_step(wanted) }
+}
+
+// Chooses where a whole record of the totals goes.
+fn Meter.record_step(self, kind: Kind) -> Step {
+  if not @is_in_last_frame() { return :fresh_frame(kind) }
+  if @has_made_room and @may_close() { :closing_record } else { :move }
 }
 
 // Takes the flash and the meter to these totals, unless a newer meter has been opened.
 fn Meter.store(edit self, totals: Totals, step: Step) fails Fault | MustReopen | WornOut {
-  proved require not @must_reopen, leads_to(step, @usage, @totals, totals)
+  proved require not @must_reopen, @may_take(step, totals)
   proved require totals.channels == @channels()
   proved require every unused in @channels()..max_channels {
     totals.values[unused] == @totals.values[unused]
@@ -78,7 +94,7 @@ fn Meter.store(edit self, totals: Totals, step: Step) fails Fault | MustReopen |
   }
 
   spec takes_reading =
-    step is :entry(_, _) or (step == :base(:entries) and (old @usage).next_entry() is none)
+    step is :entry(_, _) or (step == :fresh_frame(:entries) and (old @usage).next_entry() is none)
 
   claim if succeeds and Flash.erase called { @has_promised_room() }
   claim if takes_reading and (old self).room() > 0 {
@@ -88,7 +104,7 @@ fn Meter.store(edit self, totals: Totals, step: Step) fails Fault | MustReopen |
   claim @has_made_room == old @has_made_room
   claim Flash.erase.calls.size <= 1
   claim if (old self).is_ready() { Flash.erase never called }
-  claim if succeeds and step is :base(_) and not (old self).has_room() { @has_room() }
+  claim if step == :move { fails or @has_room() } else { Flash.erase never called }
 
   claim if @chip.is_faithful() { (old @chip).is_faithful() and not fails MustReopen }
   claim if fails and @chip.is_faithful() {
@@ -121,19 +137,23 @@ fn Meter.store(edit self, totals: Totals, step: Step) fails Fault | MustReopen |
       @usage.entries = entry + 1
       prove is_stored(@chip, @tail, totals, @usage)
     }
-    :base(_) if @has_made_room and @may_close() => {
+    :fresh_frame(kind) => {
+      @tail = append_frame(edit @chip, @tail, totals, kind)
+      @usage = Usage { kind }
+      prove is_stored(@chip, @tail, totals, @usage)
+    }
+    :closing_record => {
       spec cells = frame.span(@chip.frames(sector).body, totals.channels, index)
       proof frame.usage_may_be_closed(cells, totals.channels, @usage)
       close_frame(edit @chip, @tail, totals)
-      @usage.entries = frame.max_entries
+      @usage.is_closed = true
       prove is_stored(@chip, @tail, totals, @usage)
     }
-    :base(kind) => {
-      @tail = write_base(edit @chip, @tail, Log {}, totals, kind)
-      @usage = Usage { kind: frame.kind_at(@tail.index, kind) }
-
-      // A move from the last frame ends in frame 0, which is never the last.
-      prove if (old self).is_in_last_frame() { @tail.index == 0 and not @is_in_last_frame() }
+    :move => {
+      // The log needn't be read, since a startup never stays in a sector whose log shows a move.
+      // It may have missed a shaky `opened` in the first slot, but this move sets that mark again.
+      @tail = move_on(edit @chip, @tail.place, Log {}, totals)
+      @usage = Usage { kind: :ticks }
       prove is_stored(@chip, @tail, totals, @usage)
     }
   }
@@ -172,7 +192,7 @@ fn close_frame(edit chip: Chip, tail: Tail, totals: Totals) fails Fault {
 
   claim chip.carries_on_from(old chip)
   claim if succeeds and chip.is_faithful() {
-    is_stored(chip, tail, totals, Usage { kind: :entries, entries: frame.max_entries })
+    is_stored(chip, tail, totals, Usage { kind: :entries, is_closed: true })
       and chip.goes_on_from(old chip)
   }
 
@@ -180,61 +200,37 @@ fn close_frame(edit chip: Chip, tail: Tail, totals: Totals) fails Fault {
   frame.close(edit chip, tail.place.sector, tail.index, totals)
 }
 
-// Writes the totals as a fresh frame after `last`, which is in the next sector if need be. There
-// it's a frame of ticks, whatever the kind.
-fn write_base(edit chip: Chip, last: Tail, log: Log, totals: Totals, kind: Kind) -> Tail
-    fails Fault | WornOut {
-  proved require handover.may_start(chip, last.place, log, totals)
+// Writes the totals as a fresh frame after `last`, in the same sector.
+fn append_frame(edit chip: Chip, last: Tail, totals: Totals, kind: Kind) -> Tail fails Fault {
+  proved require not last.place.is_new(), last.index + 1 < frame.count(totals.channels)
+  proved require handover.may_start(chip, last.place, Log {}, totals)
   proved require if chip.is_faithful() {
     last.index >= chip.frames(last.place.sector).reserved.firm()
   }
 
   claim chip.carries_on_from(old chip)
+  claim if succeeds { result == Tail { ..last, index: last.index + 1 } }
+  claim if succeeds and chip.is_faithful() { has_begun_frame(chip, old chip, result, totals, kind) }
+
+  proof if chip.is_faithful() { unfold is_kept(chip.survey(), chip.promise) }
+  proof frames_may_change(chip)
+  index = last.index + 1
+  frame.append(edit chip, last.place.sector, index, totals, kind)
+  Tail { ..last, index }
+}
+
+// Erases the next sector, and writes the totals as its frame 0. That's always a frame of ticks,
+// since the version from before entries has to be able to finish a move.
+fn move_on(edit chip: Chip, from: Place, log: Log, totals: Totals) -> Tail fails Fault | WornOut {
+  proved require handover.may_start(chip, from, log, totals)
+
+  claim chip.carries_on_from(old chip)
   claim if fails WornOut and chip.is_faithful() { chip.is_worn_out() }
-  claim if succeeds {
-    result.index < frame.count(totals.channels) and not result.place.is_new()
-  }
-
-  claim if succeeds {
-    result.index == if Flash.erase called { 0 } else { last.index + 1 }
-  }
-
-  claim if not last.place.is_new()
-      and not log.has_begun()
-      and last.index + 1 < frame.count(totals.channels) {
-    Flash.erase never called
-  }
-
-  claim Flash.erase.calls.size <= 1
-  claim if succeeds {
-    frame.append(totals: totals) returned _ or handover.start(totals: totals) returned _
-  }
-
-  claim (fails Fault) == has_faulted()
-  claim before Flash.program(_, _, _) { not has_faulted() }
-  claim before Flash.erase(sector) { sector != last.place.sector and not has_faulted() }
+  claim if succeeds { result.index == 0 and not result.place.is_new() }
   claim if succeeds and chip.is_faithful() {
-    is_last(chip, result, totals)
-      and frame.is_fresh(
-        chip.frames(result.place.sector),
-        result.index,
-        totals,
-        frame.kind_at(result.index, kind),
-      )
-  }
-
-  claim if succeeds and chip.is_faithful() {
-    chip.goes_on_from(old chip)
-      and (result.place != last.place or chip.last_frame() > (old chip).last_frame())
+    has_begun_frame(chip, old chip, result, totals, :ticks)
   }
 
   proof if chip.is_faithful() { unfold is_kept(chip.survey(), chip.promise) }
-  index = last.index + 1
-  if last.place.is_new() or log.has_begun() or index >= frame.count(totals.channels) {
-    return Tail { place: handover.start(edit chip, last.place, log, totals), index: 0 }
-  }
-
-  proof frames_may_change(chip)
-  frame.append(edit chip, last.place.sector, index, totals, kind)
-  Tail { place: last.place, index }
+  Tail { place: handover.start(edit chip, from, log, totals), index: 0 }
 }

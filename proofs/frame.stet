@@ -85,14 +85,14 @@ pub spec fn has_firm_record(frame: Span, channels: ChannelCount) -> Bool {
   frame.low == frame.high and is_whole(frame.low, channels, :ticks)
 }
 
-// Whether the frame is of this kind, and has been used just this far. A closed frame counts as
-// full.
+// Whether the frame is of this kind, and has been used just this far. Nothing more is written in
+// a closed frame, so its entries no longer matter.
 pub spec fn has_usage(frame: Span, channels: ChannelCount, usage: Usage) -> Bool {
   has_checksum(frame.low, channels, usage.kind) and match usage.kind {
     :ticks => every channel in 0..channels {
       position_in(frame.low, channels, channel) == usage.positions[channel]
     }
-    :entries => usage.entries == max_entries or has_entries(frame.low, channels, usage.entries)
+    :entries => usage.is_closed or has_entries(frame.low, channels, usage.entries)
   }
 }
 

@@ -29,17 +29,27 @@ spec fn is_live(chip: Chip, tail: Tail, totals: Totals, usage: Usage) -> Bool {
     and frame.has_usage(cells, totals.channels, usage)
 }
 
-// Whether the step takes a frame that's been used this far from the one totals to the other.
-spec fn leads_to(step: Step, usage: Usage, before: Totals, after: Totals) -> Bool {
+// Whether the meter has gone on to this frame, which has nothing but its record yet.
+spec fn has_begun_frame(chip: Chip, before: Chip, tail: Tail, totals: Totals, kind: Kind) -> Bool {
+  is_last(chip, tail, totals)
+    and frame.is_fresh(chip.frames(tail.place.sector), tail.index, totals, kind)
+    and chip.goes_on_from(before)
+    and (tail.place != before.promise.place or chip.last_frame() > before.last_frame())
+}
+
+// Whether the step fits where the meter is, and takes it to these totals.
+spec fn Meter.may_take(self, step: Step, totals: Totals) -> Bool {
   match step {
-    :tick(channel, position) => usage.kind == :ticks
-      and channel < before.channels
-      and position > usage.positions[channel]
-      and frame.is_raised(after, before, channel, position - usage.positions[channel])
-    :entry(entry, amounts) => usage.next_entry() == entry and every channel in 0..max_channels {
-      after.values[channel] == before.values[channel] + amounts[channel]
+    :tick(channel, position) => @usage.kind == :ticks
+      and channel < @channels()
+      and position > @usage.positions[channel]
+      and frame.is_raised(totals, @totals, channel, position - @usage.positions[channel])
+    :entry(entry, amounts) => @usage.next_entry() == entry and every channel in 0..max_channels {
+      totals.values[channel] == @totals.values[channel] + amounts[channel]
     }
-    :base(_) => true
+    :fresh_frame(_) => not @is_in_last_frame()
+    :closing_record => @has_made_room and @may_close()
+    :move => @is_in_last_frame() and not @is_ready()
   }
 }
 
@@ -53,7 +63,7 @@ spec fn has_grown_by(after: Totals, before: Totals, amounts: [Int]) -> Bool {
 // since its record has the reading that began it.
 spec fn Meter.room(self) -> Int {
   frames = frame.count(@channels()) - 1 - @tail.index
-  entries = if @usage.kind == :entries { frame.max_entries - @usage.entries } else { 0 }
+  entries = if @usage.next_entry() is some(next) { frame.max_entries - next } else { 0 }
   frames * (frame.max_entries + 1) + entries
 }
 
