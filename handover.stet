@@ -17,7 +17,8 @@
 // can't condemn one that's in use.
 //
 // A log stays until its own sector is erased. So the logs still lead to the current sector if
-// headers are damaged, and a startup checks the newest header that it can read against them.
+// headers are damaged, and a startup checks the newest header that it can read against them
+// (damage.stet).
 
 import ./chip { Chip, has_faulted, max_sectors }
 import ./flash { Fault, Flash, Sector }
@@ -71,7 +72,7 @@ fn Place.next_sector(self) -> Sector {
   if @sector + 1 < @header.sectors { @sector + 1 } else { 0 }
 }
 
-fn Place.previous_sector(self) -> Sector {
+pub fn Place.previous_sector(self) -> Sector {
   (if @sector > 0 { @sector } else { @header.sectors }) - 1
 }
 
@@ -91,10 +92,14 @@ pub fn Log.says_keep(self) -> Bool { @kept > 0 and @kept >= @erasing }
 
 // Whether the next sector is sure to have been filled. In the last slot, an erase may follow
 // `kept`.
-fn Log.vouches_for_next(self) -> Bool { @has_begun() and @says_keep() and @kept < marks_in_row }
+pub fn Log.vouches_for_next(self) -> Bool { @has_begun() and @says_keep() and @kept < marks_in_row }
 
-// Whether the next sector's erase may be unfinished. No one decayed mark makes a kept move read so.
-fn Log.says_erasing(self) -> Bool { @opened >= @erasing > max(@filled, @kept) }
+// Whether the latest attempt began to erase the next sector, and didn't go on to fill it.
+//
+// `erasing > filled` would say that, but then one decayed mark could make a finished move look
+// unfinished, and get a good chip refused. So `kept` covers for a `filled` that has faded, and a
+// stray `erasing` doesn't count unless its slot was opened.
+pub fn Log.says_erasing(self) -> Bool { @opened >= @erasing > max(@filled, @kept) }
 
 // A slot that isn't `filled` can't have a shaky `kept`, so it serves again, and an interrupted
 // erase uses up nothing. Only a cut in step 4 or 5 does. When none is left, the last slot is reused
@@ -105,14 +110,12 @@ fn Log.slot_for_erase(self) -> Mark {
 
 // Returns the place whose log a startup has to act on. That's `newest`, which has the newest header
 // that could be read, unless the logs show that the meter has also left the sectors after it.
-pub fn follow_logs(newest: Place, logs: Logs) -> Place fails Damaged | WornOut {
+pub fn follow_logs(newest: Place, logs: Logs) -> Place fails WornOut {
   claim if agree_with(logs, newest) { succeeds and result == newest }
+  claim if succeeds { result == newest or logs[result.sector].vouches_for_next() }
   claim if succeeds { result.header.channels == newest.header.channels }
 
-  if not logs[newest.sector].vouches_for_next() {
-    if is_overruled(newest, logs) { fail Damaged { sector: newest.previous_sector() } }
-    return newest
-  }
+  if not logs[newest.sector].vouches_for_next() { return newest }
 
   // The last move can't have led back to `newest`.
   var place = newest
@@ -122,15 +125,6 @@ pub fn follow_logs(newest: Place, logs: Logs) -> Place fails Damaged | WornOut {
   }
 
   place
-}
-
-// Whether the log before this place shows that it isn't what it seems: a chip that looks new has
-// been used, or a header is only what a cut erase has spared.
-fn is_overruled(place: Place, logs: Logs) -> Bool {
-  // On two sectors, that log may be the one that's half erased.
-  if place.header.sectors == 2 and logs[place.sector].has_begun() { return false }
-  before = logs[place.previous_sector()]
-  if place.is_new() { before.has_begun() } else { before.says_erasing() }
 }
 
 // Erases the next sector and moves there, with `totals` as its frame 0. The header of `from` has to
@@ -188,6 +182,7 @@ pub fn finish(edit chip: Chip, from: Place, log: Log) -> Place? fails Fault | Da
       and log.says_keep()
   }
 
+  claim if succeeds and log.vouches_for_next() { result is not none }
   claim if chip.is_faithful() { never fails Damaged }
   claim if succeeds and chip.is_faithful() {
     if result is some(to) {

@@ -17,7 +17,7 @@ import ./head { Head, Header, Mark, marks_in_row, max_channels, write_header }
 import ./promise { Allowed, Promise, is_kept, is_settled, may_be_found, preceding }
 import ./view { FrameCells, View }
 
-part startup, storing, proofs/shakymeter
+part damage, startup, storing, proofs/shakymeter
 
 pub type ChannelCount = head.ChannelCount
 pub type Total = frame.Total

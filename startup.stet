@@ -5,6 +5,8 @@
 // any frame that was reserved after it. So it reads that frame once, and seals off all of those
 // with a fresh frame beyond them. Only then does it report a total, which no shaky cell can change
 // any more.
+//
+// damage.stet has the checks that it makes on the way, and says how they fit together.
 
 part of shakymeter
 
@@ -115,7 +117,7 @@ fn recover_sector(edit chip: Chip, channels: ChannelCount) -> (Place, Head) {
 
   claim if succeeds { result.0.header.channels == channels }
   claim every Flash.sector_count() returned sectors {
-    Flash.read.calls.size <= sectors + if succeeds and result.0.is_new() { 1 } else { 2 }
+    Flash.read.calls.size <= sectors + if fails or result.0.is_new() { 3 } else { 2 }
   }
 
   claim Flash.erase never called
@@ -123,12 +125,21 @@ fn recover_sector(edit chip: Chip, channels: ChannelCount) -> (Place, Head) {
   claim before Flash.program(_, _, _) { not has_faulted() }
 
   (place, head, logs) = find_newest_sector(edit chip, channels)
-  proof handover.logs_agree(chip, place, logs)
+  proof logs_agree(chip, place, logs)
+  check_heads(place, head, logs)
   from = handover.follow_logs(place, logs)
   moved = handover.finish(edit chip, from, logs[from.sector]) else {
-    // A shaky header may read as blank tomorrow, and nothing else says what the settings are.
+    // The logs only lead on to a place whose move is sure to be finished. So they led nowhere, and
+    // the meter is where the newest header says.
+    prove from == place
     proof header_may_be_repeated(chip)
-    if not place.is_new() { write_header(edit chip, place.sector, place.header) }
+    if place.is_new() {
+      check_first_sector(edit chip, logs[place.sector], channels)
+    } else {
+      // A shaky header may read as blank tomorrow, and nothing else says what the settings are.
+      write_header(edit chip, place.sector, place.header)
+    }
+
     return (place, head)
   }
 
@@ -142,7 +153,7 @@ fn recover_sector(edit chip: Chip, channels: ChannelCount) -> (Place, Head) {
 }
 
 // Reads each sector's head once, and returns the one whose header has the highest generation, along
-// with all of their logs.
+// with all of their logs. If none has a header, that's the last sector, at generation 0.
 fn find_newest_sector(edit chip: Chip, channels: ChannelCount) -> (Place, Head, Logs) {
   proved require may_recover(chip, channels)
 
@@ -151,6 +162,7 @@ fn find_newest_sector(edit chip: Chip, channels: ChannelCount) -> (Place, Head, 
   claim if succeeds and chip.is_faithful() {
     may_be_found(chip.survey(), chip.promise.place, result.0)
       and chip.view(result.0.sector).may_read_as(result.1)
+      and (result.1.header() is not none or result.1.is_unused())
       and handover.are_read_from(result.2, chip.survey())
   }
 
@@ -185,13 +197,7 @@ fn find_newest_sector(edit chip: Chip, channels: ChannelCount) -> (Place, Head, 
   }
 
   proof newest_is_found(chip, sectors, sector, head)
-  header = head.header() else {
-    // The last sector of a new chip stays unused until another has a header. If it isn't, starting
-    // from 0 could lose totals.
-    if not head.is_unused() { fail Damaged { sector } }
-    Header { generation: 0, channels, sectors }
-  }
-
+  header = head.header() else Header { generation: 0, channels, sectors }
   if header.channels != channels or header.sectors != sectors {
     fail OtherLayout { channels: header.channels, sectors: header.sectors }
   }
@@ -210,31 +216,14 @@ fn read_totals(edit chip: Chip, place: Place, head: Head) -> Totals {
   claim if chip.is_faithful() { succeeds or fails Fault }
   claim if succeeds and chip.is_faithful() { chip.promise.allowed.has(result) and result.is_tidy() }
   claim if succeeds { result.channels == place.header.channels }
-  claim Flash.read.calls.size <= if place.is_new() { 2 } else { 1 }
+  claim Flash.read.calls.size <= if place.is_new() { 0 } else { 1 }
   claim (fails Fault) == has_faulted()
 
   proof last_frame_is_allowed(chip, place, head)
   channels = place.header.channels
-  if place.is_new() {
-    if has_lost_first_header(edit chip, Log.of(head), channels) { fail Damaged { sector: 0 } }
-    return Totals { channels }
-  }
-
+  if place.is_new() { return Totals { channels } }
   read_last_frame(edit chip, place.sector, head, channels)
     else fail Damaged { sector: place.sector }
-}
-
-// A move from sector 0 may erase the only other header. If sector 0's is then damaged, the chip
-// looks new, and the first move would erase its totals. `log` is the last sector's.
-fn has_lost_first_header(edit chip: Chip, log: Log, channels: ChannelCount) -> Bool {
-  head = Head.read(edit chip, 0)
-  if head.has_blank_header() { return false }
-  if not log.has_begun() { return true }
-
-  // Either a new chip's first erase was cut and scrambled the header, or the log is what a cut
-  // erase left of an older one. Only in the second case has anything been counted.
-  totals = read_last_frame(edit chip, 0, head, channels) else return false
-  totals != Totals { channels }
 }
 
 // Returns none if the marks or the frame can't be the meter's.

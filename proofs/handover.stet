@@ -17,10 +17,9 @@ pub spec fn are_read_from(logs: Logs, survey: Survey) -> Bool {
   }
 }
 
-// Whether these logs lead a startup to no other place, and don't make it refuse this one.
+// Whether these logs lead a startup to no other place.
 pub spec fn agree_with(logs: Logs, place: Place) -> Bool {
-  not is_overruled(place, logs)
-    and not (logs[place.sector].says_keep() and logs[following(place)].says_keep())
+  not (logs[place.sector].says_keep() and logs[following(place)].says_keep())
 }
 
 // Whether the move is over, so that every startup finds `to`.
@@ -95,20 +94,6 @@ spec fn may_fill(chip: Chip, from: Place, to: Place, totals: Totals) -> Bool {
       or (chip.promise.allowed.has(totals)
         and totals.is_tidy()
         and totals.channels == to.header.channels))
-}
-
-// With no decay, the logs only bear out the headers.
-pub proof fn logs_agree(chip: Chip, found: Place, logs: Logs) {
-  require chip.keeps_promise()
-  require if chip.is_faithful() {
-    may_be_found(chip.survey(), chip.promise.place, found) and are_read_from(logs, chip.survey())
-  }
-
-  claim if chip.is_faithful() {
-    agree_with(logs, found) and logs[found.sector].is_reading_of(chip.view(found.sector).log)
-  }
-
-  unfold is_kept(chip.survey(), chip.promise)
 }
 
 // `opened` and `erasing` never put `kept` in force.

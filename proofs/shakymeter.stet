@@ -125,6 +125,23 @@ proof fn newest_is_found(chip: Chip, sectors: Int, sector: Sector, head: Head) {
   }
 }
 
+// With no decay, the logs only bear out the headers.
+proof fn logs_agree(chip: Chip, found: Place, logs: Logs) {
+  require chip.keeps_promise()
+  require if chip.is_faithful() {
+    may_be_found(chip.survey(), chip.promise.place, found)
+      and handover.are_read_from(logs, chip.survey())
+  }
+
+  claim if chip.is_faithful() {
+    not is_overruled(found, logs)
+      and handover.agree_with(logs, found)
+      and logs[found.sector].is_reading_of(chip.view(found.sector).log)
+  }
+
+  unfold is_kept(chip.survey(), chip.promise)
+}
+
 proof fn header_may_be_repeated(chip: Chip) {
   spec place = chip.promise.place
   spec torn = chip.survey().with_header(place.sector, place.header, false)
