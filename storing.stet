@@ -30,7 +30,7 @@ fn Meter.may_close(self) -> Bool {
 //
 // Amounts that no entry can hold keep to the kind that's in use. Otherwise the next call might have
 // to take a second frame to change it back.
-fn Meter.step_without_tick(self, totals: Totals, wanted: Kind) -> Step {
+inline fn Meter.step_without_tick(self, totals: Totals, wanted: Kind) -> Step {
   claim result is not :tick(_, _) and @may_take(result, totals)
   claim if every channel in 0..max_channels {
     0 <= totals.values[channel] - @totals.values[channel] <= 65_535
@@ -201,7 +201,8 @@ fn close_frame(edit chip: Chip, tail: Tail, totals: Totals) fails Fault {
 }
 
 // Writes the totals as a fresh frame after `last`, in the same sector.
-fn append_frame(edit chip: Chip, last: Tail, totals: Totals, kind: Kind) -> Tail fails Fault {
+inline fn append_frame(edit chip: Chip, last: Tail, totals: Totals, kind: Kind) -> Tail
+    fails Fault {
   proved require not last.place.is_new(), last.index + 1 < frame.count(totals.channels)
   proved require handover.may_start(chip, last.place, Log {}, totals)
   proved require if chip.is_faithful() {
@@ -221,7 +222,8 @@ fn append_frame(edit chip: Chip, last: Tail, totals: Totals, kind: Kind) -> Tail
 
 // Erases the next sector, and writes the totals as its frame 0. That's always a frame of ticks,
 // since the version from before entries has to be able to finish a move.
-fn move_on(edit chip: Chip, from: Place, log: Log, totals: Totals) -> Tail fails Fault | WornOut {
+inline fn move_on(edit chip: Chip, from: Place, log: Log, totals: Totals) -> Tail
+    fails Fault | WornOut {
   proved require handover.may_start(chip, from, log, totals)
 
   claim chip.carries_on_from(old chip)
