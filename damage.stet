@@ -43,6 +43,11 @@ fn is_overruled(place: Place, logs: Logs) -> Bool {
 // Checks that a chip that's about to start from 0 has no totals in sector 0. `log` is the last
 // sector's.
 fn check_first_sector(edit chip: Chip, log: Log, channels: ChannelCount) fails Fault | Damaged {
+  claim chip.survey().is_after_reading((old chip).survey())
+  claim if chip.is_faithful() and (old chip).view(0).header.is_blank() { never fails Damaged }
+  claim Flash.read.calls.size <= 2
+  claim (fails Fault) == has_faulted()
+
   head = Head.read(edit chip, 0)
   if head.has_blank_header() { return }
   if not log.has_begun() { fail Damaged { sector: 0 } }

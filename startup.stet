@@ -134,6 +134,7 @@ fn recover_sector(edit chip: Chip, channels: ChannelCount) -> (Place, Head) {
     prove from == place
     proof header_may_be_repeated(chip)
     if place.is_new() {
+      proof if chip.is_faithful() { unfold is_kept(chip.survey(), chip.promise) }
       check_first_sector(edit chip, logs[place.sector], channels)
     } else {
       // A shaky header may read as blank tomorrow, and nothing else says what the settings are.
