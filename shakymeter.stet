@@ -67,6 +67,69 @@ pub unique type Meter {
   claim @chip.keeps_promise()
   claim if @chip.is_faithful() and not @must_reopen { is_live(@chip, @tail, @totals, @usage) }
 
+  // The rest are the guarantees of every call that changes a meter: `add`, `add_reading` and
+  // `make_room`, along with `store`, which does their writing. Each call's own claims only say how
+  // it differs.
+  claim every method { @channels() == (old self).channels() }
+
+  // Any failure but TooLarge stops the meter for good, and nothing else does.
+  claim every method {
+    @must_reopen == (fails Fault or fails MustReopen or fails WornOut)
+      and if old @must_reopen { fails MustReopen and identical(self, old self) }
+  }
+
+  // The caller hears of every fault.
+  claim every method { (fails Fault) == has_faulted() }
+
+  // Nothing is written or confirmed until a small read has shown that this is the newest meter, and
+  // nothing after a fault. The meter's own sector is never erased.
+  claim every method {
+    before Flash.read(_, _, bytes) { bytes.size <= 64 }
+  }
+  claim every method {
+    before Flash.program(_, _, _) { may_write(old @tail) }
+  }
+  claim every method {
+    before Flash.erase(sector) { may_write(old @tail) and sector != old @tail.place.sector }
+  }
+  claim every method {
+    if succeeds { Flash.read never called or may_write(old @tail) }
+  }
+
+  // A meter that has been overtaken is refused, and writes nothing. While the chip only has this
+  // meter's writes, it's never taken for such a one.
+  claim every method {
+    (fails MustReopen) == (old @must_reopen or is_overtaken returned true)
+      and (if fails MustReopen { Flash.program never called and Flash.erase never called })
+      and if @chip.is_faithful() { (fails MustReopen) == old @must_reopen }
+  }
+
+  // A call erases at most one sector, and none if room has been made. After an erase, hundreds of
+  // readings fit before the next.
+  claim every method {
+    Flash.erase.calls.size <= (if (old self).is_ready() { 0 } else { 1 })
+      and if succeeds and Flash.erase called { @has_promised_room() }
+  }
+
+  // After a failure, the flash has the old totals or the meter's, and no others. proved.stet builds
+  // on these to cover a meter's whole life.
+  claim every method {
+    if @chip.is_faithful() {
+      (old @chip).is_faithful()
+        and (if succeeds { @chip.goes_on_from(old @chip) })
+        and (if fails WornOut { @chip.is_worn_out() })
+        and if @must_reopen and not old @must_reopen {
+          @chip.promise.allowed == Allowed { reported: old @totals, attempted: @totals }
+            and @chip.slots_used() <= 1
+        }
+    }
+  }
+
+// Whether the call has found that this frame is still the last, and has had no fault.
+spec fn may_write(tail: Tail) -> Bool {
+  Flash.read returned _ and is_overtaken(tail: tail) returned false and not has_faulted()
+}
+
 // A frame of a sector.
 internal data Tail { place: Place, index: frame.Index }
 
@@ -123,80 +186,35 @@ pub fn Meter.add(edit self, channel: Size, amount: Total = 1)
     fails Fault | MustReopen | TooLarge | WornOut uses Flash {
   require channel < @channels()
 
-  spec previous = old @totals.values
-  spec is_refused = old @must_reopen or previous[channel] + amount > Int.max_value()
-
-  claim @channels() == (old self).channels()
-
-  // The one total grows by exactly the amount. After a failure, nothing has changed or else nothing
-  // can be reported.
-  claim if succeeds {
-    not @must_reopen and every other in 0..max_channels {
-      @totals.values[other] == previous[other] + if other == channel { amount } else { 0 }
-    }
-  }
-
-  claim if is_refused {
-    fails and identical(self, old self)
-  } else {
-    succeeds or (@must_reopen and (fails Fault or fails WornOut or fails MustReopen))
-  }
-
-  // It makes one read, and only writes once that has shown that no meter has overtaken it.
-  claim Flash.read.calls.size == if is_refused or amount == 0 { 0 } else { 1 }
-  claim before Flash.read(_, _, bytes) { bytes.size <= 64 }
-  claim before Flash.program(_, _, _) { is_overtaken(tail: old @tail) returned false }
-  claim before Flash.erase(_) { is_overtaken(tail: old @tail) returned false }
-  claim if is_refused or amount == 0 or fails MustReopen {
-    Flash.program never called and Flash.erase never called
-  }
-
-  claim if succeeds and amount > 0 { is_overtaken(tail: old @tail) returned false }
-  claim if not is_refused { (fails MustReopen) == (is_overtaken returned true) }
-
-  // While the chip only has this meter's writes, it's never taken for an older one.
-  claim if @chip.is_faithful() { (fails MustReopen) == old @must_reopen }
-
-  // An increment that fits in its lane is one write, which clears a single cell.
+  spec is_too_large = old @totals.values[channel] + amount > Int.max_value()
+  spec is_refused = old @must_reopen or is_too_large
   spec is_tick = not is_refused
     and old @usage.kind == :ticks
     and 0 < amount <= lane_cells - old @usage.positions[channel]
 
-  claim if is_tick {
-    Flash.program.calls.size == if is_overtaken returned false { 1 } else { 0 }
-      and Flash.erase never called
+  claim (fails TooLarge) == (is_too_large and not old @must_reopen)
+  claim if is_too_large { identical(self, old self) }
+  claim Flash.read.calls.size == if is_refused or amount == 0 { 0 } else { 1 }
+
+  // The one total grows by exactly the amount, unless the call stops before it writes.
+  claim if succeeds { frame.is_raised(@totals, old @totals, channel, amount) }
+  claim if fails and not is_refused and @chip.is_faithful() {
+    if Flash.read failed _ {
+      @totals == old @totals
+    } else {
+      frame.is_raised(@totals, old @totals, channel, amount)
+    }
   }
 
+  // An increment that fits in its lane is one write, which clears a single cell.
+  claim if is_tick { has_only_ticked() }
   claim before Flash.program(_, _, bytes) {
-    if is_tick { bytes.size == 1 and bytes[0].count_ones() == 7 }
+    if is_tick { clears_one_cell(bytes) }
   }
-
-  claim if (old self).is_ready() { Flash.erase never called }
-  claim before Flash.erase(sector) { sector != old @tail.place.sector }
-
-  // The caller hears of every fault, and nothing is written after one.
-  claim (fails Fault) == has_faulted()
-  claim before Flash.program(_, _, _) { not has_faulted() }
-  claim before Flash.erase(_) { not has_faulted() }
 
   // The proofs would miss an operation that went round the Chip, or through a duplicate.
   claim never uses Flash except [Chip.sector_count, Chip.read, Chip.program, Chip.erase]
   claim never uses Chip.duplicate
-
-  // After a failure, the flash has the old totals or the new ones, and no others.
-  claim if @chip.is_faithful() { (old @chip).is_faithful() }
-  claim if fails and not is_refused and @chip.is_faithful() {
-    @chip.promise.allowed == Allowed { reported: old @totals, attempted: @totals }
-      and (if Flash.read failed _ {
-        @totals == old @totals
-      } else {
-        frame.is_raised(@totals, old @totals, channel, amount)
-      })
-      and @chip.slots_used() <= 1
-  }
-
-  claim if fails WornOut and @chip.is_faithful() { @chip.is_worn_out() }
-  claim if succeeds and @chip.is_faithful() { @chip.goes_on_from(old @chip) }
 
   total = @total(channel).checked_add(amount) else fail TooLarge {}
   if amount == 0 { return }
@@ -222,66 +240,27 @@ pub fn Meter.add_reading(edit self, amounts: [Int]) fails Fault | MustReopen | T
     previous[channel] + amounts[channel] > Int.max_value()
   }
 
-  spec is_refused = old @must_reopen or is_too_large
   spec is_zero = every amount in amounts { amount == 0 }
-
-  claim @channels() == (old self).channels()
-
-  // Each total grows by exactly its amount. After a failure, nothing has changed or else nothing
-  // can be reported.
-  claim if succeeds {
-    not @must_reopen and has_grown_by(@totals, old @totals, amounts)
-  }
-
-  claim if is_refused {
-    identical(self, old self) and if old @must_reopen { fails MustReopen } else { fails TooLarge }
-  } else {
-    succeeds or (@must_reopen and (fails Fault or fails WornOut or fails MustReopen))
-  }
-
-  // It makes one read, and only writes once that has shown that no meter has overtaken it.
-  claim Flash.read.calls.size == if is_refused or is_zero { 0 } else { 1 }
-  claim before Flash.read(_, _, bytes) { bytes.size <= 64 }
-  claim before Flash.program(_, _, _) { is_overtaken(tail: old @tail) returned false }
-  claim before Flash.erase(_) { is_overtaken(tail: old @tail) returned false }
-  claim if is_refused or is_zero or fails MustReopen {
-    Flash.program never called and Flash.erase never called
-  }
-
-  claim if succeeds and not is_zero { is_overtaken(tail: old @tail) returned false }
-  claim if not is_refused { (fails MustReopen) == (is_overtaken returned true) }
-  claim if @chip.is_faithful() { (fails MustReopen) == old @must_reopen }
-
-  // An erase makes room for hundreds of small readings, and there's no other until that's used up.
   spec is_small = every amount in amounts { amount <= 65_535 }
 
-  claim if succeeds and Flash.erase called { @has_promised_room() }
+  claim (fails TooLarge) == (is_too_large and not old @must_reopen)
+  claim if is_too_large { identical(self, old self) }
+  claim Flash.read.calls.size == if old @must_reopen or is_too_large or is_zero { 0 } else { 1 }
+
+  // Each total grows by exactly its amount. After a failure, either all of them have or none has.
+  claim if succeeds { has_grown_by(@totals, old @totals, amounts) }
+  claim if fails {
+    @totals == old @totals or has_grown_by(@totals, old @totals, amounts)
+  }
+
+  // A small reading doesn't erase until the sector has no space for it.
   claim if is_small and (old self).room() > 0 {
     Flash.erase never called and (fails or @room() >= (old self).room() - 1)
   }
 
-  claim if (old self).is_ready() { Flash.erase never called }
-  claim before Flash.erase(sector) { sector != old @tail.place.sector }
-
-  // The caller hears of every fault, and nothing is written after one.
-  claim (fails Fault) == has_faulted()
-  claim before Flash.program(_, _, _) { not has_faulted() }
-  claim before Flash.erase(_) { not has_faulted() }
-
   // The proofs would miss an operation that went round the Chip, or through a duplicate.
   claim never uses Flash except [Chip.sector_count, Chip.read, Chip.program, Chip.erase]
   claim never uses Chip.duplicate
-
-  // After a failure, the flash has the old totals or all of the new ones, and no others.
-  claim if @chip.is_faithful() { (old @chip).is_faithful() }
-  claim if fails and not is_refused and @chip.is_faithful() {
-    @chip.promise.allowed == Allowed { reported: old @totals, attempted: @totals }
-      and (@totals == old @totals or has_grown_by(@totals, old @totals, amounts))
-      and @chip.slots_used() <= 1
-  }
-
-  claim if fails WornOut and @chip.is_faithful() { @chip.is_worn_out() }
-  claim if succeeds and @chip.is_faithful() { @chip.goes_on_from(old @chip) }
 
   var totals = copy @totals
   for channel, amount in amounts {
@@ -305,45 +284,18 @@ pub fn Meter.make_room(edit self) fails Fault | MustReopen | WornOut uses Flash 
   spec is_idle = old @must_reopen or (old self).has_room()
 
   claim @totals == old @totals
-  claim if succeeds { @is_ready() and not @must_reopen }
-  claim if old @must_reopen {
-    fails MustReopen and identical(self, old self)
-  } else {
-    succeeds or (@must_reopen and not is_idle)
-  }
+  claim if succeeds { @is_ready() }
 
-  // It only uses the flash if there's no room, and then as an increment does.
+  // It only uses the flash if there's no room.
+  claim if is_idle { fails == old @must_reopen }
   claim Flash.read.calls.size == if is_idle { 0 } else { 1 }
-  claim before Flash.read(_, _, bytes) { bytes.size <= 64 }
-  claim Flash.erase.calls.size <= 1
-  claim before Flash.program(_, _, _) { is_overtaken(tail: old @tail) returned false }
-  claim before Flash.erase(_) { is_overtaken(tail: old @tail) returned false }
-  claim before Flash.erase(sector) { sector != old @tail.place.sector }
-  claim if is_idle or fails MustReopen { Flash.program never called and Flash.erase never called }
-  claim if not is_idle { (fails MustReopen) == (is_overtaken returned true) }
-  claim if @chip.is_faithful() { (fails MustReopen) == old @must_reopen }
 
   // It doesn't erase until the readings that are promised have been stored.
-  claim if succeeds and Flash.erase called { @has_promised_room() }
   claim if (old self).room() > @room_given_up() { is_idle and @room() == (old self).room() }
-
-  // The caller hears of every fault, and nothing is written after one.
-  claim (fails Fault) == has_faulted()
-  claim before Flash.program(_, _, _) { not has_faulted() }
-  claim before Flash.erase(_) { not has_faulted() }
 
   // The proofs would miss an operation that went round the Chip, or through a duplicate.
   claim never uses Flash except [Chip.sector_count, Chip.read, Chip.program, Chip.erase]
   claim never uses Chip.duplicate
-
-  // After a failure, the flash has the same totals, and no others.
-  claim if @chip.is_faithful() { (old @chip).is_faithful() }
-  claim if fails and not is_idle and @chip.is_faithful() {
-    @chip.promise.allowed == Allowed.only(@totals) and @chip.slots_used() <= 1
-  }
-
-  claim if fails WornOut and @chip.is_faithful() { @chip.is_worn_out() }
-  claim if succeeds and @chip.is_faithful() { @chip.goes_on_from(old @chip) }
 
   if @must_reopen { fail MustReopen {} }
   @has_made_room = true

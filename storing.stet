@@ -65,55 +65,20 @@ fn Meter.store(edit self, totals: Totals, step: Step) fails Fault | MustReopen |
     totals.values[unused] == @totals.values[unused]
   }
 
-  claim @must_reopen == fails and @channels() == (old self).channels()
-  claim if succeeds { @totals == totals }
-  claim if Flash.read failed _ or fails MustReopen {
-    @totals == old @totals
-  } else {
-    @totals == totals
-  }
-
-  claim Flash.read.calls.size == 1
-  claim before Flash.read(_, _, bytes) { bytes.size <= 64 }
-  claim if succeeds { is_overtaken(tail: old @tail) returned false }
-  claim (fails MustReopen) == (is_overtaken returned true)
-  claim if fails MustReopen { Flash.program never called and Flash.erase never called }
-  claim (fails Fault) == has_faulted()
-  claim before Flash.program(_, _, _) { is_overtaken(tail: old @tail) returned false }
-  claim before Flash.program(_, _, _) { not has_faulted() }
-  claim before Flash.erase(_) { is_overtaken(tail: old @tail) returned false }
-  claim before Flash.erase(sector) { sector != old @tail.place.sector and not has_faulted() }
-
-  claim if step is :tick(_, _) {
-    Flash.program.calls.size == if is_overtaken returned false { 1 } else { 0 }
-      and Flash.erase never called
-  }
-
-  claim before Flash.program(_, _, bytes) {
-    if step is :tick(_, _) { bytes.size == 1 and bytes[0].count_ones() == 7 }
-  }
-
   spec takes_reading =
     step is :entry(_, _) or (step == :fresh_frame(:entries) and (old @usage).next_entry() is none)
 
-  claim if succeeds and Flash.erase called { @has_promised_room() }
-  claim if takes_reading and (old self).room() > 0 {
-    Flash.erase never called and (fails or @room() == (old self).room() - 1)
-  }
-
+  claim Flash.read.calls.size == 1
+  claim @totals == totals or (fails and @totals == old @totals)
+  claim @totals == if fails MustReopen or Flash.read failed _ { old @totals } else { totals }
   claim @has_made_room == old @has_made_room
-  claim Flash.erase.calls.size <= 1
-  claim if (old self).is_ready() { Flash.erase never called }
-  claim if step == :move { fails or @has_room() } else { Flash.erase never called }
-
-  claim if @chip.is_faithful() { (old @chip).is_faithful() and not fails MustReopen }
-  claim if fails and @chip.is_faithful() {
-    @chip.promise.allowed == Allowed { reported: old @totals, attempted: @totals }
-      and @chip.slots_used() <= 1
+  claim if step is :tick(_, _) { has_only_ticked() }
+  claim before Flash.program(_, _, bytes) {
+    if step is :tick(_, _) { clears_one_cell(bytes) }
   }
 
-  claim if fails WornOut and @chip.is_faithful() { @chip.is_worn_out() }
-  claim if succeeds and @chip.is_faithful() { @chip.goes_on_from(old @chip) }
+  claim if step == :move { fails or @has_room() } else { Flash.erase never called }
+  claim if takes_reading and succeeds { @room() == (old self).room() - 1 }
 
   // This stays set unless the totals are confirmed.
   @must_reopen = true

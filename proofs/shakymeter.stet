@@ -53,6 +53,14 @@ spec fn Meter.may_take(self, step: Step, totals: Totals) -> Bool {
   }
 }
 
+// Whether the call has made just one write, or none if it stopped at its read.
+spec fn has_only_ticked() -> Bool {
+  Flash.program.calls.size == if is_overtaken returned false { 1 } else { 0 }
+    and Flash.erase never called
+}
+
+spec fn clears_one_cell(bytes: [u8]) -> Bool { bytes.size == 1 and bytes[0].count_ones() == 7 }
+
 spec fn has_grown_by(after: Totals, before: Totals, amounts: [Int]) -> Bool {
   after.channels == before.channels and every channel in 0..max_channels {
     after.values[channel] == before.values[channel] + (amounts.get(channel) else 0)
