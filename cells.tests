@@ -5,8 +5,8 @@ import ./simulated { Reading, SimulatedFlash, Tear }
 type Offset = Int where 0 <= it < 24
 type Write = program(Offset, [u8; 3]) | erase
 
-fn read_sector(reading: Reading) -> Image {
-  Flash.reading = reading
+fn read_sector(lean: Reading) -> Image {
+  Flash.reading = lean
   var image = [u8(0); sector_size]
   Flash.read(0, 0, edit image)
   image
@@ -34,7 +34,7 @@ test "the simulated chip only reads as the proofs allow" (writes: List<(Write, T
 
     Flash.restore_power()
     expect cells.is_half_erased == Flash.cells.is_half_erased[0]
-    for reading in [Reading.zeros, :ones, :random] { expect cells.allows(0, read_sector(reading)) }
+    for lean in [Reading.zeros, :ones, :random] { expect cells.allows(0, read_sector(lean)) }
   }
 }
 

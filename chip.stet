@@ -42,7 +42,8 @@ pub fn Chip.unknown() -> Chip {
   }
 }
 
-// Only one of the two may be used afterward, which is why `recover` and `add` have claims on this.
+// Only one of the two may be used afterward. So `recover` claims to write nothing once it has
+// called this, and `add`, `add_reading` and `make_room` claim never to call it.
 pub fn Chip.duplicate(self) -> Chip { Chip { model: @model, promise: @promise } }
 
 pub spec fn has_faulted() -> Bool {
@@ -61,8 +62,8 @@ pub spec fn Chip.keeps_promise(self) -> Bool {
   not @is_faithful() or promise.is_kept(@survey(), @promise)
 }
 
-// What each step of a startup or an increment leaves, even if it fails: the same totals are
-// allowed, the cells still give no others, and at most one more slot of the log is used up.
+// What each step of any call leaves, even if it fails: the same totals are allowed, the cells still
+// give no others, and at most one more slot of the log is used up.
 pub spec fn Chip.carries_on_from(self, before: Chip) -> Bool {
   @keeps_promise()
     and @promise.allowed == before.promise.allowed
@@ -101,7 +102,7 @@ pub fn Chip.allow(edit self, allowed: ProofOnly<Allowed>) {
 }
 
 pub fn Chip.sector_count(edit self) -> SectorCount {
-  claim @survey().is_after_reading((old self).survey())
+  claim @survey().is_after_read((old self).survey())
   claim if @is_faithful() { result == @survey().sector_count }
 
   count = Flash.sector_count()

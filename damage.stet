@@ -43,7 +43,7 @@ fn is_overruled(place: Place, logs: Logs) -> Bool {
 // Checks that a chip that's about to start from 0 has no totals in sector 0. `log` is the last
 // sector's.
 fn check_first_sector(edit chip: Chip, log: Log, channels: ChannelCount) fails Fault | Damaged {
-  claim chip.survey().is_after_reading((old chip).survey())
+  claim chip.survey().is_after_read((old chip).survey())
   claim if chip.is_faithful() and (old chip).view(0).header.is_blank() { never fails Damaged }
   claim Flash.read.calls.size <= 2
   claim (fails Fault) == has_faulted()

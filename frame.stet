@@ -79,7 +79,7 @@ pub fn count(channels: ChannelCount) -> Size {
 }
 
 // Whether a tick can add this amount.
-pub fn Usage.has_room(self, channel: Size, amount: Total) -> Bool {
+pub fn Usage.can_tick(self, channel: Size, amount: Total) -> Bool {
   require channel < max_channels
 
   @kind == :ticks and amount <= lane_cells - @positions[channel]
@@ -89,14 +89,14 @@ pub fn Usage.next_entry(self) -> Entry? {
   if @kind == :entries and not @is_closed { Entry.of(@entries) } else { none }
 }
 
-// One reading of a frame.
+// What one read of a frame gave.
 pub type Frame { channels: ChannelCount, bytes: [u8; max_frame_size] }
 
 pub fn Frame.read(edit chip: Chip, sector: Sector, index: Index, channels: ChannelCount) -> Frame
     fails Fault {
   require index < count(channels)
 
-  claim chip.survey().is_after_reading((old chip).survey())
+  claim chip.survey().is_after_read((old chip).survey())
   claim if succeeds { result.channels == channels }
   claim if succeeds and chip.survey().is_faithful {
     span(chip.frames(sector).body, channels, index).allows(result.content())

@@ -44,7 +44,7 @@ pub data Log {
 // It's a byte, since a startup has every sector's log on its stack.
 type LastSlot = u8 where it <= marks_in_row
 
-// One reading of each sector's log.
+// What one read of each sector's log gave.
 pub type Logs = [Log; max_sectors]
 
 // The flash holds something that neither the meter nor a power cut could have left there.

@@ -38,11 +38,11 @@ pub table Row | offset: Size {
 // Each sector that the meter moves to has the next generation, so the highest is the current one.
 pub data Header { generation: u32, channels: ChannelCount, sectors: SectorCount }
 
-// One reading of a head. Decisions are made from it, since a second read might differ.
+// What one read of a head gave. Decisions are made from it, since a second read might differ.
 pub type Head { bytes: [u8; head_size] }
 
 pub fn Head.read(edit chip: Chip, sector: Sector) -> Head fails Fault {
-  claim chip.survey().is_after_reading((old chip).survey())
+  claim chip.survey().is_after_read((old chip).survey())
   claim if succeeds and chip.survey().is_faithful {
     chip.survey().views[sector].may_read_as(result)
   }

@@ -6,7 +6,8 @@ import ./handover { Place }
 import ./head { Header }
 import ./flash { Sector }
 
-// The totals that the next startup may report. They differ only after an interrupted increment.
+// The totals that the next startup may report. They differ only while an increment or a reading is
+// being stored, or after one was interrupted.
 pub spec data Allowed { reported: Totals, attempted: Totals }
 
 // `place` is the newest sector whose header has been begun.

@@ -15,9 +15,10 @@ import ./shakymeter {
 
 pub data Increment { channel: Size, amount: Total }
 
-// Making room counts as an addition of nothing, so every rule below says that it changes no total.
-pub type Addition = increment(Increment) | reading(List<Int>) | room
-pub type Call = open | add(Addition)
+// A call on an open meter. Making room adds 0 to each total, so every rule below says that it
+// changes none.
+pub type Call = increment(Increment) | reading(List<Int>) | make_room
+pub type Event = open | call(Call)
 
 // What the caller knows: the totals that it was last told, and what they'd be with the whole of
 // an increment or a reading that has failed since. With no such call, the two are the same.
@@ -27,14 +28,14 @@ spec data Ledger { reported: List<Int>, attempted: List<Int> }
 //
 // It begins on an erased chip, and stops once 64 calls in a row have failed, since a move's log may
 // then be out of slots (NOTES.md).
-pub fn live(channels: ChannelCount, sectors: SectorCount, days: [List<Addition>]) uses Flash {
+pub fn live(channels: ChannelCount, sectors: SectorCount, days: [List<Call>]) uses Flash {
   // Nothing swaps the chip for one whose past is forgotten, of which the rules would say nothing.
   claim never uses Chip.unknown
   claim Chip.erased.calls.size <= 1
 
   var chip = Chip.erased(channels, sectors), failures_in_row = 0
   var ledger: ProofOnly<Ledger> = proof_only(Ledger.of(Totals { channels }))
-  for additions in days {
+  for calls in days {
     invariant is_in_step(chip, ledger, channels)
     invariant not chip.is_faithful() or chip.slots_used() <= failures_in_row <= marks_in_row
     invariant failures_in_row >= 0
@@ -49,14 +50,14 @@ pub fn live(channels: ChannelCount, sectors: SectorCount, days: [List<Addition>]
 
     startup_reports_allowed_totals(meter, ledger)
     ledger = proof_only(Ledger.reported_by(meter))
-    failures_in_row = Int(not count(edit meter, additions, edit ledger))
+    failures_in_row = Int(not count(edit meter, calls, edit ledger))
     chip = meter.chip.duplicate()
     half_erased_sector_is_not_used(chip)
   }
 }
 
 // Returns false if a call failed part way.
-fn count(edit meter: Meter, additions: [Addition], edit ledger: ProofOnly<Ledger>) -> Bool {
+fn count(edit meter: Meter, calls: [Call], edit ledger: ProofOnly<Ledger>) -> Bool {
   proved require is_in_step(meter.chip, ledger, meter.channels()),
     has_totals(meter, ledger.reported)
   proved require ledger.attempted == ledger.reported
@@ -64,14 +65,14 @@ fn count(edit meter: Meter, additions: [Addition], edit ledger: ProofOnly<Ledger
   claim is_in_step(meter.chip, ledger, (old meter).channels())
   claim if meter.chip.is_faithful() { meter.chip.slots_used() <= Int(not result) }
 
-  for addition in additions {
+  for call in calls {
     invariant is_in_step(meter.chip, ledger, meter.channels())
       and has_totals(meter, ledger.reported)
     invariant ledger.attempted == ledger.reported
 
-    if not addition.is_valid(meter.channels()) { continue }
-    spec raised = addition.added_to(ledger.reported)
-    addition.make(edit meter) catch problem {
+    if not call.is_valid(meter.channels()) { continue }
+    spec raised = call.added_to(ledger.reported)
+    call.make(edit meter) catch problem {
       newest_meter_is_not_refused(meter.chip, problem is MustReopen(_))
       if problem is TooLarge(_) { continue }
       ledger = proof_only(Ledger { ..ledger, attempted: raised })
@@ -79,7 +80,7 @@ fn count(edit meter: Meter, additions: [Addition], edit ledger: ProofOnly<Ledger
     }
 
     ledger = proof_only(Ledger { reported: raised, attempted: raised })
-    addition_is_reported(meter, ledger)
+    call_is_reported(meter, ledger)
   }
 
   true
@@ -88,21 +89,21 @@ fn count(edit meter: Meter, additions: [Addition], edit ledger: ProofOnly<Ledger
 // A newer meter is opened beside any meter that's in use. Any calls follow, until one fails for a
 // reason other than TooLarge. Then the older meter makes the check that its calls claim to make
 // before every write, on the cells as those calls have left them.
-pub fn overtake(older: Meter, calls: [Call]) uses Flash {
+pub fn overtake(older: Meter, events: [Event]) uses Flash {
   proved require is_in_use(older)
 
   claim never uses Chip.unknown
   claim never uses Chip.erased
 
   var newest = open_beside(older)
-  for call in calls {
+  for event in events {
     invariant is_in_use(newest) and has_passed(newest.chip, older.tail)
 
-    match call {
+    match event {
       :open => newest = open_beside(newest)
-      :add(addition) => {
-        if not addition.is_valid(newest.channels()) { continue }
-        addition.make(edit newest) catch TooLarge(_) {}
+      :call(call) => {
+        if not call.is_valid(newest.channels()) { continue }
+        call.make(edit newest) catch TooLarge(_) {}
       }
     }
   }
@@ -113,13 +114,13 @@ pub fn overtake(older: Meter, calls: [Call]) uses Flash {
 }
 
 // Once any meter has made room, its next call doesn't erase, whatever the flash holds.
-pub fn add_after_making_room(edit meter: Meter, addition: Addition) uses Flash {
-  require addition.is_valid(meter.channels())
+pub fn call_after_making_room(edit meter: Meter, call: Call) uses Flash {
+  require call.is_valid(meter.channels())
 
   claim before Flash.erase(_) { not (Meter.make_room returned _) }
 
   meter.make_room()
-  addition.make(edit meter)
+  call.make(edit meter)
 }
 
 // Making room a second time succeeds, and doesn't touch the flash.
@@ -134,33 +135,33 @@ pub fn make_room_twice(edit meter: Meter) uses Flash {
 }
 
 // Any other is the caller's mistake, and panics.
-fn Addition.is_valid(self, channels: ChannelCount) -> Bool {
+fn Call.is_valid(self, channels: ChannelCount) -> Bool {
   match self {
     :increment(increment) => increment.channel < channels
     :reading(amounts) => amounts.size == channels and amounts.all(amount => amount >= 0)
-    :room => true
+    :make_room => true
   }
 }
 
-fn Addition.make(self, edit meter: Meter) {
+fn Call.make(self, edit meter: Meter) {
   proved require @is_valid(meter.channels())
 
   match self {
     :increment(increment) => meter.add(increment.channel, increment.amount)
     :reading(amounts) => meter.add_reading(amounts)
-    :room => meter.make_room()
+    :make_room => meter.make_room()
   }
 }
 
-spec fn Addition.amount_for(self, channel: Int) -> Int {
+spec fn Call.amount_for(self, channel: Int) -> Int {
   match self {
     :increment(increment) => if channel == increment.channel { increment.amount } else { 0 }
     :reading(amounts) => amounts.get(channel) else 0
-    :room => 0
+    :make_room => 0
   }
 }
 
-spec fn Addition.added_to(self, totals: [Int]) -> List<Int> {
+spec fn Call.added_to(self, totals: [Int]) -> List<Int> {
   claim result.size == totals.size
   claim every channel in 0..totals.size {
     result[channel] == totals[channel] + @amount_for(channel)
@@ -197,7 +198,7 @@ fn startup_reports_allowed_totals(meter: Meter, ledger: ProofOnly<Ledger>) {
   }
 }
 
-fn addition_is_reported(meter: Meter, ledger: ProofOnly<Ledger>) {
+fn call_is_reported(meter: Meter, ledger: ProofOnly<Ledger>) {
   proved require has_totals(meter, ledger.reported)
 }
 

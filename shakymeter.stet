@@ -58,7 +58,7 @@ pub unique type Meter {
   totals: Totals,
   usage: Usage = Usage {},
   must_reopen: Bool = false,
-  // Until then it writes no closing record, and so uses the flash as earlier versions did.
+  // A meter that has never made room writes no closing record.
   has_made_room: Bool = false,
 }
   claim @tail.index < frame.count(@totals.channels) and not @tail.place.is_new()
@@ -108,7 +108,7 @@ pub unique type Meter {
   // readings fit before the next.
   claim every method {
     Flash.erase.calls.size <= (if (old self).is_ready() { 0 } else { 1 })
-      and if succeeds and Flash.erase called { @has_promised_room() }
+      and if succeeds and Flash.erase called { @fits_promised_readings() }
   }
 
   // After a failure, the flash has the old totals or the meter's, and no others. proved.stet builds
@@ -139,7 +139,7 @@ internal data Tail { place: Place, index: frame.Index }
 pub fn Meter.open(channels: ChannelCount) -> Meter fails Fault | Damaged | OtherLayout | WornOut
     uses Flash {
   claim if succeeds { result.channels() == channels and not result.must_reopen }
-  claim if succeeds and Flash.erase called { result.has_promised_room() }
+  claim if succeeds and Flash.erase called { result.fits_promised_readings() }
   claim every Flash.sector_count() returned sectors { Flash.read.calls.size <= sectors + 3 }
   claim Flash.erase.calls.size <= 1
   claim if fails Damaged { Flash.erase never called }
@@ -221,7 +221,7 @@ pub fn Meter.add(edit self, channel: Size, amount: Total = 1)
 
   var totals = copy @totals
   totals.values[channel] = total
-  if @usage.has_room(channel, amount) {
+  if @usage.can_tick(channel, amount) {
     @store(totals, :tick(channel, @usage.positions[channel] + amount))
   } else {
     @store(totals, @step_without_tick(totals, :ticks))
@@ -254,8 +254,8 @@ pub fn Meter.add_reading(edit self, amounts: [Int]) fails Fault | MustReopen | T
   }
 
   // A small reading doesn't erase until the sector has no space for it.
-  claim if is_small and (old self).room() > 0 {
-    Flash.erase never called and (fails or @room() >= (old self).room() - 1)
+  claim if is_small and (old self).readings_left() > 0 {
+    Flash.erase never called and (fails or @readings_left() >= (old self).readings_left() - 1)
   }
 
   // The proofs would miss an operation that went round the Chip, or through a duplicate.
@@ -291,7 +291,9 @@ pub fn Meter.make_room(edit self) fails Fault | MustReopen | WornOut uses Flash 
   claim Flash.read.calls.size == if is_idle { 0 } else { 1 }
 
   // It doesn't erase until the readings that are promised have been stored.
-  claim if (old self).room() > @room_given_up() { is_idle and @room() == (old self).room() }
+  claim if (old self).readings_left() > @readings_given_up() {
+    is_idle and @readings_left() == (old self).readings_left()
+  }
 
   // The proofs would miss an operation that went round the Chip, or through a duplicate.
   claim never uses Flash except [Chip.sector_count, Chip.read, Chip.program, Chip.erase]

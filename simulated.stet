@@ -16,7 +16,7 @@ pub type Tear =
   // Like `mixed`, but an erase leaves the whole sector shaky, even the cells that were 1.
   | scrambled
 
-// What shaky cells read as.
+// Which way shaky cells lean when they're read. It has nothing to do with a meter's readings.
 pub type Reading =
   | random  // Each read of each cell is a new toss of a coin.
   | zeros
@@ -57,7 +57,7 @@ pub shared type SimulatedFlash {
 }
   claim @cells.bytes.size == @sectors * sector_size and @cells.is_half_erased.size == @sectors
 
-// Returns a new chip, which is erased. The same seed always gives the same tears and readings.
+// Returns a new chip, which is erased. The same seed always gives the same tears and reads.
 pub fn SimulatedFlash.new(sectors: SectorCount = 2, seed: Int = 0) -> SimulatedFlash {
   cells = Cells {
     bytes: List.filled(sectors * sector_size, u8(0xff)),
@@ -209,8 +209,8 @@ fn fates(changing: u8, tear: Tear, edit rng: random.Rng) -> (u8, u8) {
   }
 }
 
-fn shaky_byte(reading: Reading, patch: Size, edit rng: random.Rng) -> u8 {
-  match reading {
+fn shaky_byte(lean: Reading, patch: Size, edit rng: random.Rng) -> u8 {
+  match lean {
     :random => u8.wrap(rng.next())
     :zeros => 0
     :ones => 0xff

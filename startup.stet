@@ -32,7 +32,7 @@ internal fn Meter.recover(edit chip: Chip, channels: ChannelCount) -> Meter {
   }
 
   claim if succeeds { result.channels() == channels and not result.must_reopen }
-  claim if succeeds and Flash.erase called { result.has_promised_room() }
+  claim if succeeds and Flash.erase called { result.fits_promised_readings() }
   claim every Flash.sector_count() returned sectors { Flash.read.calls.size <= sectors + 3 }
   claim Flash.erase.calls.size <= 1
   claim if fails Damaged { Flash.erase never called }
@@ -158,7 +158,7 @@ fn recover_sector(edit chip: Chip, channels: ChannelCount) -> (Place, Head) {
 fn find_newest_sector(edit chip: Chip, channels: ChannelCount) -> (Place, Head, Logs) {
   proved require may_recover(chip, channels)
 
-  claim chip.survey().is_after_reading((old chip).survey())
+  claim chip.survey().is_after_read((old chip).survey())
   claim if chip.is_faithful() { succeeds or fails Fault }
   claim if succeeds and chip.is_faithful() {
     may_be_found(chip.survey(), chip.promise.place, result.0)
@@ -178,7 +178,7 @@ fn find_newest_sector(edit chip: Chip, channels: ChannelCount) -> (Place, Head, 
   var logs: Logs = [Log {}; max_sectors]
   logs[sector] = Log.of(head)
   for other in 0..sectors - 1 {
-    invariant chip.survey().is_after_reading((old chip).survey())
+    invariant chip.survey().is_after_read((old chip).survey())
     invariant sector < sectors and (sector == sectors - 1 or (head.header()?.generation else 0) > 0)
     invariant if chip.is_faithful() {
       sectors == chip.survey().sector_count
@@ -188,8 +188,8 @@ fn find_newest_sector(edit chip: Chip, channels: ChannelCount) -> (Place, Head, 
     }
 
     invariant if chip.is_faithful() {
-      logs[sectors - 1].is_reading_of(chip.view(sectors - 1).log)
-        and every passed in 0..other { logs[passed].is_reading_of(chip.view(passed).log) }
+      logs[sectors - 1].may_be_read_from(chip.view(sectors - 1).log)
+        and every passed in 0..other { logs[passed].may_be_read_from(chip.view(passed).log) }
     }
 
     other_head = Head.read(edit chip, other)
@@ -213,7 +213,7 @@ fn generation_of(head: Head) -> u32 { head.header()?.generation else 0 }
 fn read_totals(edit chip: Chip, place: Place, head: Head) -> Totals {
   proved require chip.keeps_promise(), not chip.is_faithful() or is_current(chip, place, head)
 
-  claim chip.survey().is_after_reading((old chip).survey())
+  claim chip.survey().is_after_read((old chip).survey())
   claim if chip.is_faithful() { succeeds or fails Fault }
   claim if succeeds and chip.is_faithful() { chip.promise.allowed.has(result) and result.is_tidy() }
   claim if succeeds { result.channels == place.header.channels }

@@ -2,6 +2,8 @@
 //
 // A startup seals off the frame of any meter that's still open. So before a meter writes, it reads
 // its sector's head to see that its frame is still the last.
+//
+// The helpers that are marked `inline` are so only for speed.
 
 part of shakymeter
 
@@ -78,7 +80,7 @@ fn Meter.store(edit self, totals: Totals, step: Step) fails Fault | MustReopen |
   }
 
   claim if step == :move { fails or @has_room() } else { Flash.erase never called }
-  claim if takes_reading and succeeds { @room() == (old self).room() - 1 }
+  claim if takes_reading and succeeds { @readings_left() == (old self).readings_left() - 1 }
 
   // This stays set unless the totals are confirmed.
   @must_reopen = true

@@ -62,7 +62,7 @@ pub spec fn Survey.with_header(self, sector: Sector, header: Header, has_finishe
 }
 
 // Whether this follows a read, which changes no cell.
-pub spec fn Survey.is_after_reading(self, before: Survey) -> Bool {
+pub spec fn Survey.is_after_read(self, before: Survey) -> Bool {
   self == Survey { ..before, is_faithful: @is_faithful }
     and (before.is_faithful or not @is_faithful)
 }
@@ -151,7 +151,7 @@ pub spec fn View.is_after_erase(self, before: View, has_finished: Bool) -> Bool 
   }
 }
 
-// Whether every reading shows a move out of the sector.
+// Whether every read shows a move out of the sector.
 pub spec fn View.is_left(self) -> Bool { @log.erasing.firm() > 0 }
 
 pub spec fn View.is_unused(self) -> Bool {
@@ -232,10 +232,10 @@ pub spec fn LogCells.is_orderly(self) -> Bool {
 
 pub spec fn LogCells.is_blank(self) -> Bool { @is_orderly() and @opened.traced() == 0 }
 
-// Whether some reading has `kept` in force.
+// Whether some read has `kept` in force.
 pub spec fn LogCells.may_say_keep(self) -> Bool { @kept.traced() >= max(@erasing.firm(), 1) }
 
-// Whether every reading has.
+// Whether every read has.
 pub spec fn LogCells.must_say_keep(self) -> Bool { @kept.firm() >= max(@erasing.traced(), 1) }
 
 pub spec fn FrameCells.is_blank(self) -> Bool {
@@ -329,7 +329,7 @@ pub spec fn Word.is_traced(self, mark: Int) -> Bool {
   has_bit(~@low, mark - 1)
 }
 
-// Whether a reading of the row may have this as its highest mark.
+// Whether a read of the row may have this as its highest mark.
 pub spec fn Word.may_end_at(self, last: Int) -> Bool {
   @firm() <= last <= @traced() and (last == 0 or @is_traced(last))
 }

@@ -195,7 +195,7 @@ proof fn closing_mark_is_seen(
       }
     }
 
-    // Those two readings are the attempted totals and the reported ones.
+    // Those two reads give the attempted totals and the reported ones.
     prove always_shows(now, allowed)
     prove is_orderly(after, channels)
   }

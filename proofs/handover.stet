@@ -3,7 +3,7 @@
 part of handover
 
 // Whether the cells may read as this log.
-pub spec fn Log.is_reading_of(self, cells: LogCells) -> Bool {
+pub spec fn Log.may_be_read_from(self, cells: LogCells) -> Bool {
   cells.opened.may_end_at(@opened)
     and cells.erasing.may_end_at(@erasing)
     and cells.filled.may_end_at(@filled)
@@ -13,7 +13,7 @@ pub spec fn Log.is_reading_of(self, cells: LogCells) -> Bool {
 // Whether each sector's cells may read as its log.
 pub spec fn are_read_from(logs: Logs, survey: Survey) -> Bool {
   every sector in 0..min(survey.sector_count, max_sectors) {
-    logs[sector].is_reading_of(survey.views[sector].log)
+    logs[sector].may_be_read_from(survey.views[sector].log)
   }
 }
 
@@ -67,7 +67,7 @@ pub spec fn may_start(chip: Chip, from: Place, log: Log, totals: Totals) -> Bool
     or (chip.keeps_promise()
       and chip.promise.place == from
       and is_settled(chip.view(from.sector), from)
-      and log.is_reading_of(chip.view(from.sector).log)
+      and log.may_be_read_from(chip.view(from.sector).log)
       and chip.slots_used() < marks_in_row
       and chip.promise.allowed.has(totals)
       and totals.is_tidy())
@@ -77,10 +77,10 @@ pub spec fn may_finish(chip: Chip, from: Place, log: Log) -> Bool {
   not chip.is_faithful()
     or (chip.keeps_promise()
       and may_be_found(chip.survey(), chip.promise.place, from)
-      and log.is_reading_of(chip.view(from.sector).log))
+      and log.may_be_read_from(chip.view(from.sector).log))
 }
 
-// Whether no reading of the log says to keep the next sector.
+// Whether no read of the log says to keep the next sector.
 spec fn may_erase(chip: Chip, from: Place, to: Place) -> Bool {
   not chip.is_faithful()
     or (is_leaving(chip.survey(), chip.promise, from, to)
@@ -115,7 +115,7 @@ proof fn attempt_may_be_logged(chip: Chip, from: Place, to: Place, row: Row, slo
   unfold is_kept(chip.survey(), chip.promise)
 }
 
-// While no reading says to keep the next sector, all that matters there is its header.
+// While no read says to keep the next sector, all that matters there is its header.
 proof fn next_may_change(chip: Chip, from: Place, to: Place) {
   require may_erase(chip, from, to)
   claim if chip.is_faithful() { chip.view(to.sector).header.is_older(from.header.generation) }

@@ -67,25 +67,27 @@ spec fn has_grown_by(after: Totals, before: Totals, amounts: [Int]) -> Bool {
   }
 }
 
-// How many small readings the sector still has room for. A frame holds one more than its entries,
-// since its record has the reading that began it.
-spec fn Meter.room(self) -> Int {
+// How many more small readings the sector can take. A frame holds one more than its entries, since
+// its record has the reading that began it.
+spec fn Meter.readings_left(self) -> Int {
   frames = frame.count(@channels()) - 1 - @tail.index
   entries = if @usage.next_entry() is some(next) { frame.max_entries - next } else { 0 }
   frames * (frame.max_entries + 1) + entries
 }
 
-// How much of that making room may leave unused: the last frame's entries, or with eight channels
+// How many of those making room may leave unused: the last frame's entries, or with eight channels
 // only the last two.
-spec fn Meter.room_given_up(self) -> Int {
+spec fn Meter.readings_given_up(self) -> Int {
   if @channels() == 8 { 2 } else { frame.max_entries }
 }
 
 // What making room leaves, and what keeps the next call from erasing.
 internal spec fn Meter.is_ready(self) -> Bool { @has_made_room and @has_room() }
 
-spec fn Meter.has_promised_room(self) -> Bool {
-  @room() - @room_given_up()
+// Whether as many readings as README.md promises fit before the next erase, however often room is
+// made.
+spec fn Meter.fits_promised_readings(self) -> Bool {
+  @readings_left() - @readings_given_up()
     >= if @channels() == 1 { 600 } else if @channels() <= 3 { 400 } else { 150 }
 }
 
@@ -94,7 +96,7 @@ spec fn may_recover(chip: Chip, channels: ChannelCount) -> Bool {
     and (not chip.is_faithful() or chip.promise.place.header.channels == channels)
 }
 
-// Whether every startup finds this place, and this is a reading of its head.
+// Whether every startup finds this place, and a read of its head may give this.
 spec fn is_current(chip: Chip, place: Place, head: Head) -> Bool {
   here = chip.view(place.sector)
   chip.promise.place == place and is_settled(here, place) and here.may_read_as(head)
@@ -144,7 +146,7 @@ proof fn logs_agree(chip: Chip, found: Place, logs: Logs) {
   claim if chip.is_faithful() {
     not is_overruled(found, logs)
       and handover.agree_with(logs, found)
-      and logs[found.sector].is_reading_of(chip.view(found.sector).log)
+      and logs[found.sector].may_be_read_from(chip.view(found.sector).log)
   }
 
   unfold is_kept(chip.survey(), chip.promise)
@@ -216,7 +218,7 @@ proof fn may_allow(chip: Chip, tail: Tail, totals: Totals, allowed: Allowed) {
     is_kept(chip.survey(), Promise { ..chip.promise, allowed })
       and totals.is_tidy()
       and chip.slots_used() == 0
-      and Log {}.is_reading_of(chip.view(tail.place.sector).log)
+      and Log {}.may_be_read_from(chip.view(tail.place.sector).log)
       and chip.frames(tail.place.sector).reserved.firm() == tail.index
   }
 

@@ -21,11 +21,11 @@ const errors: List<(Trouble, Tear)> = [
 
 // Fails each read and each write of a day in turn, and then checks what later startups report.
 fn try_each_error(state: Rig, calls: [Call]) {
-  for reading in state.readings() {
+  for lean in state.leans() {
     for (trouble, tear) in errors {
       for after in 0..=40 {
         var next = copy state
-        has_failed = next.live(Day { after, tear, reading, calls }, trouble)
+        has_failed = next.live(Day { after, tear, lean, calls }, trouble)
         next.expect_recovery()
         if not has_failed { break }
       }
@@ -37,7 +37,7 @@ fn try_each_error(state: Rig, calls: [Call]) {
 fn try_each_error_after_each_cut(start: Rig, calls: [Call]) {
   for after in 0..=40 {
     var state = copy start
-    was_cut = state.live(Day { after, tear: :shaky, reading: :ones, calls })
+    was_cut = state.live(Day { after, tear: :shaky, lean: :ones, calls })
     try_each_error(state, calls)
     if not was_cut { break }
   }
@@ -72,7 +72,7 @@ test "an error is reported while a move is finished from the log's last slot" {
   var rig = Rig.new(8)
   rig.use_frames(30)
   rig.use_slots(63)
-  expect rig.live(Day { after: 6, tear: :finished, reading: :ones, calls: [] })
+  expect rig.live(Day { after: 6, tear: :finished, lean: :ones, calls: [] })
   try_each_error(rig, work)
 }
 

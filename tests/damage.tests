@@ -3,16 +3,16 @@
 
 import shakymeter { ChannelCount, Damaged, Meter }
 import ../flash { Flash, SectorCount, sector_size }
-import ../simulated { Reading, SimulatedFlash, Tear }
+import ../simulated { SimulatedFlash, Tear }
 import ./old_firmware { OldMeter, Refusal }
-import ./rig { Day, Rig, chip_holding, large_reading, report, small_reading }
+import ./rig { Day, Lean, Rig, chip_holding, large_reading, report, small_reading }
 
 // With one channel, that is a little more than a sector holds.
 type FrameCount = Int where 0 <= it <= 70
 
 // Flips cells in one of the two words of each sector's header in turn.
-fn try_damage(state: Rig, reading: Reading, word: Size, flips: u64) {
-  image = state.image(reading)
+fn try_damage(state: Rig, lean: Lean, word: Size, flips: u64) {
+  image = state.image(lean)
   for start in 0..image.size by sector_size {
     var damaged = copy image
     damaged.store_le64(start + 8 * word, image.load_le64(start + 8 * word) ^ flips)
@@ -35,9 +35,9 @@ test "a damaged header never changes the totals, after a cut in any write of a m
   for tear in Tear.all {
     for after in 0..=8 {
       var state = copy full
-      _ = state.live(Day { after, tear, reading: :random, calls: [] })
-      for reading in [Reading.random, :zeros, :ones] {
-        try_damage(state, reading, seed % 2, u64(1) << (9 * seed))
+      _ = state.live(Day { after, tear, lean: :random, calls: [] })
+      for lean in [Lean.random, :zeros, :ones] {
+        try_damage(state, lean, seed % 2, u64(1) << (9 * seed))
       }
     }
   }
@@ -51,10 +51,10 @@ test "a blank header never changes the totals on three sectors, after a cut in a
   for tear in Tear.all {
     for after in 0..=8 {
       var state = copy full
-      _ = state.live(Day { after, tear, reading: :random, calls: [] })
-      for reading in [Reading.random, :zeros, :ones] {
+      _ = state.live(Day { after, tear, lean: :random, calls: [] })
+      for lean in [Lean.random, :zeros, :ones] {
         for start in 0..3 * sector_size by sector_size {
-          var image = state.image(reading)
+          var image = state.image(lean)
           image[start..start + 16].fill(0xff)
           expect_allowed_or_damaged(state, image)
         }
@@ -75,7 +75,7 @@ fn cut_moves_after_readings(sectors: SectorCount, moves: Size, seed: Int) -> Lis
   for tear in Tear.all {
     for after in 0..=8 {
       var state = copy full
-      _ = state.live(Day { after, tear, reading: :random, calls: [] })
+      _ = state.live(Day { after, tear, lean: :random, calls: [] })
       states.push(state)
     }
   }
@@ -87,8 +87,8 @@ test "a damaged header never changes the totals, after a cut in a move from a fr
   set_time_limit(120s)
   seed = each(0..8)
   for state in cut_moves_after_readings(each(2, 3), each(1..=4), seed) {
-    for reading in [Reading.random, :zeros, :ones] {
-      try_damage(state, reading, seed % 2, u64(1) << (9 * seed))
+    for lean in [Lean.random, :zeros, :ones] {
+      try_damage(state, lean, seed % 2, u64(1) << (9 * seed))
     }
   }
 }
@@ -98,12 +98,12 @@ test "a damaged header never changes the totals, after a cut in a move from a cl
   var full = Rig.new(8, each(2, 3))
   full.use_frames(15 * each(1..=4) - 2)
   calls = [small_reading, :make_room, large_reading]
-  expect not full.live(Day { after: 40, tear: :mixed, reading: :random, calls })
+  expect not full.live(Day { after: 40, tear: :mixed, lean: :random, calls })
   for tear in Tear.all {
     for after in 0..=8 {
       var state = copy full
-      _ = state.live(Day { after, tear, reading: :random, calls: [] })
-      for reading in [Reading.random, :zeros, :ones] { try_damage(state, reading, 0, 1) }
+      _ = state.live(Day { after, tear, lean: :random, calls: [] })
+      for lean in [Lean.random, :zeros, :ones] { try_damage(state, lean, 0, 1) }
     }
   }
 }
@@ -112,9 +112,9 @@ test "a damaged header never changes the totals, after a cut in a move from a cl
 test "nor does it in the old firmware, on three sectors" {
   set_time_limit(120s)
   for state in cut_moves_after_readings(3, each(1..=4), each(0..8)) {
-    for reading in [Reading.random, :zeros, :ones] {
+    for lean in [Lean.random, :zeros, :ones] {
       for start in 0..3 * sector_size by sector_size {
-        var image = state.image(reading)
+        var image = state.image(lean)
         image[start] ^= 1
         with Flash = chip_holding(image) {
           meter = OldMeter.open(8) catch Refusal(:damaged) { continue }
@@ -130,7 +130,7 @@ test "a damaged header never changes the totals, after any days" (
   has_third_sector: Bool,
   frames: FrameCount,
   days: List<Day>,
-  reading: Reading,
+  lean: Lean,
   is_in_complement: Bool,
   flips: u64,
 ) {
@@ -138,6 +138,6 @@ test "a damaged header never changes the totals, after any days" (
   rig.use_frames(frames)
   for day in days {
     _ = rig.live(day)
-    try_damage(rig, reading, Int(is_in_complement), flips)
+    try_damage(rig, lean, Int(is_in_complement), flips)
   }
 }

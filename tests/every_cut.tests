@@ -39,20 +39,20 @@ fn search_with(start: Rig, firmwares: [Firmware], calls: [Call], check: fn(Rig))
   }
 
   for state in states {
-    for reading in state.readings() {
+    for lean in state.leans() {
       var last = copy state
-      expect not last.live(Day { after: 40, tear: :mixed, reading, calls: [] })
+      expect not last.live(Day { after: 40, tear: :mixed, lean, calls: [] })
       check(last)
     }
   }
 }
 
 fn each_next_day(state: Rig, firmware: Firmware, calls: [Call], visit: fn(Rig)) {
-  for reading in state.readings() {
+  for lean in state.leans() {
     for tear in [Tear.untouched, :finished, :shaky, :scrambled] {
       for after in 0..=40 {
         var next = copy state
-        was_cut = next.live(Day { after, tear, reading, calls }, firmware: firmware)
+        was_cut = next.live(Day { after, tear, lean, calls }, firmware: firmware)
         visit(next)
         if not was_cut { break }
       }

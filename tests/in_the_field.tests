@@ -161,7 +161,7 @@ test "totals follow the model through years of brownouts and changes of firmware
     day = Day {
       after: rng.below(24),
       tear: Tear.all[rng.below(Tear.all.size)],
-      reading: if rng.chance(0.5) { :random } else { :by_patch(rng.next()) },
+      lean: if rng.chance(0.5) { :random } else { :by_patch(rng.next()) },
       calls: List.filled_by(8, _ => random_call(edit rng)),
     }
 

@@ -4,9 +4,9 @@
 import random
 import shakymeter { Damaged, Meter, MustReopen }
 import ../flash { Fault, Flash, Sector, SectorCount, sector_size }
-import ../simulated { Reading, SimulatedFlash, Tear }
+import ../simulated { SimulatedFlash, Tear }
 import ./old_firmware { OldMeter, Refusal }
-import ./rig { Call, Day, Rig, chip_holding, random_call, report, small_reading }
+import ./rig { Call, Day, Lean, Rig, chip_holding, random_call, report, small_reading }
 
 // `faded` raises one cell, and `stained` clears one. `forged` flips a cell of the generation and
 // the same cell of its complement, so that the header still reads as whole.
@@ -77,9 +77,7 @@ fn live_or_refuse(edit rig: Rig, day: Day) -> Bool {
   false
 }
 
-fn steady_day(reading: Reading = :random) -> Day {
-  Day { after: 40, tear: :mixed, reading, calls: [] }
-}
+fn steady_day(lean: Lean = :random) -> Day { Day { after: 40, tear: :mixed, lean, calls: [] } }
 
 fn expect_right_or_refused(edit rig: Rig, totals: [Int]) {
   expect rig.allowed == [totals]
@@ -267,7 +265,7 @@ fn random_day(edit rng: random.Rng) -> Day {
   Day {
     after: rng.below(if rng.chance(0.8) { 9 } else { 41 }),
     tear: Tear.all[rng.below(Tear.all.size)],
-    reading: if rng.chance(0.2) { :random } else { :by_patch(rng.next()) },
+    lean: if rng.chance(0.2) { :random } else { :by_patch(rng.next()) },
     calls: List.filled_by(8, _ => random_call(edit rng)),
   }
 }
@@ -314,7 +312,7 @@ test "one damaged header gets no half-erased sector used, with cuts in any two w
     for mix in every_mix(sectors) {
       if mix.count(damage => damage != :intact) != 1 { continue }
       damaged = with_damage(cut, mix)
-      for (today, tomorrow) in [(Reading.ones, Reading.zeros), (Reading.zeros, Reading.ones)] {
+      for (today, tomorrow) in [(Lean.ones, Lean.zeros), (Lean.zeros, Lean.ones)] {
         for second in 0..=12 {
           var rig = copy damaged
           _ = live_or_refuse(edit rig, Day { ..steady_day(today), after: second, tear: :untouched })

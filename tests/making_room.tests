@@ -2,8 +2,8 @@
 
 import shakymeter { Meter, MustReopen, TooLarge }
 import ../flash { Fault, Flash }
-import ../simulated { Counts, Reading, SimulatedFlash }
-import ./rig { Call, large_reading, report, small_reading }
+import ../simulated { Counts, SimulatedFlash }
+import ./rig { Call, Lean, large_reading, report, small_reading }
 
 with Flash = SimulatedFlash.new()
 
@@ -71,7 +71,7 @@ test "room is made in a sector that startups have filled" {
 }
 
 test "a cut in the erase or any write of making room changes no total" {
-  (today, tomorrow) = each((Reading.zeros, Reading.ones), (Reading.ones, Reading.zeros))
+  (today, tomorrow) = each((Lean.zeros, Lean.ones), (Lean.ones, Lean.zeros))
   var meter = full_meter()
   Flash.cut_power(after: each(0..7), tear: :shaky)
   expect meter.make_room() fails Fault {}

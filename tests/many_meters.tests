@@ -3,8 +3,8 @@
 
 import shakymeter { ChannelCount, Meter, MustReopen, OtherLayout }
 import ../flash { Flash }
-import ../simulated { Reading, Tear }
-import ./rig { Amount, Call, Day, Rig, report, small_reading }
+import ../simulated { Tear }
+import ./rig { Amount, Call, Day, Lean, Rig, report, small_reading }
 
 // With eight channels, a sector has this many.
 const frames_in_sector = 15
@@ -18,7 +18,7 @@ type Step =
   | open_with_other_channels
   | call(age: u8, call: Call)
   | use_frames(Amount)
-  | change_reading(Reading)
+  | change_lean(Lean)
 
 // Takes the steps with the power on, and then drops every meter.
 fn take_turns(edit rig: Rig, steps: [Step]) {
@@ -54,7 +54,7 @@ fn take_turns(edit rig: Rig, steps: [Step]) {
           for _ in 0..count { meters[newest].add(0, large) }
           confirmed[0] += count * large
         }
-        :change_reading(reading) => Flash.reading = reading
+        :change_lean(lean) => Flash.reading = lean
       }
 
       expect report(meters[meters.size - 1]) == confirmed
@@ -119,11 +119,11 @@ test "an older meter among its entries is refused, however many readings the new
 // Returns what a cut in each write of a startup leaves, however earlier cuts read.
 fn cut_startups(state: Rig) -> List<Rig> {
   var states = List<Rig>()
-  for reading in state.readings() {
+  for lean in state.leans() {
     for tear in [Tear.shaky, :scrambled] {
       for after in 0..=40 {
         var next = copy state
-        if not next.live(Day { after, tear, reading, calls: [] }) { break }
+        if not next.live(Day { after, tear, lean, calls: [] }) { break }
         states.push(next)
       }
     }
@@ -136,14 +136,12 @@ fn cut_startups(state: Rig) -> List<Rig> {
 fn count_on_shaky_cells(state: Rig, has_slots_left: Bool) {
   var steps = List<Step>()
   for amount in [1, large] {
-    for reading in state.readings() {
-      steps += [:change_reading(reading), :call(0, :add(0, amount))]
-    }
+    for lean in state.leans() { steps += [:change_lean(lean), :call(0, :add(0, amount))] }
   }
 
-  for reading in state.readings() {
+  for lean in state.leans() {
     var rig = copy state
-    rig.chip.reading = reading
+    rig.chip.reading = lean
     take_turns(edit rig, steps + [:open, :call(1, :add(0, 1))])
     rig.expect_totals()
 

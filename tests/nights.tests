@@ -24,7 +24,7 @@ test "totals follow the model through years of brownouts" {
     day = Day {
       after: rng.below(12),
       tear: Tear.all[rng.below(Tear.all.size)],
-      reading: if rng.chance(0.5) { :random } else { :by_patch(rng.next()) },
+      lean: if rng.chance(0.5) { :random } else { :by_patch(rng.next()) },
       calls: List.filled_by(12, _ => Call.add(u8.wrap(rng.next()), Amount(rng.below(300)))),
     }
 
@@ -42,7 +42,7 @@ test "totals follow the model through years of brownouts, with readings" {
     day = Day {
       after: rng.below(41),
       tear: Tear.all[rng.below(Tear.all.size)],
-      reading: if rng.chance(0.5) { :random } else { :by_patch(rng.next()) },
+      lean: if rng.chance(0.5) { :random } else { :by_patch(rng.next()) },
       calls: List.filled_by(20, _ => random_call(edit rng)),
     }
 
@@ -61,7 +61,7 @@ test "the meter still starts after the same cut 100 times in a row" {
   // The sector is full, so each startup tries to move to the next.
   after = each(0..=8)
   for _ in 0..100 {
-    _ = rig.live(Day { after, tear: :shaky, reading: :ones, calls: [] })
+    _ = rig.live(Day { after, tear: :shaky, lean: :ones, calls: [] })
   }
 
   rig.expect_recovery()

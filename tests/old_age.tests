@@ -35,7 +35,7 @@ test "the newest sector is found as the count of erases passes each power of two
 test "the rules hold through a cut in any write of the 65,536th move" {
   var rig = aged(0xffff, each(0..2), 2)
   rig.use_frames(frames_in_sector - 1)
-  expect rig.live(Day { after: each(0..8), tear: :shaky, reading: :ones, calls: [] })
+  expect rig.live(Day { after: each(0..8), tear: :shaky, lean: :ones, calls: [] })
   rig.expect_recovery()
 }
 

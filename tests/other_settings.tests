@@ -3,15 +3,15 @@
 
 import shakymeter { Meter, OtherLayout }
 import ../flash { Flash, sector_size }
-import ../simulated { Reading, Tear }
-import ./rig { Day, Rig, chip_holding }
+import ../simulated { Tear }
+import ./rig { Day, Lean, Rig, chip_holding }
 
 const most_sectors = 4
 
 // Once a startup has finished, one with any other settings has to be refused, and change no cell.
 fn try_other_settings(state: Rig, own: OtherLayout) {
-  for reading in [Reading.random, :zeros, :ones] {
-    var image = state.image(reading)
+  for lean in [Lean.random, :zeros, :ones] {
+    var image = state.image(lean)
     image.grow_to(most_sectors * sector_size, 0xff)
     for sectors in 2..=most_sectors {
       with Flash = chip_holding(image[..sectors * sector_size]) {
@@ -36,11 +36,11 @@ test "other settings are refused, after a cut in any write of any move" {
   for tear in Tear.all {
     for after in 0..=8 {
       var cut = copy full
-      _ = cut.live(Day { after, tear, reading: :random, calls: [] })
+      _ = cut.live(Day { after, tear, lean: :random, calls: [] })
       if moves > 0 { try_other_settings(cut, own) }
-      for reading in cut.readings() {
+      for lean in cut.leans() {
         var restarted = copy cut
-        expect not restarted.live(Day { after: 40, tear, reading, calls: [:add(0, 1)] })
+        expect not restarted.live(Day { after: 40, tear, lean, calls: [:add(0, 1)] })
         try_other_settings(restarted, own)
       }
     }

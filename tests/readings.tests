@@ -4,8 +4,8 @@ import shakymeter { Meter, MustReopen, TooLarge }
 import sim
 import tasks
 import ../flash { Fault, Flash }
-import ../simulated { Counts, Reading, SimulatedFlash }
-import ./rig { report }
+import ../simulated { Counts, SimulatedFlash }
+import ./rig { Lean, report }
 
 with Flash = SimulatedFlash.new()
 
@@ -19,7 +19,7 @@ test "readings and increments add up, and outlast a restart" {
 }
 
 test "a reading that's cut in any write counts on every channel or on none, for good" {
-  (today, tomorrow) = each((Reading.zeros, Reading.ones), (Reading.ones, Reading.zeros))
+  (today, tomorrow) = each((Lean.zeros, Lean.ones), (Lean.ones, Lean.zeros))
   after = each(0..2)
   var meter = Meter.open(3)
   meter.add_reading([1100, 700, 400])

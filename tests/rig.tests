@@ -4,8 +4,11 @@
 import random
 import shakymeter { ChannelCount, Meter }
 import ../flash { Fault, Flash, sector_size }
-import ../simulated { Reading, SimulatedFlash, Tear }
+import ../simulated { SimulatedFlash, Tear }
 import ./old_firmware { OldMeter, Refusal }
+
+// Which way shaky cells read. In the tests, a "reading" is only ever a meter's amounts.
+pub type Lean = simulated.Reading
 
 // An amount over 192 never fits in a lane, so a few of them fill a sector.
 pub type Amount = Int where 0 <= it <= 400
@@ -25,7 +28,7 @@ pub type Firmware = current | rolled_back
 
 // The power comes on, and the trouble comes `after` this many writes, or reads for a read error.
 // That may be before the meter has started.
-pub data Day { after: Operations, tear: Tear, reading: Reading, calls: List<Call> }
+pub data Day { after: Operations, tear: Tear, lean: Lean, calls: List<Call> }
 
 // `allowed` has the totals that the next startup may report. After an interrupted call, those
 // are the totals before it and the totals after it.
@@ -33,7 +36,8 @@ pub data Rig {
   chip: SimulatedFlash,
   channels: ChannelCount,
   allowed: List<List<Int>>,
-  // Whether a reading has been tried since the last startup that finished.
+  // The old firmware may only refuse the chip if a reading has been tried since the last startup
+  // that finished.
   may_refuse_rollback: Bool = false,
 }
 
@@ -48,7 +52,7 @@ pub fn Rig.live(
   trouble: Trouble = :cut,
   firmware: Firmware = :current,
 ) -> Bool {
-  @chip.reading = day.reading
+  @chip.reading = day.lean
   match trouble {
     :cut => @chip.cut_power(day.after, day.tear)
     :write_error => @chip.fail_write(day.after, day.tear)
@@ -71,28 +75,28 @@ pub fn Rig.live(
 }
 
 // Every way for the cells that each cut left shaky to read as all 0 or all 1.
-pub fn Rig.readings(self) -> List<Reading> {
-  List.filled_by(1 << @chip.cells.patches.size, bits => Reading.by_patch(u64(bits)))
+pub fn Rig.leans(self) -> List<Lean> {
+  List.filled_by(1 << @chip.cells.patches.size, bits => Lean.by_patch(u64(bits)))
 }
 
 // Each startup takes one frame.
 pub fn Rig.use_frames(edit self, count: Size) {
   for _ in 0..count {
-    expect not @live(Day { after: 40, tear: :mixed, reading: :random, calls: [:add(0, 1)] })
+    expect not @live(Day { after: 40, tear: :mixed, lean: :random, calls: [:add(0, 1)] })
   }
 }
 
 // Cuts a full sector's move so often, just before `kept`, that it uses this many of its 64 slots.
 pub fn Rig.use_slots(edit self, count: Size) {
   for _ in 0..count {
-    expect @live(Day { after: 6, tear: :untouched, reading: :random, calls: [] })
+    expect @live(Day { after: 6, tear: :untouched, lean: :random, calls: [] })
   }
 }
 
 // Starts the meter with steady power, once for each way that shaky cells may lean.
 pub fn Rig.expect_totals(edit self) {
-  for reading in [Reading.random, :zeros, :ones] {
-    expect not @live(Day { after: 40, tear: :mixed, reading, calls: [] })
+  for lean in [Lean.random, :zeros, :ones] {
+    expect not @live(Day { after: 40, tear: :mixed, lean, calls: [] })
   }
 }
 
@@ -101,10 +105,10 @@ pub fn Rig.expect_recovery(edit self) {
   expect @chip.counts.unsafe_programs == 0
 }
 
-// Returns one reading of the whole chip.
-pub fn Rig.image(self, reading: Reading) -> List<u8> {
+// Returns what one read of the whole chip gives.
+pub fn Rig.image(self, lean: Lean) -> List<u8> {
   var chip = copy @chip, image = List.filled(@chip.cells.bytes.size, u8(0))
-  chip.reading = reading
+  chip.reading = lean
   with Flash = edit chip {
     for sector in 0..Flash.sector_count() {
       Flash.read(sector, 0, edit image[sector * sector_size..(sector + 1) * sector_size])
@@ -131,7 +135,7 @@ fn work(
   channels: ChannelCount,
   calls: [Call],
   edit allowed: List<List<Int>>,
-  edit has_reading: Bool,
+  edit may_refuse_rollback: Bool,
 ) -> Bool {
   var meter = with Flash = edit chip {
     Meter.open(channels) catch Fault(_) { return true }
@@ -140,13 +144,13 @@ fn work(
   // Whatever a startup reports is the only answer from then on.
   expect allowed.has(report(meter))
   allowed = [report(meter)]
-  has_reading = false
+  may_refuse_rollback = false
 
   var has_room = false
   for call in calls {
     after = call.applied_to(allowed[0])
     allowed.push(after)
-    if call is :reading(_) | :large_reading(_) { has_reading = true }
+    if call is :reading(_) | :large_reading(_) { may_refuse_rollback = true }
     before = chip.counts
     with Flash = edit chip {
       call.make(edit meter) catch Fault(_) { return true }
@@ -166,17 +170,17 @@ fn old_work(
   channels: ChannelCount,
   calls: [Call],
   edit allowed: List<List<Int>>,
-  edit has_reading: Bool,
+  edit may_refuse_rollback: Bool,
 ) -> Bool {
   var meter = OldMeter.open(channels) catch problem {
     if problem is Fault(_) { return true }
-    expect problem is Refusal(:damaged) and has_reading
+    expect problem is Refusal(:damaged) and may_refuse_rollback
     return false
   }
 
   expect allowed.has(meter.totals)
   allowed = [meter.totals]
-  has_reading = false
+  may_refuse_rollback = false
 
   for call in calls {
     :add(pick, amount) = call else continue
