@@ -2,24 +2,19 @@ import sim
 import tasks
 import ./flash { sector_size }
 import ./simulated { Counts, SimulatedFlash, Tear }
+import ./tests/rig { frames_in_sector, report }
 
 with Flash = SimulatedFlash.new()
 
-fn totals_of(meter: Meter) -> List<Int> {
-  var totals = List<Int>()
-  for channel in 0..meter.channels() { totals.push(meter.total(channel)) }
-  totals
-}
-
 test "a new chip starts at 0, and totals outlast a restart" {
   var meter = Meter.open(3)
-  expect totals_of(meter) == [0, 0, 0]
+  expect report(meter) == [0, 0, 0]
   meter.add(0)
   meter.add(2, 40)
   meter.add(2, 1_000_000)
   meter.add(0)
-  expect totals_of(meter) == [2, 0, 1_000_040]
-  expect totals_of(Meter.open(3)) == [2, 0, 1_000_040]
+  expect report(meter) == [2, 0, 1_000_040]
+  expect report(Meter.open(3)) == [2, 0, 1_000_040]
 }
 
 test "an increment that fits in its lane clears one cell" {
@@ -37,7 +32,8 @@ test "adding nothing writes nothing" {
 }
 
 test "an increment makes one small read, whether it's a tick, a fresh frame or a move" {
-  (frames, amount, programs, erases) = each((0, 1, 1, 0), (0, 400, 3, 0), (14, 400, 6, 1))
+  (frames, amount, programs, erases) =
+    each((0, 1, 1, 0), (0, 400, 3, 0), (frames_in_sector - 1, 400, 6, 1))
   var meter = Meter.open(8)
   for _ in 0..frames { meter.add(0, 400) }
   Flash.counts = Counts {}
@@ -77,7 +73,7 @@ test "an increment panics if its channel is out of range or its amount is negati
     meter.add(channel, amount)
   }) fails tasks.StopReport(_)
 
-  expect totals_of(Meter.open(3)) == [0, 0, 0]
+  expect report(Meter.open(3)) == [0, 0, 0]
 }
 
 test "asking for the total of a channel that's out of range panics" {
@@ -139,11 +135,12 @@ test "thousands of increments fit between erases, even if all go to one channel"
 test "a startup reads each head and one frame, and the sectors are erased in turn" {
   sectors = each(2, 3, 5)
   with Flash = SimulatedFlash.new(sectors) {
-    for night in 0..15 * 2 * sectors {
+    for night in 0..frames_in_sector * 2 * sectors {
       Flash.counts = Counts {}
       var meter = Meter.open(8)
       expect Flash.counts.reads == sectors + 1
-      expect meter.tail.place.sector == night / 15 % sectors and meter.total(7) == night
+      expect meter.tail.place.sector == night / frames_in_sector % sectors
+        and meter.total(7) == night
       meter.add(7)
     }
   }
@@ -203,7 +200,7 @@ test "nothing more is confirmed once the header of the meter's sector is damaged
 // Fills sector `current` on the meter's second round, and cuts the move just after its erase.
 fn damage_header_during_move(current: Sector) {
   erases = Flash.sector_count() + current + 1
-  for _ in 0..15 * erases { _ = Meter.open(8) }
+  for _ in 0..frames_in_sector * erases { _ = Meter.open(8) }
   Flash.cut_power(after: 4, tear: :untouched)
   expect Meter.open(8) fails Fault {}
   Flash.restore_power()
@@ -222,7 +219,7 @@ test "a damaged header is an error even when a move has erased the next sector" 
 // Sector 1 has only held the first move's log, which has so few zeros that a cut erase may well
 // leave it looking like a first move that has only just begun.
 test "a damaged header is an error when a cut erase has left part of the first move's log" {
-  for _ in 0..15 {
+  for _ in 0..frames_in_sector {
     var meter = Meter.open(8)
     meter.add(0)
   }
@@ -246,5 +243,5 @@ test "a chip is still new if a cut erase has scrambled its first header" {
 
   var meter = Meter.open(8)
   meter.add(7, 5)
-  expect totals_of(Meter.open(8)) == [0, 0, 0, 0, 0, 0, 0, 5]
+  expect report(Meter.open(8)) == [0, 0, 0, 0, 0, 0, 0, 5]
 }

@@ -3,9 +3,10 @@
 
 import shakymeter { ChannelCount, Damaged, Meter }
 import ../flash { Flash, SectorCount, sector_size }
-import ../simulated { SimulatedFlash, Tear }
 import ./old_firmware { OldMeter, Refusal }
-import ./rig { Day, Lean, Rig, chip_holding, large_reading, report, small_reading }
+import ./rig {
+  Day, Lean, Rig, chip_holding, frames_in_sector, large_reading, report, small_reading, steady_day,
+}
 
 // With one channel, that is a little more than a sector holds.
 type FrameCount = Int where 0 <= it <= 70
@@ -30,15 +31,10 @@ fn expect_allowed_or_damaged(state: Rig, image: [u8]) {
 test "a damaged header never changes the totals, after a cut in any write of a move" {
   set_time_limit(120s)
   (sectors, moves, seed) = (each(2, 3), each(1..=4), each(0..8))
-  var full = Rig.new(8, sectors, seed)
-  full.use_frames(15 * moves)
-  for tear in Tear.all {
-    for after in 0..=8 {
-      var state = copy full
-      _ = state.live(Day { after, tear, lean: :random, calls: [] })
-      for lean in [Lean.random, :zeros, :ones] {
-        try_damage(state, lean, seed % 2, u64(1) << (9 * seed))
-      }
+  full = Rig.before_move(moves, sectors, seed)
+  for state in full.cut_moves() {
+    for lean in [Lean.random, :zeros, :ones] {
+      try_damage(state, lean, seed % 2, u64(1) << (9 * seed))
     }
   }
 }
@@ -46,18 +42,13 @@ test "a damaged header never changes the totals, after a cut in any write of a m
 // On two sectors it can, which is why README.md advises three.
 test "a blank header never changes the totals on three sectors, after a cut in any write of a move" {
   set_time_limit(120s)
-  var full = Rig.new(8, 3, each(0..4))
-  full.use_frames(15 * each(1..=4))
-  for tear in Tear.all {
-    for after in 0..=8 {
-      var state = copy full
-      _ = state.live(Day { after, tear, lean: :random, calls: [] })
-      for lean in [Lean.random, :zeros, :ones] {
-        for start in 0..3 * sector_size by sector_size {
-          var image = state.image(lean)
-          image[start..start + 16].fill(0xff)
-          expect_allowed_or_damaged(state, image)
-        }
+  full = Rig.before_move(each(1..=4), 3, seed: each(0..4))
+  for state in full.cut_moves() {
+    for lean in [Lean.random, :zeros, :ones] {
+      for start in 0..3 * sector_size by sector_size {
+        var image = state.image(lean)
+        image[start..start + 16].fill(0xff)
+        expect_allowed_or_damaged(state, image)
       }
     }
   }
@@ -65,22 +56,9 @@ test "a blank header never changes the totals on three sectors, after a cut in a
 
 // Fills sectors with readings, and returns what a cut in each write of the next move may leave.
 fn cut_moves_after_readings(sectors: SectorCount, moves: Size, seed: Int) -> List<Rig> {
-  var full = Rig.new(8, sectors, seed), states = List<Rig>()
-  with Flash = edit full.chip {
-    var meter = Meter.open(8)
-    for _ in 0..155 * moves - 1 { small_reading.make(edit meter) }
-    full.allowed = [report(meter)]
-  }
-
-  for tear in Tear.all {
-    for after in 0..=8 {
-      var state = copy full
-      _ = state.live(Day { after, tear, lean: :random, calls: [] })
-      states.push(state)
-    }
-  }
-
-  states
+  var full = Rig.new(8, sectors, seed)
+  full.store_readings(155 * moves - 1)
+  full.cut_moves()
 }
 
 test "a damaged header never changes the totals, after a cut in a move from a frame of entries" {
@@ -96,15 +74,11 @@ test "a damaged header never changes the totals, after a cut in a move from a fr
 test "a damaged header never changes the totals, after a cut in a move from a closed frame" {
   set_time_limit(120s)
   var full = Rig.new(8, each(2, 3))
-  full.use_frames(15 * each(1..=4) - 2)
+  full.use_frames(frames_in_sector * each(1..=4) - 2)
   calls = [small_reading, :make_room, large_reading]
-  expect not full.live(Day { after: 40, tear: :mixed, lean: :random, calls })
-  for tear in Tear.all {
-    for after in 0..=8 {
-      var state = copy full
-      _ = state.live(Day { after, tear, lean: :random, calls: [] })
-      for lean in [Lean.random, :zeros, :ones] { try_damage(state, lean, 0, 1) }
-    }
+  expect not full.live(steady_day(calls: calls))
+  for state in full.cut_moves() {
+    for lean in [Lean.random, :zeros, :ones] { try_damage(state, lean, 0, 1) }
   }
 }
 

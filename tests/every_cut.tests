@@ -5,16 +5,16 @@
 import crc
 import ../flash { Fault, Flash, sector_size }
 import ../simulated { Tear }
-import ./rig { Call, Day, Firmware, Rig, chip_holding, large_reading, small_reading }
-
-// A tick, and then an increment that needs a fresh frame.
-const work: List<Call> = [:add(0, 1), :add(1, 400)]
+import ./rig {
+  Call, Day, Firmware, Rig, chip_holding, large_reading, no_cut, small_reading, steady_day,
+  two_increments,
+}
 
 // A reading that needs a fresh frame, and then one that's an entry.
-const readings: List<Call> = [small_reading, small_reading]
+const two_readings: List<Call> = [small_reading, small_reading]
 
 // Then an increment that's an entry, a reading that's too large for one, and an entry after that.
-const mixed_work: List<Call> = readings + [:add(0, 1), large_reading, small_reading]
+const mixed_calls: List<Call> = two_readings + [:add(0, 1), large_reading, small_reading]
 
 // Each day begins with a startup whose totals are checked, and so does a last one with no cut.
 fn search(start: Rig, days: Size, calls: [Call], check: fn(Rig)) {
@@ -41,7 +41,7 @@ fn search_with(start: Rig, firmwares: [Firmware], calls: [Call], check: fn(Rig))
   for state in states {
     for lean in state.leans() {
       var last = copy state
-      expect not last.live(Day { after: 40, tear: :mixed, lean, calls: [] })
+      expect not last.live(steady_day(lean))
       check(last)
     }
   }
@@ -50,7 +50,7 @@ fn search_with(start: Rig, firmwares: [Firmware], calls: [Call], check: fn(Rig))
 fn each_next_day(state: Rig, firmware: Firmware, calls: [Call], visit: fn(Rig)) {
   for lean in state.leans() {
     for tear in [Tear.untouched, :finished, :shaky, :scrambled] {
-      for after in 0..=40 {
+      for after in 0..=no_cut {
         var next = copy state
         was_cut = next.live(Day { after, tear, lean, calls }, firmware: firmware)
         visit(next)
@@ -79,7 +79,7 @@ test "the rules hold through every three days of cuts" {
   // moves into a blank sector and into one that was used before.
   var rig = Rig.new(8)
   rig.use_frames(each(0, 1, 13, 14, 29, 30))
-  search(rig, 3, work, expect_safe)
+  search(rig, 3, two_increments, expect_safe)
 }
 
 test "the rules hold through every three days of cuts in readings" {
@@ -88,7 +88,7 @@ test "the rules hold through every three days of cuts in readings" {
   // The move is far off, in the second day's startup or in the first day's first reading.
   var rig = Rig.new(8)
   rig.use_frames(each(1, 28, 29))
-  search(rig, 3, readings, expect_safe)
+  search(rig, 3, two_readings, expect_safe)
 }
 
 test "the rules hold through every two days of cuts in a mix of readings and increments" {
@@ -98,7 +98,7 @@ test "the rules hold through every two days of cuts in a mix of readings and inc
   (channels, frames) = each((8, 0), (8, 13), (8, 14), (8, 28), (3, 38), (1, 63))
   var rig = Rig.new(channels)
   rig.use_frames(frames)
-  search(rig, 2, mixed_work, expect_safe)
+  search(rig, 2, mixed_calls, expect_safe)
 }
 
 test "the rules hold through every three days of cuts in making room" {
@@ -140,7 +140,7 @@ test "the rules hold through every three days of cuts, with the old firmware on 
 
   var rig = Rig.new(8)
   rig.use_frames(each(0, 28, 29))
-  search_with(rig, firmwares, [:add(0, 1)] + readings, expect_safe)
+  search_with(rig, firmwares, [:add(0, 1)] + two_readings, expect_safe)
 }
 
 // It takes four cuts to leave a shaky mark in one slot of the log and then act on it from another.
@@ -153,8 +153,7 @@ test "the rules hold through every four startups of a move" {
 
 // A startup makes the header firm, but a chip may come from a version that didn't.
 test "the rules hold when a sector's header has been shaky for as long as it was in use" {
-  var rig = Rig.new(8)
-  rig.use_frames(30)
+  var rig = Rig.before_move(2)
   var image = rig.image(:ones)
   header = copy image[sector_size..sector_size + 16]
   image[sector_size..sector_size + 16].fill(0xff)
@@ -164,23 +163,22 @@ test "the rules hold when a sector's header has been shaky for as long as it was
   rig.chip.restore_power()
 
   expect rig.chip.cells.patches.map(patch => (patch.sector, patch.start)) == [(1, 0)]
-  search(rig, 2, work, expect_safe)
+  search(rig, 2, two_increments, expect_safe)
 }
 
 fn with_slots_used(slots: Size) -> Rig {
-  var rig = Rig.new(8)
-  rig.use_frames(30)
+  var rig = Rig.before_move(2)
   rig.use_slots(slots)
   rig
 }
 
 test "the rules hold up to the log's last slot" {
   set_time_limit(120s)
-  search(with_slots_used(61), 3, work, expect_safe)
+  search(with_slots_used(61), 3, two_increments, expect_safe)
 }
 
 // Here a half-erased sector may be used, as NOTES.md explains, so only the totals are checked.
 test "the totals hold once the log's slots have run out" {
   set_time_limit(120s)
-  search(with_slots_used(64), 3, work, _ => {})
+  search(with_slots_used(64), 3, two_increments, _ => {})
 }

@@ -4,9 +4,9 @@ import crc
 import random
 import shakymeter { ChannelCount, Meter }
 import ../flash { Fault, Flash, Sector, SectorCount }
-import ../simulated { SimulatedFlash, Tear }
+import ../simulated { SimulatedFlash }
 import ./old_firmware { OldMeter, Refusal }
-import ./rig { Day, Firmware, Rig, random_call, report }
+import ./rig { Firmware, Rig, random_call, random_day, random_tear, report }
 
 type Operation = read(Sector, Size, Size) | program(Sector, Size, List<u8>) | erase(Sector)
 
@@ -61,7 +61,7 @@ test "a program that stores no reading reads, programs and erases just as it use
   for _ in 0..600 {
     limits = [2, 300, 100_000]
     increments = List.filled_by(12, _ => (rng.below(channels), rng.below(limits[rng.below(3)])))
-    chip.cut_power(after: rng.below(24), tear: Tear.all[rng.below(Tear.all.size)])
+    chip.cut_power(after: rng.below(24), tear: random_tear(edit rng))
     var old_chip = copy chip
     expected = with Flash = edit old_chip { record_day(true, channels, increments) }
     found = with Flash = edit chip { record_day(false, channels, increments) }
@@ -76,14 +76,13 @@ test "a program that stores no reading reads, programs and erases just as it use
 test "so does a startup with more sectors, or once a log's slots have run out" {
   set_time_limit(120s)
   (sectors, moves, slots) = (each(2, 3, 5), each(1, 2, 6), each(0, 64))
-  var full = Rig.new(8, sectors), rng = random.new(sectors * moves)
-  full.use_frames(15 * moves)
+  var full = Rig.before_move(moves, sectors), rng = random.new(sectors * moves)
   full.use_slots(slots)
   for _ in 0..100 {
     var chip = copy full.chip
     for _ in 0..4 {
       chip.reading = :by_patch(rng.next())
-      chip.cut_power(after: rng.below(9), tear: Tear.all[rng.below(Tear.all.size)])
+      chip.cut_power(after: rng.below(9), tear: random_tear(edit rng))
       var old_chip = copy chip
       expected = with Flash = edit old_chip { record_day(true, 8, []) }
       found = with Flash = edit chip { record_day(false, 8, []) }
@@ -98,7 +97,7 @@ test "a program that never makes room reads, programs and erases just as it used
   (channels, expected) = each((1, 1_233_810_623), (3, 2_368_153_451), (8, 4_118_586_327))
   var chip = SimulatedFlash.new(), rng = random.new(channels), recorder = Recorder {}
   for _ in 0..300 {
-    chip.cut_power(after: rng.below(200), tear: Tear.all[rng.below(Tear.all.size)])
+    chip.cut_power(after: rng.below(200), tear: random_tear(edit rng))
     with Flash = edit chip {
       with Flash = edit recorder {
         add_until_cut(channels, edit rng) catch Fault(_) {}
@@ -158,13 +157,7 @@ test "totals follow the model through years of brownouts and changes of firmware
   (channels, sectors) = each((8, 2), (3, 2), (1, 2), (8, 3))
   var rig = Rig.new(channels, sectors), rng = random.new(channels * sectors)
   for _ in 0..2000 {
-    day = Day {
-      after: rng.below(24),
-      tear: Tear.all[rng.below(Tear.all.size)],
-      lean: if rng.chance(0.5) { :random } else { :by_patch(rng.next()) },
-      calls: List.filled_by(8, _ => random_call(edit rng)),
-    }
-
+    day = random_day(edit rng, writes: 24, calls: 8, draw_call: random_call)
     _ = rig.live(day, firmware: Firmware.all[rng.below(2)])
   }
 

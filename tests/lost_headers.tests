@@ -4,26 +4,21 @@
 import random
 import shakymeter { Damaged, Meter, MustReopen }
 import ../flash { Fault, Flash, Sector, SectorCount, sector_size }
-import ../simulated { SimulatedFlash, Tear }
+import ../simulated { SimulatedFlash }
 import ./old_firmware { OldMeter, Refusal }
-import ./rig { Call, Day, Lean, Rig, chip_holding, random_call, report, small_reading }
+import ./rig {
+  Call, Day, Lean, Rig, chip_holding, frames_in_sector, no_cut, random_call, random_day, report,
+  small_reading, steady_day,
+}
 
 // `faded` raises one cell, and `stained` clears one. `forged` flips a cell of the generation and
 // the same cell of its complement, so that the header still reads as whole.
 type Damage = intact | faded | blank | stained | forged
 
-// With eight channels, a sector has this many frames, and each startup takes one.
-const frames_in_sector = 15
-
 // Stores the reading 1100, 700, 400 this often on a new chip, with no restart.
 fn after_readings(sectors: SectorCount, count: Size) -> Rig {
   var rig = Rig.new(3, sectors)
-  with Flash = edit rig.chip {
-    var meter = Meter.open(3)
-    for _ in 0..count { small_reading.make(edit meter) }
-    rig.allowed = [report(meter)]
-  }
-
+  rig.store_readings(count)
   rig
 }
 
@@ -76,8 +71,6 @@ fn live_or_refuse(edit rig: Rig, day: Day) -> Bool {
 
   false
 }
-
-fn steady_day(lean: Lean = :random) -> Day { Day { after: 40, tear: :mixed, lean, calls: [] } }
 
 fn expect_right_or_refused(edit rig: Rig, totals: [Int]) {
   expect rig.allowed == [totals]
@@ -203,7 +196,7 @@ test "with no cut, any mix of damaged headers is right or refused, at every late
   sectors = each(2..=4)
 
   // A day's calls take six frames, so the meter goes on into other sectors.
-  day = Day { ..steady_day(), calls: List.filled(6, Call.add(0, 400)) }
+  day = steady_day(calls: List.filled(6, Call.add(0, 400)))
   for start in uncut_chips(sectors) {
     for mix in every_mix(sectors) {
       var rig = with_damage(start, mix)
@@ -260,27 +253,20 @@ fn scramble_marks(edit rig: Rig, edit rng: random.Rng) {
   rig.chip = with_bytes(rig.chip, bytes)
 }
 
-// Most days are cut within the writes of one move.
-fn random_day(edit rng: random.Rng) -> Day {
-  Day {
-    after: rng.below(if rng.chance(0.8) { 9 } else { 41 }),
-    tear: Tear.all[rng.below(Tear.all.size)],
-    lean: if rng.chance(0.2) { :random } else { :by_patch(rng.next()) },
-    calls: List.filled_by(8, _ => random_call(edit rng)),
-  }
-}
-
 // On two sectors there are exceptions, which NOTES.md gives.
 test "with any cuts and damaged headers, no total is wrong and no half-erased sector is used" {
   set_time_limit(120s)
   (sectors, moves) = (each(3, 4), each(0..=6))
-  var full = Rig.new(8, sectors), rng = random.new(10 * sectors + moves)
-  full.use_frames(frames_in_sector * moves)
+  full = Rig.before_move(moves, sectors)
+  var rng = random.new(10 * sectors + moves)
   for _ in 0..1500 {
     var rig = copy full
     kinds = [Damage.faded, :blank, Damage.all[rng.below(Damage.all.size)]]
     for _ in 0..6 {
-      _ = live_or_refuse(edit rig, random_day(edit rng)) catch MustReopen(_) {
+      // Most days are cut within the writes of one move.
+      writes = if rng.chance(0.8) { 9 } else { no_cut + 1 }
+      day = random_day(edit rng, writes, calls: 8, draw_call: random_call, noise: 0.2)
+      _ = live_or_refuse(edit rig, day) catch MustReopen(_) {
         // After a forged generation, a startup programs another header over a shaky one, which
         // then stays shaky. A call that sees it change is refused, and must never count.
         expect kinds.has(:forged)
@@ -304,8 +290,7 @@ test "with any cuts and damaged headers, no total is wrong and no half-erased se
 test "one damaged header gets no half-erased sector used, with cuts in any two writes of a move" {
   set_time_limit(120s)
   (sectors, moves) = (each(3, 4), each(1..=4))
-  var full = Rig.new(8, sectors)
-  full.use_frames(frames_in_sector * moves)
+  full = Rig.before_move(moves, sectors)
   for first in 0..=8 {
     var cut = copy full
     _ = cut.live(Day { ..steady_day(), after: first, tear: :shaky })
@@ -326,8 +311,7 @@ test "one damaged header gets no half-erased sector used, with cuts in any two w
 
 test "a half-erased sector is refused, if it has the only header left" {
   (sectors, moves) = (each(3, 4), each(4..=7))
-  var rig = Rig.new(8, sectors)
-  rig.use_frames(frames_in_sector * moves)
+  var rig = Rig.before_move(moves, sectors)
   expect rig.live(Day { ..steady_day(), after: 3, tear: :untouched })
 
   // The cut erase has taken that sector's log, and nothing else.
@@ -345,8 +329,7 @@ test "a half-erased sector is refused, if it has the only header left" {
 }
 
 test "damaged headers don't take the totals back past a move that ended in the log's last slot" {
-  var rig = Rig.new(8, 4)
-  rig.use_frames(frames_in_sector * each(1, 2))
+  var rig = Rig.before_move(each(1, 2), 4)
   rig.use_slots(63)
   rig.use_frames(2 * frames_in_sector + 2)
   for mix in every_mix(4) {

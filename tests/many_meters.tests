@@ -4,10 +4,7 @@
 import shakymeter { ChannelCount, Meter, MustReopen, OtherLayout }
 import ../flash { Flash }
 import ../simulated { Tear }
-import ./rig { Amount, Call, Day, Lean, Rig, report, small_reading }
-
-// With eight channels, a sector has this many.
-const frames_in_sector = 15
+import ./rig { Amount, Call, Day, Lean, Rig, frames_in_sector, no_cut, report, small_reading }
 
 // This never fits in a lane, so it always takes a frame.
 const large = 400
@@ -121,7 +118,7 @@ fn cut_startups(state: Rig) -> List<Rig> {
   var states = List<Rig>()
   for lean in state.leans() {
     for tear in [Tear.shaky, :scrambled] {
-      for after in 0..=40 {
+      for after in 0..=no_cut {
         var next = copy state
         if not next.live(Day { after, tear, lean, calls: [] }) { break }
         states.push(next)

@@ -2,8 +2,7 @@
 
 import random
 import shakymeter { ChannelCount }
-import ../simulated { Tear }
-import ./rig { Amount, Call, Day, Rig, random_call }
+import ./rig { Day, Rig, no_cut, random_call, random_day, random_increment }
 
 test "totals follow the model through any days" (
   channels: ChannelCount,
@@ -21,13 +20,7 @@ test "totals follow the model through years of brownouts" {
   (channels, sectors) = each((8, 2), (3, 2), (8, 3))
   var rig = Rig.new(channels, sectors), rng = random.new(channels * sectors)
   for _ in 0..1000 {
-    day = Day {
-      after: rng.below(12),
-      tear: Tear.all[rng.below(Tear.all.size)],
-      lean: if rng.chance(0.5) { :random } else { :by_patch(rng.next()) },
-      calls: List.filled_by(12, _ => Call.add(u8.wrap(rng.next()), Amount(rng.below(300)))),
-    }
-
+    day = random_day(edit rng, writes: 12, calls: 12, draw_call: random_increment)
     _ = rig.live(day)
   }
 
@@ -39,13 +32,7 @@ test "totals follow the model through years of brownouts, with readings" {
   (channels, sectors) = each((8, 2), (3, 2), (1, 2), (8, 3))
   var rig = Rig.new(channels, sectors), rng = random.new(channels * sectors)
   for _ in 0..1000 {
-    day = Day {
-      after: rng.below(41),
-      tear: Tear.all[rng.below(Tear.all.size)],
-      lean: if rng.chance(0.5) { :random } else { :by_patch(rng.next()) },
-      calls: List.filled_by(20, _ => random_call(edit rng)),
-    }
-
+    day = random_day(edit rng, writes: no_cut + 1, calls: 20, draw_call: random_call)
     _ = rig.live(day)
   }
 
@@ -55,8 +42,7 @@ test "totals follow the model through years of brownouts, with readings" {
 
 // A weak supply can fail at the same point of every startup.
 test "the meter still starts after the same cut 100 times in a row" {
-  var rig = Rig.new(8)
-  rig.use_frames(15)
+  var rig = Rig.before_move(1)
 
   // The sector is full, so each startup tries to move to the next.
   after = each(0..=8)

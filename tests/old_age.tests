@@ -4,10 +4,9 @@
 import crc
 import shakymeter { Meter, MustReopen, WornOut }
 import ../flash { Flash, Sector, SectorCount }
-import ./rig { Day, Rig }
+import ./rig { Day, Rig, frames_in_sector }
 
 const channels = 8
-const frames_in_sector = 15
 
 fn aged(generation: u32, sector: Sector, sectors: SectorCount) -> Rig {
   header = concat([generation.le_bytes(), [u8(sectors), u8(channels)], "SM"])

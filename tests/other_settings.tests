@@ -3,8 +3,7 @@
 
 import shakymeter { Meter, OtherLayout }
 import ../flash { Flash, sector_size }
-import ../simulated { Tear }
-import ./rig { Day, Lean, Rig, chip_holding }
+import ./rig { Lean, Rig, chip_holding, steady_day }
 
 const most_sectors = 4
 
@@ -31,18 +30,12 @@ test "other settings are refused, after a cut in any write of any move" {
   set_time_limit(120s)
   (sectors, moves) = (each(2..=most_sectors), each(0..=most_sectors))
   own = OtherLayout { channels: 8, sectors }
-  var full = Rig.new(8, sectors)
-  full.use_frames(15 * moves)
-  for tear in Tear.all {
-    for after in 0..=8 {
-      var cut = copy full
-      _ = cut.live(Day { after, tear, lean: :random, calls: [] })
-      if moves > 0 { try_other_settings(cut, own) }
-      for lean in cut.leans() {
-        var restarted = copy cut
-        expect not restarted.live(Day { after: 40, tear, lean, calls: [:add(0, 1)] })
-        try_other_settings(restarted, own)
-      }
+  for cut in Rig.before_move(moves, sectors).cut_moves() {
+    if moves > 0 { try_other_settings(cut, own) }
+    for lean in cut.leans() {
+      var restarted = copy cut
+      expect not restarted.live(steady_day(lean, [:add(0, 1)]))
+      try_other_settings(restarted, own)
     }
   }
 }

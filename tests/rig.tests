@@ -12,13 +12,22 @@ pub type Lean = simulated.Reading
 
 // An amount over 192 never fits in a lane, so a few of them fill a sector.
 pub type Amount = Int where 0 <= it <= 400
-pub type Operations = Int where 0 <= it <= 40
+
+// With eight channels, a sector has this many frames, and each startup takes one.
+pub const frames_in_sector = 15
+
+// Trouble that waits for this many operations never comes, unless the day is a very long one.
+pub const no_cut = 40
+pub type Operations = Int where 0 <= it <= no_cut
 
 // A reading uses as many of its amounts as there are channels.
 pub type Call = add(u8, Amount) | reading([u16; 8]) | large_reading([u32; 8]) | make_room
 
 pub const small_reading = Call.reading([1100, 700, 400, 0, 1, 65_535, 256, 3])
 pub const large_reading = Call.large_reading([5, 65_536, 0, 0, 1, 2, 3, 4_000_000_000])
+
+// A tick, and then an increment that needs a fresh frame.
+pub const two_increments: List<Call> = [:add(0, 1), :add(1, 400)]
 
 // What ends a day. After an error the chip still works, so a meter could carry on by mistake.
 pub type Trouble = cut | write_error | read_error
@@ -29,6 +38,29 @@ pub type Firmware = current | rolled_back
 // The power comes on, and the trouble comes `after` this many writes, or reads for a read error.
 // That may be before the meter has started.
 pub data Day { after: Operations, tear: Tear, lean: Lean, calls: List<Call> }
+
+pub fn steady_day(lean: Lean = :random, calls: [Call] = []) -> Day {
+  Day { after: no_cut, tear: :mixed, lean, calls }
+}
+
+// Returns a day that's cut within this many writes, if it makes so many. `noise` is how likely its
+// shaky cells are to be read at random, and otherwise each cut's cells lean one way all day.
+pub fn random_day(
+  edit rng: random.Rng,
+  writes: Size,
+  calls: Size,
+  draw_call: fn(edit random.Rng) -> Call,
+  noise: F64 = 0.5,
+) -> Day {
+  Day {
+    after: rng.below(writes),
+    tear: random_tear(edit rng),
+    lean: if rng.chance(noise) { :random } else { :by_patch(rng.next()) },
+    calls: List.filled_by(calls, _ => draw_call(edit rng)),
+  }
+}
+
+pub fn random_tear(edit rng: random.Rng) -> Tear { Tear.all[rng.below(Tear.all.size)] }
 
 // `allowed` has the totals that the next startup may report. After an interrupted call, those
 // are the totals before it and the totals after it.
@@ -43,6 +75,14 @@ pub data Rig {
 
 pub fn Rig.new(channels: ChannelCount, sectors: flash.SectorCount = 2, seed: Int = 0) -> Rig {
   Rig { chip: SimulatedFlash.new(sectors, seed), channels, allowed: [List.filled(channels, 0)] }
+}
+
+// Returns a rig of eight channels that has filled this many sectors, so that its next startup
+// moves.
+pub fn Rig.before_move(filled: Size, sectors: flash.SectorCount = 2, seed: Int = 0) -> Rig {
+  var rig = Rig.new(8, sectors, seed)
+  rig.use_frames(filled * frames_in_sector)
+  rig
 }
 
 // Returns whether the trouble came before the day's work was done.
@@ -79,11 +119,32 @@ pub fn Rig.leans(self) -> List<Lean> {
   List.filled_by(1 << @chip.cells.patches.size, bits => Lean.by_patch(u64(bits)))
 }
 
-// Each startup takes one frame.
 pub fn Rig.use_frames(edit self, count: Size) {
-  for _ in 0..count {
-    expect not @live(Day { after: 40, tear: :mixed, lean: :random, calls: [:add(0, 1)] })
+  for _ in 0..count { expect not @live(steady_day(calls: [:add(0, 1)])) }
+}
+
+// Opens the meter, and stores `small_reading` this often with no restart.
+pub fn Rig.store_readings(edit self, count: Size) {
+  channels = @channels
+  @allowed = with Flash = edit @chip {
+    var meter = Meter.open(channels)
+    for _ in 0..count { small_reading.make(edit meter) }
+    [report(meter)]
   }
+}
+
+// Returns what each kind of tear in each write of the next startup leaves, if that's a move.
+pub fn Rig.cut_moves(self) -> List<Rig> {
+  var states = List<Rig>()
+  for tear in Tear.all {
+    for after in 0..=8 {
+      var state = copy self
+      _ = state.live(Day { after, tear, lean: :random, calls: [] })
+      states.push(state)
+    }
+  }
+
+  states
 }
 
 // Cuts a full sector's move so often, just before `kept`, that it uses this many of its 64 slots.
@@ -95,9 +156,7 @@ pub fn Rig.use_slots(edit self, count: Size) {
 
 // Starts the meter with steady power, once for each way that shaky cells may lean.
 pub fn Rig.expect_totals(edit self) {
-  for lean in [Lean.random, :zeros, :ones] {
-    expect not @live(Day { after: 40, tear: :mixed, lean, calls: [] })
-  }
+  for lean in [Lean.random, :zeros, :ones] { expect not @live(steady_day(lean)) }
 }
 
 pub fn Rig.expect_recovery(edit self) {
@@ -214,6 +273,10 @@ pub fn Call.make(self, edit meter: Meter) {
   }
 }
 
+pub fn random_increment(edit rng: random.Rng) -> Call {
+  :add(u8.wrap(rng.next()), Amount(rng.below(300)))
+}
+
 // Any kind of call, with small readings often enough to fill frames.
 pub fn random_call(edit rng: random.Rng) -> Call {
   var small = [u16(0); 8], large = [u32(0); 8]
@@ -221,7 +284,7 @@ pub fn random_call(edit rng: random.Rng) -> Call {
   for edit amount in large { amount = u32.wrap(rng.next()) }
   match rng.below(12) {
     0 => :large_reading(large)
-    1..=3 => :add(u8.wrap(rng.next()), Amount(rng.below(300)))
+    1..=3 => random_increment(edit rng)
     4 | 5 => :make_room
     else => :reading(small)
   }
