@@ -21,7 +21,12 @@ pub const no_cut = 40
 pub type Operations = Int where 0 <= it <= no_cut
 
 // A reading uses as many of its amounts as there are channels.
-pub type Call = add(u8, Amount) | reading([u16; 8]) | large_reading([u32; 8]) | make_room
+pub type Call =
+  | add(u8, Amount)
+  | large_add(u8, u32)
+  | reading([u16; 8])
+  | large_reading([u32; 8])
+  | make_room
 
 pub const small_reading = Call.reading([1100, 700, 400, 0, 1, 65_535, 256, 3])
 pub const large_reading = Call.large_reading([5, 65_536, 0, 0, 1, 2, 3, 4_000_000_000])
@@ -242,7 +247,7 @@ fn old_work(
   may_refuse_rollback = false
 
   for call in calls {
-    :add(pick, amount) = call else continue
+    (pick, amount) = call.increment() else continue
     allowed.push(call.applied_to(allowed[0]))
     meter.add(Int(pick) % channels, amount) catch Fault(_) { return true }
     allowed = [allowed[1]]
@@ -251,9 +256,19 @@ fn old_work(
   false
 }
 
+// Returns the channel that an increment picks and its amount, or none for any other call.
+fn Call.increment(self) -> (u8, Int)? {
+  match self {
+    :add(pick, amount) => (pick, amount)
+    :large_add(pick, amount) => (pick, Int(amount))
+    :reading(_) | :large_reading(_) | :make_room => none
+  }
+}
+
 fn Call.amount(self, channel: Int, channels: Int) -> Int {
   match self {
     :add(pick, amount) => if channel == Int(pick) % channels { amount } else { 0 }
+    :large_add(pick, amount) => if channel == Int(pick) % channels { Int(amount) } else { 0 }
     :reading(amounts) => Int(amounts[channel])
     :large_reading(amounts) => Int(amounts[channel])
     :make_room => 0
@@ -268,6 +283,7 @@ pub fn Call.make(self, edit meter: Meter) {
   channels = meter.channels()
   match self {
     :add(pick, amount) => meter.add(Int(pick) % channels, amount)
+    :large_add(pick, amount) => meter.add(Int(pick) % channels, Int(amount))
     :make_room => meter.make_room()
     else => meter.add_reading(List.filled_by(channels, channel => @amount(channel, channels)))
   }
