@@ -1,117 +1,120 @@
-// A header goes bad, at any point in the chip's life. The proofs assume that this never happens.
-// The meter may refuse such a chip, but it mustn't report any totals other than the right ones.
+// The ways to damage a chip's headers, which the proofs assume never happens. The meter then has to
+// report the right totals, or else refuse the chip as damaged and erase nothing.
+//
+// A test goes in damage_with_cuts.tests if it cuts the power, and otherwise in
+// damage_without_cuts.tests.
 
-import shakymeter { ChannelCount, Damaged, Meter }
-import ../flash { Flash, SectorCount, sector_size }
+import shakymeter { Damaged, Meter }
+import ../flash { Fault, Flash, Sector, SectorCount, sector_size }
+import ../simulated { SimulatedFlash }
 import ./old_firmware { OldMeter, Refusal }
-import ./rig {
-  Day, Lean, Rig, chip_holding, frames_in_sector, large_reading, report, small_reading, steady_day,
+import ./rig { Day, Firmware, Lean, Rig, chip_holding, report, steady_day }
+
+pub type Damage =
+  | intact
+  | faded  // One cell is raised.
+  | blank
+  | stained  // One cell is cleared.
+  | forged  // A cell of the generation flips along with its complement, so the header stays whole.
+  | flipped(word: Size, cells: u64)  // These cells flip, in the header's word 0 or 1.
+
+pub const kinds_of_damage: List<Damage> = [:intact, :faded, :blank, :stained, :forged]
+
+// `bytes` are those of a whole chip.
+pub fn Damage.apply(self, edit bytes: [u8], sector: Sector) {
+  edit header = bytes[sector * sector_size..sector * sector_size + 16]
+  match self {
+    :intact => {}
+    :faded => header[3] |= 0x80
+    :blank => header.fill(0xff)
+    :stained => header[11] &= 0xbf
+    :forged => for at in [0, 8] { header[at] ^= 4 }
+    :flipped(word, cells) => header.store_le64(8 * word, header.load_le64(8 * word) ^ cells)
+  }
 }
 
-// With one channel, that is a little more than a sector holds.
-type FrameCount = Int where 0 <= it <= 70
+pub fn damage_header(edit rig: Rig, sector: Sector, damage: Damage) {
+  if damage == :intact { return }
+  var bytes = copy rig.chip.cells.bytes
+  damage.apply(edit bytes, sector)
+  rig.chip = with_bytes(rig.chip, bytes)
+}
 
-// Flips cells in one of the two words of each sector's header in turn.
-fn try_damage(state: Rig, lean: Lean, word: Size, flips: u64) {
+// Returns the damage to each sector's header, for every mix of them.
+pub fn every_mix(sectors: SectorCount) -> List<List<Damage>> {
+  kinds = kinds_of_damage.size
+  List.filled_by(kinds.pow(sectors), mix => {
+    List.filled_by(sectors, sector => kinds_of_damage[mix / kinds.pow(sector) % kinds])
+  })
+}
+
+pub fn with_damage(start: Rig, mix: [Damage]) -> Rig {
+  var rig = copy start
+  for sector, damage in mix { damage_header(edit rig, sector, damage) }
+  rig
+}
+
+// Returns a chip with other firm cells, but the same shaky ones, cut erases and counts.
+pub fn with_bytes(chip: SimulatedFlash, bytes: [u8]) -> SimulatedFlash {
+  require bytes.size == chip.cells.bytes.size
+
+  var changed = chip_holding(bytes)
+  with Flash = edit changed {
+    for patch in chip.cells.patches {
+      Flash.cut_power(after: 0, tear: :shaky)
+      expect Flash.program(patch.sector, patch.start, patch.mask.map(byte => ~byte)) fails Fault {}
+      Flash.restore_power()
+    }
+
+    for sector, is_half_erased in chip.cells.is_half_erased {
+      if not is_half_erased { continue }
+      Flash.cut_power(after: 0, tear: :untouched)
+      expect Flash.erase(sector) fails Fault {}
+      Flash.restore_power()
+    }
+  }
+
+  changed.counts = chip.counts
+  changed
+}
+
+// Returns whether the chip was refused. If it wasn't, the rig has checked the totals.
+pub fn live_or_refuse(edit rig: Rig, day: Day) -> Bool {
+  erases = rig.chip.counts.erases
+  _ = rig.live(day) catch Damaged(_) {
+    rig.chip.restore_power()
+    expect rig.chip.counts.erases == erases
+    return true
+  }
+
+  false
+}
+
+pub fn expect_right_or_refused(edit rig: Rig, totals: [Int]) {
+  expect rig.allowed == [totals]
+  for _ in 0..10 { _ = live_or_refuse(edit rig, steady_day()) }
+}
+
+// Stores the reading 1100, 700, 400 this often on a new chip, with no restart.
+pub fn after_readings(sectors: SectorCount, count: Size) -> Rig {
+  var rig = Rig.new(3, sectors)
+  rig.store_readings(count)
+  rig
+}
+
+// Takes one read of the chip, and opens it with each sector's header damaged in turn.
+pub fn try_in_each_sector(state: Rig, lean: Lean, damage: Damage, firmware: Firmware = :current) {
   image = state.image(lean)
-  for start in 0..image.size by sector_size {
+  for sector in 0..image.size / sector_size {
     var damaged = copy image
-    damaged.store_le64(start + 8 * word, image.load_le64(start + 8 * word) ^ flips)
-    expect_allowed_or_damaged(state, damaged)
-  }
-}
-
-fn expect_allowed_or_damaged(state: Rig, image: [u8]) {
-  with Flash = chip_holding(image) {
-    meter = Meter.open(state.channels) catch Damaged(_) { return }
-    expect state.allowed.has(report(meter))
-  }
-}
-
-test "a damaged header never changes the totals, after a cut in any write of a move" {
-  set_time_limit(120s)
-  (sectors, moves, seed) = (each(2, 3), each(1..=4), each(0..8))
-  full = Rig.before_move(moves, sectors, seed)
-  for state in full.cut_moves() {
-    for lean in [Lean.random, :zeros, :ones] {
-      try_damage(state, lean, seed % 2, u64(1) << (9 * seed))
-    }
-  }
-}
-
-// On two sectors it can, which is why README.md advises three.
-test "a blank header never changes the totals on three sectors, after a cut in any write of a move" {
-  set_time_limit(120s)
-  full = Rig.before_move(each(1..=4), 3, seed: each(0..4))
-  for state in full.cut_moves() {
-    for lean in [Lean.random, :zeros, :ones] {
-      for start in 0..3 * sector_size by sector_size {
-        var image = state.image(lean)
-        image[start..start + 16].fill(0xff)
-        expect_allowed_or_damaged(state, image)
+    damage.apply(edit damaged, sector)
+    totals = with Flash = chip_holding(damaged) {
+      match firmware {
+        :current => report(Meter.open(state.channels) catch Damaged(_) { continue })
+        :rolled_back => (OldMeter.open(state.channels) catch Refusal(:damaged) { continue }).totals
       }
     }
-  }
-}
 
-// Fills sectors with readings, and returns what a cut in each write of the next move may leave.
-fn cut_moves_after_readings(sectors: SectorCount, moves: Size, seed: Int) -> List<Rig> {
-  var full = Rig.new(8, sectors, seed)
-  full.store_readings(155 * moves - 1)
-  full.cut_moves()
-}
-
-test "a damaged header never changes the totals, after a cut in a move from a frame of entries" {
-  set_time_limit(120s)
-  seed = each(0..8)
-  for state in cut_moves_after_readings(each(2, 3), each(1..=4), seed) {
-    for lean in [Lean.random, :zeros, :ones] {
-      try_damage(state, lean, seed % 2, u64(1) << (9 * seed))
-    }
-  }
-}
-
-test "a damaged header never changes the totals, after a cut in a move from a closed frame" {
-  set_time_limit(120s)
-  var full = Rig.new(8, each(2, 3))
-  full.use_frames(frames_in_sector * each(1..=4) - 2)
-  calls = [small_reading, :make_room, large_reading]
-  expect not full.live(steady_day(calls: calls))
-  for state in full.cut_moves() {
-    for lean in [Lean.random, :zeros, :ones] { try_damage(state, lean, 0, 1) }
-  }
-}
-
-// On two sectors it can start from 0, as NOTES.md explains.
-test "nor does it in the old firmware, on three sectors" {
-  set_time_limit(120s)
-  for state in cut_moves_after_readings(3, each(1..=4), each(0..8)) {
-    for lean in [Lean.random, :zeros, :ones] {
-      for start in 0..3 * sector_size by sector_size {
-        var image = state.image(lean)
-        image[start] ^= 1
-        with Flash = chip_holding(image) {
-          meter = OldMeter.open(8) catch Refusal(:damaged) { continue }
-          expect state.allowed.has(meter.totals)
-        }
-      }
-    }
-  }
-}
-
-test "a damaged header never changes the totals, after any days" (
-  channels: ChannelCount,
-  has_third_sector: Bool,
-  frames: FrameCount,
-  days: List<Day>,
-  lean: Lean,
-  is_in_complement: Bool,
-  flips: u64,
-) {
-  var rig = Rig.new(channels, if has_third_sector { 3 } else { 2 })
-  rig.use_frames(frames)
-  for day in days {
-    _ = rig.live(day)
-    try_damage(rig, lean, Int(is_in_complement), flips)
+    expect state.allowed.has(totals)
   }
 }
