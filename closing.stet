@@ -2,7 +2,7 @@
 // record in its last bytes. That counts once the cell after the entries' marks is set, so it can't
 // be counted in part. It then stands for the whole frame, which takes nothing more.
 //
-// The version from before closing records takes that cell for an eleventh entry, and refuses it.
+// Version 2 (README.md) takes that cell for an eleventh entry, and refuses it.
 
 part of frame
 

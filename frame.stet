@@ -8,7 +8,7 @@
 // of any size that fits in the lane clears just one cell, and can't be counted in part.
 //
 // A frame of the other kind has entries in place of its lanes (entries.stet). Its checksum is the
-// complement, so the version from before entries refuses it, and doesn't take them for ticks.
+// complement, so version 1 (README.md) refuses it, and doesn't take them for ticks.
 // Such a frame may end in a closing record (closing.stet).
 //
 // Frame 0 is written as the meter moves into the sector. Any other is written between two marks:

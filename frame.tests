@@ -18,7 +18,7 @@ test count {
   8 => 15
 }
 
-test "the format, worked by hand" {
+test "the format of a frame of ticks, worked by hand" {
   var chip = Chip.unknown()
   append(edit chip, 0, 1, totals_of([0x0102, 3]))
   write_tick(edit chip, 0, 1, 2, 1, 10)

@@ -10,7 +10,7 @@ test "an erased head has no header and no marks" {
   expect Row.all.all(row => head.last(row) == 0)
 }
 
-test "the format, worked by hand" {
+test "the format of a head, worked by hand" {
   var chip = Chip.unknown()
   write_header(edit chip, 0, Header { generation: 0x0102_0304, channels: 3, sectors: 2 })
   set_mark(edit chip, 0, :committed, 10)

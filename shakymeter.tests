@@ -56,7 +56,7 @@ test "the text of MustReopen gives both of its causes" {
     == "an increment failed or a newer meter was opened, so this one has to be opened again"
 }
 
-test "each of the other errors says what went wrong" {
+test "the texts of Fault, Damaged, OtherLayout, WornOut and TooLarge say what went wrong" {
   expect Fault {}.text() == "a flash operation didn't finish"
   expect Damaged { sector: 2 }.text() == "flash sector 2 is damaged, or holds something else"
   expect OtherLayout { channels: 3, sectors: 2 }.text()

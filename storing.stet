@@ -188,7 +188,7 @@ inline fn append_frame(edit chip: Chip, last: Tail, totals: Totals, kind: Kind) 
 }
 
 // Erases the next sector, and writes the totals as its frame 0. That's always a frame of ticks,
-// since the version from before entries has to be able to finish a move.
+// since version 1 (README.md) has to be able to finish a move.
 inline fn move_on(edit chip: Chip, from: Place, log: Log, totals: Totals) -> Tail
     fails Fault | WornOut {
   proved require handover.may_start(chip, from, log, totals)

@@ -39,7 +39,7 @@ test "a damaged header never changes the totals, after a cut in any write of a m
 }
 
 // On two sectors it can, which is why README.md advises three.
-test "a blank header never changes the totals on three sectors, after a cut in any write of a move" {
+test "a blank header never changes the totals on three sectors, after any cut in a move" {
   set_time_limit(120s)
   try_after_cut_moves(Rig.before_move(each(1..=4), 3, seed: each(0..4)), :blank)
 }
@@ -102,6 +102,18 @@ test "a faded header doesn't get a half-erased sector used" {
   _ = live_or_refuse(edit rig, Day { ..steady_day(:ones), after: each(0..=12), tear: :untouched })
   for _ in 0..10 { _ = live_or_refuse(edit rig, steady_day(:zeros)) }
   expect rig.chip.counts.unsafe_programs == 0
+}
+
+test "version 1 can use a half-erased sector after a faded header, and that chip is then refused" {
+  var rig = Rig.before_move(2, 3)
+
+  // The cuts are in the header of sector 2, and then in its second erase.
+  expect rig.live(Day { ..steady_day(), after: 7, tear: :shaky })
+  damage_header(edit rig, 1, :faded)
+  expect rig.live(Day { ..steady_day(:ones), after: 6, tear: :untouched }, firmware: :rolled_back)
+  expect not rig.live(steady_day(:zeros), firmware: :rolled_back)
+  expect rig.chip.counts.unsafe_programs > 0
+  expect live_or_refuse(edit rig, steady_day())
 }
 
 // A cut erase may spare a header and not the marks after it, which the simulated tears would take
@@ -205,7 +217,8 @@ test "damaged headers don't take the totals back past a move that ended in the l
   }
 }
 
-// The first versions didn't make a header firm at startup, so cuts alone can leave such a chip.
+// Builds from before version 1 didn't make a header firm at startup, so cuts alone can leave such a
+// chip.
 test "a chip opens if two headers have been shaky for as long as they were in use" {
   var rig = after_readings(3, 1200), image = rig.image(:ones)
   headers = copy image

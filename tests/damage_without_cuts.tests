@@ -119,7 +119,7 @@ test "with no cut, faded and blank headers don't stop the meter, if one header i
   }
 }
 
-test "with no cut and one damaged header, the meter opens whenever the old firmware does" {
+test "with no cut and one damaged header, the meter opens whenever version 1 does" {
   sectors = each(2..=4)
   for start in uncut_chips(sectors) {
     for mix in every_mix(sectors) {

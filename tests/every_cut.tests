@@ -128,7 +128,7 @@ test "the rules hold through a cut in any entry of a frame, or as its entries ru
   search(rig, 1, List.filled(11, small_reading) + [each(small_reading, :add(0, 1))], expect_safe)
 }
 
-test "the rules hold through every three days of cuts, with the old firmware on some of them" {
+test "the rules hold through every three days of cuts, with version 1 on some of them" {
   set_time_limit(240s)
   firmwares: [Firmware; 3] = each(
     [:rolled_back, :rolled_back, :current],

@@ -1,4 +1,5 @@
-// The package beside the version from before readings, which meters in the field still run.
+// The package beside version 1, from before readings, which meters in the field still run.
+// old_firmware.tests is a copy of it, and README.md lists the versions.
 
 import crc
 import random
@@ -54,7 +55,7 @@ fn record_day(
   (reported, recorder.operations)
 }
 
-test "a program that stores no reading reads, programs and erases just as it used to" {
+test "a program that stores no reading reads, programs and erases just as version 1 does" {
   set_time_limit(120s)
   (channels, sectors) = (each(1, 3, 8), each(2, 3))
   var chip = SimulatedFlash.new(sectors), rng = random.new(channels * sectors)
@@ -73,7 +74,7 @@ test "a program that stores no reading reads, programs and erases just as it use
 }
 
 // Following the logs mustn't be misled by a half-erased sector, which the last slot may vouch for.
-test "so does a startup with more sectors, or once a log's slots have run out" {
+test "a cut startup uses the flash as version 1's does, on more sectors and with no slots left" {
   set_time_limit(120s)
   (sectors, moves, slots) = (each(2, 3, 5), each(1, 2, 6), each(0, 64))
   var full = Rig.before_move(moves, sectors), rng = random.new(sectors * moves)
@@ -92,8 +93,8 @@ test "so does a startup with more sectors, or once a log's slots have run out" {
   }
 }
 
-// The checksums are of the operations of the version from before making room.
-test "a program that never makes room reads, programs and erases just as it used to" {
+// The checksums are of the operations of version 2.
+test "a program that never makes room reads, programs and erases just as version 2 does" {
   (channels, expected) = each((1, 1_233_810_623), (3, 2_368_153_451), (8, 4_118_586_327))
   var chip = SimulatedFlash.new(), rng = random.new(channels), recorder = Recorder {}
   for _ in 0..300 {
@@ -122,7 +123,7 @@ fn add_until_cut(channels: ChannelCount, edit rng: random.Rng) {
   }
 }
 
-test "a chip that the old version left shaky opens, and takes readings"
+test "a chip that version 1 left shaky opens, and takes readings"
     with Flash = SimulatedFlash.new() {
   var earlier = OldMeter.open(3)
   earlier.add(0, 10)
@@ -139,7 +140,7 @@ test "a chip that the old version left shaky opens, and takes readings"
   expect report(Meter.open(3)) == [15, 705, 5]
 }
 
-test "the old version refuses a chip with readings, until the new one has opened it again"
+test "version 1 refuses a chip with readings, until this version has opened it again"
     with Flash = SimulatedFlash.new() {
   var meter = Meter.open(3)
   meter.add_reading([1100, 700, 400])

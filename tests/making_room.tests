@@ -52,7 +52,7 @@ test "none of 2,000 readings erases, if room is made before each" {
   expect report(Meter.open(3)) == [2_200_000, 1_400_000, 800_000]
 }
 
-test "nor does any of 200 large readings" {
+test "none of 200 large readings erases, if room is made before each" {
   var meter = Meter.open(1)
   for _ in 0..200 {
     meter.make_room()

@@ -37,7 +37,7 @@ pub const two_increments: List<Call> = [:add(0, 1), :add(1, 400)]
 // What ends a day. After an error the chip still works, so a meter could carry on by mistake.
 pub type Trouble = cut | write_error | read_error
 
-// The old firmware is from before readings, so it skips every call but an increment.
+// A rollback is to version 1, which has no call but an increment, and skips the others.
 pub type Firmware = current | rolled_back
 
 // The power comes on, and the trouble comes `after` this many writes, or reads for a read error.
@@ -73,8 +73,8 @@ pub data Rig {
   chip: SimulatedFlash,
   channels: ChannelCount,
   allowed: List<List<Int>>,
-  // The old firmware may only refuse the chip if a reading has been tried since the last startup
-  // that finished.
+  // Version 1 may only refuse the chip if a reading has been tried since the last startup that
+  // finished.
   may_refuse_rollback: Bool = false,
 }
 

@@ -52,13 +52,13 @@ test "at least 200 calls fit between erases, in any mix of readings and incremen
   expect fewest_between_erases(3, calls + [full_entry]) >= 200
 }
 
-// Every other frame then holds nothing but its record.
-test "the worst mix has an increment just as each frame's entries run out" {
+// This is the worst mix, since every other frame then holds nothing but its record.
+test "239 calls fit between erases, if an increment comes just as each frame's entries run out" {
   calls = List.filled(11, full_entry) + [one]
   expect fewest_between_erases(3, calls) == 239
 }
 
-test "hundreds of readings and thousands of increments still fit, if room is made after each" {
+test "nearly as many calls fit between erases, if room is made after each" {
   (channels, small, large, ones) =
     each((1, 694, 64, 12_352), (3, 419, 39, 7527), (8, 152, 14, 2702))
   expect fewest_between_erases(channels, [full_entry, :make_room]) == small
@@ -84,12 +84,12 @@ test "at least 200 calls fit between erases in any mix, wherever room is made" (
   expect fewest_between_erases(3, calls + [full_entry, :make_room]) >= 200
 }
 
-test "the worst mix fits 229 calls, if room is made after each" {
+test "229 calls of the worst mix fit between erases, if room is made after each" {
   calls = List.filled(11, full_entry) + [one]
   expect fewest_between_erases(3, calls.flat_map(call => [call, Call.make_room])) == 229
 }
 
-test "thousands of increments of 1 still fit after a reading" {
+test "thousands of increments of 1 fit between erases after a reading" {
   var meter = Meter.open(each(1, 3, 8))
   full_entry.make(edit meter)
   for _ in 0..2000 { meter.add(0) }
@@ -105,7 +105,7 @@ test "a large reading uses just as much flash as a large increment, among any ot
     == fewest_between_erases(channels, others + [oversized_increment])
 }
 
-test "a large reading takes one frame, and leaves room in it for the calls that follow" {
+test "a large reading takes one frame, and leaves space in it for the calls that follow" {
   expect fewest_between_erases(3, [oversized_reading]) == 39
   expect fewest_between_erases(3, List.filled(192, one) + [oversized_reading]) == 192 + 39 * 193
 
