@@ -27,7 +27,7 @@ spec data Ledger { reported: List<Int>, attempted: List<Int> }
 // Each day the meter is opened, and counts until its work is done or something fails.
 //
 // It begins on an erased chip, and stops once 64 calls in a row have failed, since a move's log may
-// then be out of slots (NOTES.md).
+// then be out of slots (README.md).
 pub fn live(channels: ChannelCount, sectors: SectorCount, days: [List<Call>]) uses Flash {
   // Nothing swaps the chip for one whose past is forgotten, of which the rules would say nothing.
   claim never uses Chip.unknown

@@ -132,7 +132,7 @@ fn scramble_marks(edit rig: Rig, edit rng: random.Rng) {
   rig.chip = with_bytes(rig.chip, bytes)
 }
 
-// On two sectors there are exceptions, which NOTES.md gives.
+// On two sectors there are exceptions, which README.md gives.
 test "with any cuts and damaged headers, no total is wrong and no half-erased sector is used" {
   set_time_limit(120s)
   (sectors, moves) = (each(3, 4), each(0..=6))

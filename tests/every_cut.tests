@@ -177,7 +177,7 @@ test "the rules hold up to the log's last slot" {
   search(with_slots_used(61), 3, two_increments, expect_safe)
 }
 
-// Here a half-erased sector may be used, as NOTES.md explains, so only the totals are checked.
+// Here a half-erased sector may be used, as README.md explains, so only the totals are checked.
 test "the totals hold once the log's slots have run out" {
   set_time_limit(120s)
   search(with_slots_used(64), 3, two_increments, _ => {})

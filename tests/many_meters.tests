@@ -142,7 +142,7 @@ fn count_on_shaky_cells(state: Rig, has_slots_left: Bool) {
     take_turns(edit rig, steps + [:open, :call(1, :add(0, 1))])
     rig.expect_totals()
 
-    // With no slot left, a half-erased sector may be used, as NOTES.md explains.
+    // With no slot left, a half-erased sector may be used, as README.md explains.
     if has_slots_left { expect rig.chip.counts.unsafe_programs == 0 }
   }
 }
