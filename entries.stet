@@ -52,7 +52,6 @@ fn Frame.with_entries(self, base: Totals) -> Totals? {
 
     bytes = @bytes[entry_offset(@channels, entry)..entry_offset(@channels, entry + 1)]
     prove bytes == entry_in(@content(), @channels, entry)
-    proof added_grows(@content(), @channels, entry + 1, used)
     if (marks >> mark_for(entry, bytes)) & 1 == 0 { return none }
     for channel in 0..@channels {
       invariant totals.channels == @channels and totals.is_tidy()

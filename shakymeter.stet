@@ -265,15 +265,10 @@ pub fn Meter.add_reading(edit self, amounts: [Int]) fails Fault | MustReopen | T
   var totals = copy @totals
   for channel, amount in amounts {
     invariant totals.channels == @channels() and (channel == 0 or not @must_reopen)
-    invariant every other in 0..max_channels {
-      totals.values[other] == previous[other] + if other < channel { amounts[other] } else { 0 }
-    }
 
     totals.values[channel] = @total(channel).checked_add(amount) else fail TooLarge {}
   }
 
-  prove not @must_reopen and has_grown_by(totals, @totals, amounts)
-  prove (totals == @totals) == is_zero
   if totals != @totals { @store(totals, @step_without_tick(totals, :entries)) }
 }
 

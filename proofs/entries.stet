@@ -117,15 +117,6 @@ spec fn awaits_mark(frame: [u8], reported: Totals, entry: Entry, bytes: [u8]) ->
     and is_blank_from(frame, channels, entry + 1)
 }
 
-proof fn added_grows(bytes: [u8], channels: ChannelCount, fewer: Int, more: Int) {
-  require 0 <= fewer <= more
-  claim every channel in 0..channels {
-    added(bytes, channels, channel, fewer) <= added(bytes, channels, channel, more)
-  }
-
-  if fewer < more { added_grows(bytes, channels, fewer, more - 1) }
-}
-
 proof fn same_entries_add_same(now: [u8], was: [u8], channels: ChannelCount, used: EntryCount) {
   require now.size == was.size == frame_size(channels)
   require every at in entry_offset(channels, 0)..entry_offset(channels, used) { now[at] == was[at] }
@@ -286,10 +277,6 @@ proof fn marked_entry_counts(
   next_mark_is_last(marks_in(was, channels), entry, mark)
   same_record(now, was, channels)
   same_entries_add_same(now, was, channels, entry + 1)
-  prove every channel in 0..channels {
-    added(now, channels, channel, entry + 1)
-      == added(was, channels, channel, entry) + amounts[channel]
-  }
 }
 
 proof fn mark_is_seen(

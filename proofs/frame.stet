@@ -309,7 +309,6 @@ proof fn record_on_blank(now: Span, was: Span, record: [u8], totals: Totals, kin
     now.is_after_program(was, 0, record, true)
   claim is_firm_at(now, totals) and has_usage(now, totals.channels, Usage { kind })
 
-  prove now.low[..8 * totals.channels] == record[..8 * totals.channels]
   prove has_base(now.low, totals, kind)
 
   if kind == :ticks {

@@ -111,8 +111,6 @@ proof fn attempt_may_be_logged(chip: Chip, from: Place, to: Place, row: Row, slo
     is_leaving(chip.survey().with_mark(from.sector, row, slot, false), chip.promise, from, to)
       and is_leaving(chip.survey().with_mark(from.sector, row, slot, true), chip.promise, from, to)
   }
-
-  unfold is_kept(chip.survey(), chip.promise)
 }
 
 // While no read says to keep the next sector, all that matters there is its header.

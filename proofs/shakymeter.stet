@@ -148,8 +148,6 @@ proof fn logs_agree(chip: Chip, found: Place, logs: Logs) {
       and handover.agree_with(logs, found)
       and logs[found.sector].may_be_read_from(chip.view(found.sector).log)
   }
-
-  unfold is_kept(chip.survey(), chip.promise)
 }
 
 proof fn header_may_be_repeated(chip: Chip) {
